@@ -1,0 +1,33 @@
+// Why a file was refused.
+
+import ./source { Position }
+
+// It prints as "3:5: what is wrong", ready to follow a file's name and a colon.
+pub data Error { position: Position, problem: Problem }
+
+pub type Problem =
+  | missing_feature
+  | second_feature
+  | misplaced_heading
+  | step_outside_scenario
+  | unexpected_text
+  | no_step_before
+
+Error is Shown {
+  fn text(self) -> Text { "{@position}: {@problem}" }
+}
+
+Problem is Shown {
+  fn text(self) -> Text {
+    match self {
+      :missing_feature => "the file has to begin with a Feature heading"
+      :second_feature => "a file can have only one Feature"
+      :misplaced_heading => "this heading can't go here"
+      :step_outside_scenario => "this step isn't in a scenario, so it would never run"
+      :unexpected_text => "this line doesn't begin with a keyword"
+      :no_step_before => "this step continues the one before it, but there isn't one"
+    }
+  }
+}
+
+pub fn error_at(position: Position, take problem: Problem) -> Error { Error { position, problem } }

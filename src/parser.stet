@@ -1,0 +1,91 @@
+// Builds a file's syntax tree from its tokens.
+
+import ./errors { Error, Problem, error_at }
+import ./keywords { HeadingRole }
+import ./lexer { Heading, Token }
+import ./syntax { Feature, Scenario, Step }
+
+// Each part of the grammar takes the tokens that belong to it, and leaves the first that doesn't.
+// So a token that belongs nowhere is still there at the end, where `parse` reports it.
+type Parser { tokens: [Token], next: Size = 0 }
+
+// Returns none for a file that has only comments and blank lines.
+pub fn parse(tokens: [Token]) -> Feature? {
+  first = try tokens.first()
+  var parser = Parser { tokens }
+  heading = parser.heading([:feature]) else fail error_at(first.position, :missing_feature)
+  parser.skip_introduction()
+
+  var scenarios = List<Scenario>()
+  while parser.heading([:scenario]) is some(start) { scenarios.push(parser.scenario(start)) }
+
+  if parser.peek() is some(stray) { fail error_at(stray.position, why_misplaced(stray)) }
+  Feature { name: heading.name.text, scenarios }
+}
+
+fn why_misplaced(token: Token) -> Problem {
+  match token.content {
+    :heading(heading) => if heading.role is :feature { :second_feature } else { :misplaced_heading }
+    :step(_) => :step_outside_scenario
+    :prose(_) => :unexpected_text
+  }
+}
+
+fn Parser.peek(self) -> read Token? {
+  from self
+
+  @tokens.get(@next)
+}
+
+// Takes the next token if it's a heading with one of these roles.
+fn Parser.heading(edit self, roles: [HeadingRole]) -> Heading? {
+  from self
+
+  :heading(heading) = (try @peek()).content else return none
+  if not roles.has(heading.role) { return none }
+  @next += 1
+  heading
+}
+
+// Skips the free text under a feature's heading, which may have bullets or begin a line with And.
+// It stops at a Given, When or Then, because accepting one would let a misspelled heading turn a
+// whole scenario into a description.
+fn Parser.skip_introduction(edit self) {
+  while @peek() is some(token) {
+    match token.content {
+      :heading(_) => return
+      :step(step) if step.role is :given | :when | :then => return
+      :step(_) | :prose(_) => @next += 1
+    }
+  }
+}
+
+fn Parser.description(edit self) -> Text {
+  var lines = List<Str>()
+  while @peek() is some(token) and token.content is :prose(line) {
+    lines.push(line)
+    @next += 1
+  }
+
+  lines.join("\n")
+}
+
+fn Parser.scenario(edit self, heading: Heading) -> Scenario {
+  description = @description()
+  Scenario { name: heading.name.text, description, position: heading.position, steps: @steps() }
+}
+
+fn Parser.steps(edit self) -> List<Step> {
+  var steps = List<Step>()
+  while @peek() is some(token) and token.content is :step(line) {
+    @next += 1
+    steps.push(Step {
+      role: line.role,
+      keyword: line.keyword,
+      text: line.text.text,
+      position: token.position,
+    })
+  }
+
+  steps
+}

@@ -1,0 +1,40 @@
+// Places in a file, and text that knows where it came from.
+
+import unicode
+
+// Both count from 1. A column counts Unicode characters, and a tab is one of them.
+pub data Position { line: Int, column: Int }
+
+Position is Shown {
+  fn text(self) -> Text { "{@line}:{@column}" }
+}
+
+// Where `text` ends, if it starts here and has no line break.
+internal fn Position.after(self, text: Str) -> Position {
+  Position { line: @line, column: @column + text.char_count() }
+}
+
+// A part of one line.
+pub data Span { text: Str, position: Position }
+
+internal fn Span.trimmed(self) -> Span {
+  (indent, rest) = unicode.split_prefix_where(@text, char => char.is_space())
+  Span { text: unicode.trim(rest), position: @position.after(indent) }
+}
+
+// The end of this span, which the caller has found to be `suffix`.
+internal fn Span.ending(self, suffix: Str) -> Span {
+  Span { text: suffix, position: @position.after(@text.trim_suffix(suffix)) }
+}
+
+// A line ends with LF, CR LF or CR, as it does in an editor. A byte order mark is dropped.
+pub fn split_lines(text: Str) -> List<Span> {
+  var lines = List<Span>()
+  for long_line in text.lines() {
+    for line in long_line.split('\r') {
+      lines.push(Span { text: line, position: Position { line: lines.size + 1, column: 1 } })
+    }
+  }
+
+  lines
+}

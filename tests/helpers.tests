@@ -1,0 +1,21 @@
+import gherkin { Case, Position }
+
+pub fn at(line: Int, column: Int) -> Position { Position { line, column } }
+
+// Each step's kind and text, as in "given a cart".
+pub fn steps_of(case: Case) -> List<Text> { case.steps.map(step => "{step.kind.name} {step.text}") }
+
+pub fn only_case(text: Str) -> Case {
+  cases = gherkin.parse(text)
+  expect cases.size == 1
+  cases[0]
+}
+
+pub fn expect_error(text: Str, position: Position, problem: gherkin.Problem) {
+  _ = gherkin.parse(text) catch error {
+    expect error == gherkin.Error { position, problem }
+    return
+  }
+
+  panic("the file was accepted")
+}
