@@ -5,10 +5,11 @@ import ./source { Position }
 // One test to run.
 pub data Case {
   feature: Text,
+  rule: Text?,
   name: Text,
   description: Text,   // The free text under the scenario's heading, with each line trimmed.
   position: Position,  // Of the scenario's keyword.
-  steps: List<Step>,
+  steps: List<Step>,   // The feature's background, then the rule's, then the scenario's own.
 }
 
 // A step is unspecified if it begins with a bullet, and no Given, When or Then comes before it.
@@ -19,4 +20,5 @@ pub data Step {
   keyword: Text,  // As it was written, such as "And".
   text: Text,
   position: Position,  // Of the keyword.
+  is_background: Bool,
 }

@@ -8,6 +8,7 @@ pub data Error { position: Position, problem: Problem }
 pub type Problem =
   | missing_feature
   | second_feature
+  | misplaced_background
   | misplaced_heading
   | step_outside_scenario
   | unexpected_text
@@ -22,8 +23,10 @@ Problem is Shown {
     match self {
       :missing_feature => "the file has to begin with a Feature heading"
       :second_feature => "a file can have only one Feature"
+      :misplaced_background => "a feature or a rule can have one background, above its scenarios"
       :misplaced_heading => "this heading can't go here"
-      :step_outside_scenario => "this step isn't in a scenario, so it would never run"
+      :step_outside_scenario =>
+        "this step isn't in a scenario or a background, so it would never run"
       :unexpected_text => "this line doesn't begin with a keyword"
       :no_step_before => "this step continues the one before it, but there isn't one"
     }

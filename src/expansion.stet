@@ -3,23 +3,48 @@
 import ./cases { Case, Kind, Step }
 import ./errors { error_at }
 import ./keywords { StepRole }
-import ./syntax { Feature }
+import ./syntax { Feature, Group, Scenario }
+
+// What a scenario inherits from the feature and the rule that enclose it.
+data Scope { feature: Text, rule: Text?, background: List<Step> }
 
 pub fn expand(feature: Feature) -> List<Case> {
-  feature.scenarios.map(scenario => Case {
-    feature: feature.name,
+  top = enter(Scope { feature: feature.top.name, rule: none, background: [] }, feature.top)
+  var all = expand_scenarios(top, feature.top.scenarios)
+  for rule in feature.rules {
+    all.append(expand_scenarios(enter(Scope { ..top, rule: rule.name }, rule), rule.scenarios))
+  }
+
+  all
+}
+
+fn enter(outer: Scope, group: Group) -> Scope {
+  Scope { ..outer, background: followed_by(outer.background, group.background, true) }
+}
+
+fn expand_scenarios(scope: Scope, scenarios: [Scenario]) -> List<Case> {
+  scenarios.map(scenario => Case {
+    feature: scope.feature,
+    rule: scope.rule,
     name: scenario.name,
     description: scenario.description,
     position: scenario.position,
-    steps: concrete_steps(scenario.steps),
+    steps: followed_by(scope.background, scenario.steps, false),
   })
 }
 
-fn concrete_steps(written: [syntax.Step]) -> List<Step> {
-  var steps = List<Step>()
+// Returns the steps that come before, and then the written ones made concrete.
+fn followed_by(before: [Step], written: [syntax.Step], is_background: Bool) -> List<Step> {
+  var steps = copy before
   for step in written {
     kind = kind_of(step.role, steps.last()?.kind) else fail error_at(step.position, :no_step_before)
-    steps.push(Step { kind, keyword: step.keyword, text: step.text, position: step.position })
+    steps.push(Step {
+      kind,
+      keyword: step.keyword,
+      text: step.text,
+      position: step.position,
+      is_background,
+    })
   }
 
   steps

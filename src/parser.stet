@@ -3,7 +3,7 @@
 import ./errors { Error, Problem, error_at }
 import ./keywords { HeadingRole }
 import ./lexer { Heading, Token }
-import ./syntax { Feature, Scenario, Step }
+import ./syntax { Feature, Group, Scenario, Step }
 
 // Each part of the grammar takes the tokens that belong to it, and leaves the first that doesn't.
 // So a token that belongs nowhere is still there at the end, where `parse` reports it.
@@ -14,18 +14,20 @@ pub fn parse(tokens: [Token]) -> Feature? {
   first = try tokens.first()
   var parser = Parser { tokens }
   heading = parser.heading([:feature]) else fail error_at(first.position, :missing_feature)
-  parser.skip_introduction()
+  top = parser.group(heading)
 
-  var scenarios = List<Scenario>()
-  while parser.heading([:scenario]) is some(start) { scenarios.push(parser.scenario(start)) }
+  var rules = List<Group>()
+  while parser.heading([:rule]) is some(rule) { rules.push(parser.group(rule)) }
 
   if parser.peek() is some(stray) { fail error_at(stray.position, why_misplaced(stray)) }
-  Feature { name: heading.name.text, scenarios }
+  Feature { top, rules }
 }
 
 fn why_misplaced(token: Token) -> Problem {
   match token.content {
-    :heading(heading) => if heading.role is :feature { :second_feature } else { :misplaced_heading }
+    :heading(heading) if heading.role is :feature => :second_feature
+    :heading(heading) if heading.role is :background => :misplaced_background
+    :heading(_) => :misplaced_heading
     :step(_) => :step_outside_scenario
     :prose(_) => :unexpected_text
   }
@@ -47,7 +49,23 @@ fn Parser.heading(edit self, roles: [HeadingRole]) -> Heading? {
   heading
 }
 
-// Skips the free text under a feature's heading, which may have bullets or begin a line with And.
+fn Parser.group(edit self, heading: Heading) -> Group {
+  @skip_introduction()
+  background = @background()
+
+  var scenarios = List<Scenario>()
+  while @heading([:scenario]) is some(scenario) { scenarios.push(@scenario(scenario)) }
+
+  Group { name: heading.name.text, background, scenarios }
+}
+
+fn Parser.background(edit self) -> List<Step> {
+  if @heading([:background]) is none { return [] }
+  _ = @description()
+  @steps()
+}
+
+// Skips the free text under a feature or a rule, which may have bullets or begin a line with And.
 // It stops at a Given, When or Then, because accepting one would let a misspelled heading turn a
 // whole scenario into a description.
 fn Parser.skip_introduction(edit self) {

@@ -3,7 +3,10 @@
 import ./keywords { StepRole }
 import ./source { Position }
 
-pub data Feature { name: Text, scenarios: List<Scenario> }
+pub data Feature { top: Group, rules: List<Group> }
+
+// Scenarios with what they share: a rule, or the part of a feature above its first rule.
+pub data Group { name: Text, background: List<Step>, scenarios: List<Scenario> }
 
 pub data Scenario { name: Text, description: Text, position: Position, steps: List<Step> }
 

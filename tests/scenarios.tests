@@ -16,12 +16,25 @@ test "a scenario is one case that points back to its lines" {
 
   expect only_case(text) == Case {
     feature: "Checkout",
+    rule: none,
     name: "Paying",
     description: "By card,\nin the shop.",
     position: at(4, 3),
     steps: [
-      Step { kind: :given, keyword: "Given", text: "a cart", position: at(7, 5) },
-      Step { kind: :given, keyword: "And", text: "a card #2", position: at(9, 5) },
+      Step {
+        kind: :given,
+        keyword: "Given",
+        text: "a cart",
+        position: at(7, 5),
+        is_background: false,
+      },
+      Step {
+        kind: :given,
+        keyword: "And",
+        text: "a card #2",
+        position: at(9, 5),
+        is_background: false,
+      },
     ],
   }
 }
