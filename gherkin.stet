@@ -13,6 +13,7 @@ import ./src/source
 pub type Case = cases.Case
 pub type Step = cases.Step
 pub type Kind = cases.Kind
+pub type Tag = cases.Tag
 pub type Position = source.Position
 pub type Error = errors.Error
 pub type Problem = errors.Problem

@@ -9,8 +9,14 @@ pub data Case {
   name: Text,
   description: Text,   // The free text under the scenario's heading, with each line trimmed.
   position: Position,  // Of the scenario's keyword.
+  tags: List<Tag>,     // The outermost first. One that was written twice is here twice.
   steps: List<Step>,   // The feature's background, then the rule's, then the scenario's own.
 }
+
+// The name includes its @, as in `case.has_tag("@smoke")`.
+pub fn Case.has_tag(self, name: Str) -> Bool { @tags.any(tag => tag.name == name) }
+
+pub data Tag { name: Text, position: Position }
 
 // A step is unspecified if it begins with a bullet, and no Given, When or Then comes before it.
 pub type Kind = given | when | then | unspecified

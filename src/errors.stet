@@ -13,6 +13,8 @@ pub type Problem =
   | step_outside_scenario
   | unexpected_text
   | no_step_before
+  | invalid_tag
+  | misplaced_tag
 
 Error is Shown {
   fn text(self) -> Text { "{@position}: {@problem}" }
@@ -29,6 +31,8 @@ Problem is Shown {
         "this step isn't in a scenario or a background, so it would never run"
       :unexpected_text => "this line doesn't begin with a keyword"
       :no_step_before => "this step continues the one before it, but there isn't one"
+      :invalid_tag => "a tag is an @ and then a name with no spaces"
+      :misplaced_tag => "a tag has to be above a feature, a rule, a scenario or its examples"
     }
   }
 }

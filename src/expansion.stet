@@ -1,15 +1,18 @@
 // Turns a file's syntax tree into a flat list of cases.
 
-import ./cases { Case, Kind, Step }
+import ./cases { Case, Kind, Step, Tag }
 import ./errors { error_at }
 import ./keywords { StepRole }
 import ./syntax { Feature, Group, Scenario }
 
 // What a scenario inherits from the feature and the rule that enclose it.
-data Scope { feature: Text, rule: Text?, background: List<Step> }
+data Scope { feature: Text, rule: Text?, tags: List<Tag>, background: List<Step> }
 
 pub fn expand(feature: Feature) -> List<Case> {
-  top = enter(Scope { feature: feature.top.name, rule: none, background: [] }, feature.top)
+  top = enter(
+    Scope { feature: feature.top.name, rule: none, tags: [], background: [] },
+    feature.top,
+  )
   var all = expand_scenarios(top, feature.top.scenarios)
   for rule in feature.rules {
     all.append(expand_scenarios(enter(Scope { ..top, rule: rule.name }, rule), rule.scenarios))
@@ -19,7 +22,11 @@ pub fn expand(feature: Feature) -> List<Case> {
 }
 
 fn enter(outer: Scope, group: Group) -> Scope {
-  Scope { ..outer, background: followed_by(outer.background, group.background, true) }
+  Scope {
+    ..outer,
+    tags: outer.tags + group.tags,
+    background: followed_by(outer.background, group.background, true),
+  }
 }
 
 fn expand_scenarios(scope: Scope, scenarios: [Scenario]) -> List<Case> {
@@ -29,6 +36,7 @@ fn expand_scenarios(scope: Scope, scenarios: [Scenario]) -> List<Case> {
     name: scenario.name,
     description: scenario.description,
     position: scenario.position,
+    tags: scope.tags + scenario.tags,
     steps: followed_by(scope.background, scenario.steps, false),
   })
 }

@@ -1,24 +1,44 @@
 // Says what each line of a file is, without regard to whether it may stand where it does.
 
+import ./cases { Tag }
+import ./errors { error_at }
 import ./keywords { HeadingRole, Language, StepRole }
 import ./source { Position, Span }
+import ./tags
 
-pub data Heading { role: HeadingRole, name: Span, position: Position }
+pub data Heading { role: HeadingRole, name: Span, position: Position, tags: List<Tag> = [] }
 pub data StepLine { role: StepRole, keyword: Str, text: Span }
 
 pub type Content = heading(Heading) | step(StepLine) | prose(Str)
 pub data Token { position: Position, content: Content }
 
-// Blank lines and comments have no token.
+// Blank lines and comments have no token, and tags are part of the heading below them.
 pub fn tokenize(lines: [Span], language: Language) -> List<Token> {
-  var tokens = List<Token>()
+  var tokens = List<Token>(), waiting_tags = List<Tag>()
   for untrimmed in lines {
     line = untrimmed.trimmed()
     if line.text.is_empty() or line.text.starts_with("#") { continue }
-    tokens.push(Token { position: line.position, content: classify(line, language) })
+    if line.text.starts_with("@") {
+      waiting_tags.append(tags.read_line(line))
+      continue
+    }
+
+    var content = classify(line, language)
+    if edit content is :heading(heading) and heading.role is not :background {
+      swap(edit heading.tags, edit waiting_tags)
+    }
+
+    refuse_leftover(waiting_tags)
+    tokens.push(Token { position: line.position, content })
   }
 
+  refuse_leftover(waiting_tags)
   tokens
+}
+
+// Whoever wrote a tag expects it to select or skip something, so it's never dropped.
+fn refuse_leftover(leftover: [Tag]) {
+  if leftover.first() is some(tag) { fail error_at(tag.position, :misplaced_tag) }
 }
 
 fn classify(line: Span, language: Language) -> Content {

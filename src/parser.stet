@@ -56,7 +56,7 @@ fn Parser.group(edit self, heading: Heading) -> Group {
   var scenarios = List<Scenario>()
   while @heading([:scenario]) is some(scenario) { scenarios.push(@scenario(scenario)) }
 
-  Group { name: heading.name.text, background, scenarios }
+  Group { name: heading.name.text, tags: heading.tags, background, scenarios }
 }
 
 fn Parser.background(edit self) -> List<Step> {
@@ -90,7 +90,13 @@ fn Parser.description(edit self) -> Text {
 
 fn Parser.scenario(edit self, heading: Heading) -> Scenario {
   description = @description()
-  Scenario { name: heading.name.text, description, position: heading.position, steps: @steps() }
+  Scenario {
+    name: heading.name.text,
+    description,
+    position: heading.position,
+    tags: heading.tags,
+    steps: @steps(),
+  }
 }
 
 fn Parser.steps(edit self) -> List<Step> {

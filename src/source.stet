@@ -14,6 +14,8 @@ internal fn Position.after(self, text: Str) -> Position {
   Position { line: @line, column: @column + text.char_count() }
 }
 
+internal fn Position.next(self) -> Position { Position { line: @line, column: @column + 1 } }
+
 // A part of one line.
 pub data Span { text: Str, position: Position }
 
@@ -25,6 +27,23 @@ internal fn Span.trimmed(self) -> Span {
 // The end of this span, which the caller has found to be `suffix`.
 internal fn Span.ending(self, suffix: Str) -> Span {
   Span { text: suffix, position: @position.after(@text.trim_suffix(suffix)) }
+}
+
+// The text that follows a mark, up to the next mark. The position is the mark's own.
+pub data Marked { text: Str, position: Position }
+
+// Splits the span at each mark, and leaves out the text before the first.
+internal fn Span.marked_by(self, mark: Ascii) -> List<Marked> {
+  var parts = List<Marked>()
+  (before, after) = @text.cut(mark)
+  rest = after else return parts
+  var position = @position.after(before)
+  for text in rest.split(mark) {
+    parts.push(Marked { text, position })
+    position = position.after(text).next()
+  }
+
+  parts
 }
 
 // A line ends with LF, CR LF or CR, as it does in an editor. A byte order mark is dropped.

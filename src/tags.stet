@@ -1,0 +1,24 @@
+// Reads a line of tags, such as "@smoke @slow  # Needs the network."
+
+import unicode
+import ./cases { Tag }
+import ./errors { error_at }
+import ./source { Span }
+
+// As in Gherkin, every @ begins a tag, with or without a space before it.
+pub fn read_line(line: Span) -> List<Tag> {
+  var tags = List<Tag>()
+  for part in line.marked_by('@') {
+    (name, tail) = unicode.split_prefix_where(part.text, char => not char.is_space())
+    if name.is_empty() { fail error_at(part.position, :invalid_tag) }
+    tags.push(Tag { name: "@{name}", position: part.position })
+
+    rest = Span { text: tail, position: part.position.next().after(name) }.trimmed()
+    if rest.text.starts_with("#") { break }
+
+    // Dropping the word could run a test that its tag was meant to hold back.
+    if not rest.text.is_empty() { fail error_at(rest.position, :invalid_tag) }
+  }
+
+  tags
+}

@@ -1,0 +1,51 @@
+import gherkin { Case, Tag }
+import ./helpers { at, expect_error, only_case }
+
+fn tag_names(case: Case) -> Text { case.tags.map(tag => tag.name).join(" ") }
+
+test "a case inherits the tags that enclose it, and no others" {
+  text = """
+    @shop
+    Feature:
+      @first
+      Scenario:
+      Scenario:
+
+      @members
+      Rule:
+        @slow
+
+        # Tags may be on several lines.
+        @shop
+        Scenario:
+
+      Rule:
+        Scenario:
+    """
+
+  expect gherkin.parse(text).map(case => tag_names(case))
+    == ["@shop @first", "@shop", "@shop @members @slow @shop", "@shop"]
+}
+
+test "each tag has its own position" {
+  expect only_case("Feature:\n @café  @b@issue#7 # not @c\nScenario:").tags == [
+    Tag { name: "@café", position: at(2, 2) },
+    Tag { name: "@b", position: at(2, 9) },
+    Tag { name: "@issue#7", position: at(2, 11) },
+  ]
+}
+
+test "has_tag matches a whole name" {
+  case = only_case("@smoke\nFeature:\nScenario:")
+  expect case.has_tag("@smoke") and not case.has_tag("@smo")
+}
+
+test "a tag has a name, and no spaces" {
+  expect_error("@a @\nFeature:", at(1, 4), :invalid_tag)
+  expect_error("@do  not run\nFeature:", at(1, 6), :invalid_tag)
+}
+
+test "a tag with nothing to apply to is refused" {
+  below = each("", "Background:", "Given a\nScenario:", "Some text\nScenario:")
+  expect_error("Feature:\n  @a @b\n{below}", at(2, 3), :misplaced_tag)
+}
