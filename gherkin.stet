@@ -13,6 +13,8 @@ import ./src/source
 pub type Case = cases.Case
 pub type Step = cases.Step
 pub type Kind = cases.Kind
+pub type Attachment = cases.Attachment
+pub type Row = cases.Row
 pub type Tag = cases.Tag
 pub type Position = source.Position
 pub type Error = errors.Error

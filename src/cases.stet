@@ -27,4 +27,10 @@ pub data Step {
   text: Text,
   position: Position,  // Of the keyword.
   is_background: Bool,
+  attachment: Attachment? = none,
 }
+
+// Every row of a table has the same number of cells.
+pub type Attachment = data_table(List<Row>)
+
+pub data Row { cells: List<Text>, position: Position }

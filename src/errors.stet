@@ -15,6 +15,9 @@ pub type Problem =
   | no_step_before
   | invalid_tag
   | misplaced_tag
+  | unclosed_row
+  | uneven_row(expected: Int, found: Int)
+  | misplaced_attachment
 
 Error is Shown {
   fn text(self) -> Text { "{@position}: {@problem}" }
@@ -33,6 +36,10 @@ Problem is Shown {
       :no_step_before => "this step continues the one before it, but there isn't one"
       :invalid_tag => "a tag is an @ and then a name with no spaces"
       :misplaced_tag => "a tag has to be above a feature, a rule, a scenario or its examples"
+      :unclosed_row => "this cell has no | after it"
+      :uneven_row(expected, found) =>
+        "this row has {found.with_noun("cell", "cells")}, but the table's first has {expected}"
+      :misplaced_attachment => "a table has to be directly below its step"
     }
   }
 }

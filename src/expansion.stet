@@ -52,6 +52,7 @@ fn followed_by(before: [Step], written: [syntax.Step], is_background: Bool) -> L
       text: step.text,
       position: step.position,
       is_background,
+      attachment: step.attachment,
     })
   }
 

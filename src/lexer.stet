@@ -3,13 +3,14 @@
 import ./cases { Tag }
 import ./errors { error_at }
 import ./keywords { HeadingRole, Language, StepRole }
+import ./rows { RowLine }
 import ./source { Position, Span }
 import ./tags
 
 pub data Heading { role: HeadingRole, name: Span, position: Position, tags: List<Tag> = [] }
 pub data StepLine { role: StepRole, keyword: Str, text: Span }
 
-pub type Content = heading(Heading) | step(StepLine) | prose(Str)
+pub type Content = heading(Heading) | step(StepLine) | row(RowLine) | prose(Str)
 pub data Token { position: Position, content: Content }
 
 // Blank lines and comments have no token, and tags are part of the heading below them.
@@ -17,7 +18,7 @@ pub fn tokenize(lines: [Span], language: Language) -> List<Token> {
   var tokens = List<Token>(), waiting_tags = List<Tag>()
   for untrimmed in lines {
     line = untrimmed.trimmed()
-    if line.text.is_empty() or line.text.starts_with("#") { continue }
+    if line.is_empty_or_comment() { continue }
     if line.text.starts_with("@") {
       waiting_tags.append(tags.read_line(line))
       continue
@@ -42,7 +43,9 @@ fn refuse_leftover(leftover: [Tag]) {
 }
 
 fn classify(line: Span, language: Language) -> Content {
-  if language.match_heading(line.text) is some(found) {
+  if line.text.starts_with("|") {
+    :row(rows.read_line(line))
+  } else if language.match_heading(line.text) is some(found) {
     :heading(Heading { role: found.role, name: line.ending(found.rest), position: line.position })
   } else if language.match_step(line.text) is some(found) {
     :step(StepLine { role: found.role, keyword: found.keyword, text: line.ending(found.rest) })

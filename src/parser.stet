@@ -1,8 +1,10 @@
 // Builds a file's syntax tree from its tokens.
 
+import ./cases { Attachment, Row }
 import ./errors { Error, Problem, error_at }
 import ./keywords { HeadingRole }
 import ./lexer { Heading, Token }
+import ./rows { RowLine }
 import ./syntax { Feature, Group, Scenario, Step }
 
 // Each part of the grammar takes the tokens that belong to it, and leaves the first that doesn't.
@@ -29,6 +31,7 @@ fn why_misplaced(token: Token) -> Problem {
     :heading(heading) if heading.role is :background => :misplaced_background
     :heading(_) => :misplaced_heading
     :step(_) => :step_outside_scenario
+    :row(_) => :misplaced_attachment
     :prose(_) => :unexpected_text
   }
 }
@@ -65,15 +68,15 @@ fn Parser.background(edit self) -> List<Step> {
   @steps()
 }
 
-// Skips the free text under a feature or a rule, which may have bullets or begin a line with And.
-// It stops at a Given, When or Then, because accepting one would let a misspelled heading turn a
-// whole scenario into a description.
+// Skips the free text under a feature or a rule, which may have bullets or a table, or begin a line
+// with And. It stops at a Given, When or Then, because accepting one would let a misspelled heading
+// turn a whole scenario into a description.
 fn Parser.skip_introduction(edit self) {
   while @peek() is some(token) {
     match token.content {
       :heading(_) => return
       :step(step) if step.role is :given | :when | :then => return
-      :step(_) | :prose(_) => @next += 1
+      :step(_) | :row(_) | :prose(_) => @next += 1
     }
   }
 }
@@ -108,8 +111,35 @@ fn Parser.steps(edit self) -> List<Step> {
       keyword: line.keyword,
       text: line.text.text,
       position: token.position,
+      attachment: @attachment(),
     })
   }
 
   steps
+}
+
+fn Parser.attachment(edit self) -> Attachment? {
+  lines = @rows()
+  if lines.is_empty() { return none }
+  :data_table(lines.map(line => Row {
+    cells: line.cells.map(cell => rows.unescape(cell.text)),
+    position: line.position,
+  }))
+}
+
+// Takes a table's rows, or none if no table is next.
+fn Parser.rows(edit self) -> List<RowLine> {
+  from self
+
+  var lines = List<RowLine>()
+  while @peek() is some(token) and token.content is :row(line) {
+    if lines.first() is some(first) and first.cells.size != line.cells.size {
+      fail error_at(line.position, :uneven_row(first.cells.size, line.cells.size))
+    }
+
+    lines.push(line)
+    @next += 1
+  }
+
+  lines
 }

@@ -24,6 +24,9 @@ internal fn Span.trimmed(self) -> Span {
   Span { text: unicode.trim(rest), position: @position.after(indent) }
 }
 
+// Whether a trimmed span has nothing to read.
+internal fn Span.is_empty_or_comment(self) -> Bool { @text.is_empty() or @text.starts_with("#") }
+
 // The end of this span, which the caller has found to be `suffix`.
 internal fn Span.ending(self, suffix: Str) -> Span {
   Span { text: suffix, position: @position.after(@text.trim_suffix(suffix)) }

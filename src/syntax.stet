@@ -1,6 +1,6 @@
 // A file as it was written, before it's expanded into cases.
 
-import ./cases { Tag }
+import ./cases { Attachment, Tag }
 import ./keywords { StepRole }
 import ./source { Position }
 
@@ -17,4 +17,10 @@ pub data Scenario {
   steps: List<Step>,
 }
 
-pub data Step { role: StepRole, keyword: Text, text: Text, position: Position }
+pub data Step {
+  role: StepRole,
+  keyword: Text,
+  text: Text,
+  position: Position,
+  attachment: Attachment?,
+}

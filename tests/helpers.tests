@@ -19,3 +19,8 @@ pub fn expect_error(text: Str, position: Position, problem: gherkin.Problem) {
 
   panic("the file was accepted")
 }
+
+pub fn cells_of(step: gherkin.Step) -> List<List<Text>> {
+  some(:data_table(rows)) = step.attachment else panic("the step has no table")
+  rows.map(row => row.cells)
+}
