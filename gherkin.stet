@@ -15,6 +15,7 @@ pub type Step = cases.Step
 pub type Kind = cases.Kind
 pub type Attachment = cases.Attachment
 pub type Row = cases.Row
+pub type TextBlock = cases.TextBlock
 pub type Tag = cases.Tag
 pub type Position = source.Position
 pub type Error = errors.Error

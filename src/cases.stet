@@ -31,6 +31,12 @@ pub data Step {
 }
 
 // Every row of a table has the same number of cells.
-pub type Attachment = data_table(List<Row>)
+pub type Attachment = data_table(List<Row>) | text_block(TextBlock)
 
 pub data Row { cells: List<Text>, position: Position }
+
+pub data TextBlock {
+  text: Text,          // Its lines are joined by LF, with none added after the last.
+  media_type: Text,    // What follows the opening fence, such as "json". It may be empty.
+  position: Position,  // Of the opening fence.
+}

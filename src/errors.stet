@@ -17,6 +17,8 @@ pub type Problem =
   | misplaced_tag
   | unclosed_row
   | uneven_row(expected: Int, found: Int)
+  | unclosed_text_block
+  | text_after_fence
   | misplaced_attachment
 
 Error is Shown {
@@ -39,7 +41,9 @@ Problem is Shown {
       :unclosed_row => "this cell has no | after it"
       :uneven_row(expected, found) =>
         "this row has {found.with_noun("cell", "cells")}, but the table's first has {expected}"
-      :misplaced_attachment => "a table has to be directly below its step"
+      :unclosed_text_block => "this text block is never closed"
+      :text_after_fence => "nothing can follow the fence that closes a text block"
+      :misplaced_attachment => "a step can have one table or one text block, directly below it"
     }
   }
 }

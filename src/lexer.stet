@@ -1,5 +1,6 @@
 // Says what each line of a file is, without regard to whether it may stand where it does.
 
+import ./blocks { BlockLines }
 import ./cases { Tag }
 import ./errors { error_at }
 import ./keywords { HeadingRole, Language, StepRole }
@@ -10,21 +11,23 @@ import ./tags
 pub data Heading { role: HeadingRole, name: Span, position: Position, tags: List<Tag> = [] }
 pub data StepLine { role: StepRole, keyword: Str, text: Span }
 
-pub type Content = heading(Heading) | step(StepLine) | row(RowLine) | prose(Str)
+pub type Content = heading(Heading) | step(StepLine) | row(RowLine) | block(BlockLines) | prose(Str)
 pub data Token { position: Position, content: Content }
 
 // Blank lines and comments have no token, and tags are part of the heading below them.
 pub fn tokenize(lines: [Span], language: Language) -> List<Token> {
-  var tokens = List<Token>(), waiting_tags = List<Tag>()
-  for untrimmed in lines {
-    line = untrimmed.trimmed()
+  var tokens = List<Token>(), waiting_tags = List<Tag>(), next = 0
+  while next < lines.size {
+    line = lines[next].trimmed()
+    next += 1
     if line.is_empty_or_comment() { continue }
     if line.text.starts_with("@") {
       waiting_tags.append(tags.read_line(line))
       continue
     }
 
-    var content = classify(line, language)
+    var content = classify(line, lines[next..], language)
+    if content is :block(block) { next += block.lines.size + 1 }
     if edit content is :heading(heading) and heading.role is not :background {
       swap(edit heading.tags, edit waiting_tags)
     }
@@ -42,9 +45,11 @@ fn refuse_leftover(leftover: [Tag]) {
   if leftover.first() is some(tag) { fail error_at(tag.position, :misplaced_tag) }
 }
 
-fn classify(line: Span, language: Language) -> Content {
+fn classify(line: Span, below: [Span], language: Language) -> Content {
   if line.text.starts_with("|") {
     :row(rows.read_line(line))
+  } else if blocks.read_block(line, below) is some(block) {
+    :block(block)
   } else if language.match_heading(line.text) is some(found) {
     :heading(Heading { role: found.role, name: line.ending(found.rest), position: line.position })
   } else if language.match_step(line.text) is some(found) {

@@ -1,6 +1,6 @@
 // Builds a file's syntax tree from its tokens.
 
-import ./cases { Attachment, Row }
+import ./cases { Attachment, Row, TextBlock }
 import ./errors { Error, Problem, error_at }
 import ./keywords { HeadingRole }
 import ./lexer { Heading, Token }
@@ -31,7 +31,7 @@ fn why_misplaced(token: Token) -> Problem {
     :heading(heading) if heading.role is :background => :misplaced_background
     :heading(_) => :misplaced_heading
     :step(_) => :step_outside_scenario
-    :row(_) => :misplaced_attachment
+    :row(_) | :block(_) => :misplaced_attachment
     :prose(_) => :unexpected_text
   }
 }
@@ -76,7 +76,7 @@ fn Parser.skip_introduction(edit self) {
     match token.content {
       :heading(_) => return
       :step(step) if step.role is :given | :when | :then => return
-      :step(_) | :row(_) | :prose(_) => @next += 1
+      :step(_) | :row(_) | :block(_) | :prose(_) => @next += 1
     }
   }
 }
@@ -119,6 +119,15 @@ fn Parser.steps(edit self) -> List<Step> {
 }
 
 fn Parser.attachment(edit self) -> Attachment? {
+  if @peek() is some(token) and token.content is :block(block) {
+    @next += 1
+    return :text_block(TextBlock {
+      text: block.lines.map(line => block.fence.unescape(line.text)).join("\n"),
+      media_type: block.media_type.text,
+      position: block.position,
+    })
+  }
+
   lines = @rows()
   if lines.is_empty() { return none }
   :data_table(lines.map(line => Row {

@@ -24,3 +24,8 @@ pub fn cells_of(step: gherkin.Step) -> List<List<Text>> {
   some(:data_table(rows)) = step.attachment else panic("the step has no table")
   rows.map(row => row.cells)
 }
+
+pub fn block_of(step: gherkin.Step) -> gherkin.TextBlock {
+  some(:text_block(block)) = step.attachment else panic("the step has no text block")
+  block
+}

@@ -1,0 +1,44 @@
+// Reads a text block: the lines between two fences of """ or ```.
+
+import unicode
+import ./errors { error_at }
+import ./source { Position, Span }
+
+pub table Fence | mark: Str | escaped: Str {
+  quotes        | `"""`     | `\"\"\"`
+  backticks     | "```"     | "\\`\\`\\`"
+}
+
+// The lines have lost their indent, but still have their escapes, so that a place in one is a place
+// in the file.
+pub data BlockLines { fence: Fence, media_type: Span, lines: List<Span>, position: Position }
+
+// Returns none if the trimmed line `opening` isn't a fence. `below` is the rest of the file.
+pub fn read_block(opening: Span, below: [Span]) -> BlockLines? {
+  fence = try Fence.all.first_where(fence => opening.text.starts_with(fence.mark))
+  media_type = try after_fence(opening, fence)
+  var lines = List<Span>()
+  for line in below {
+    if after_fence(line.trimmed(), fence) is some(rest) {
+      // This is probably the next block's opening, and reading on would swallow the steps between.
+      if not rest.is_empty_or_comment() { fail error_at(rest.position, :text_after_fence) }
+      return BlockLines { fence, media_type, lines, position: opening.position }
+    }
+
+    lines.push(without_indent(line, opening.position.column - 1))
+  }
+
+  fail error_at(opening.position, :unclosed_text_block)
+}
+
+fn after_fence(line: Span, fence: Fence) -> Span? {
+  line.ending(try line.text.strip_prefix(fence.mark)).trimmed()
+}
+
+// Removes up to `width` characters of whitespace.
+fn without_indent(line: Span, width: Int) -> Span {
+  (indent, _) = unicode.split_prefix_where(line.text, char => char.is_space())
+  line.ending(line.text.trim_prefix(indent.first_chars(width)))
+}
+
+pub fn Fence.unescape(self, text: Str) -> Text { text.replace(@escaped, @mark) }
