@@ -20,6 +20,7 @@ pub type Problem =
   | unclosed_text_block
   | text_after_fence
   | misplaced_attachment
+  | unknown_placeholder(name: Text)
 
 Error is Shown {
   fn text(self) -> Text { "{@position}: {@problem}" }
@@ -44,6 +45,8 @@ Problem is Shown {
       :unclosed_text_block => "this text block is never closed"
       :text_after_fence => "nothing can follow the fence that closes a text block"
       :misplaced_attachment => "a step can have one table or one text block, directly below it"
+      :unknown_placeholder(name) =>
+        "<{name}> has no column in the examples (for plain text, write <~{name}>)"
     }
   }
 }

@@ -1,0 +1,73 @@
+// Text with placeholders, such as "I pay <price>".
+//
+// The text is split into pieces once, as it's read. Filling it only joins pieces and values, and
+// never searches text, so a value can't be taken for a placeholder.
+
+import unicode
+import ./errors { Error, error_at }
+import ./source { Position, Span }
+
+pub type Piece = literal(Text) | placeholder(name: Text, position: Position)
+
+pub data Template {
+  plain: Text,  // What it says outside an outline, where angle brackets mean nothing.
+  pieces: List<Piece>,
+}
+
+// A row of examples, by the names of its columns.
+pub type Values = Map<Text, Text>
+
+// Escapes are read after the text is split, so that they don't shift a placeholder's column. That's
+// safe because no escape has an angle bracket in it.
+pub fn read_escaped(span: Span, unescape: fn(Str) -> Text) -> Template {
+  var pieces: List<Piece> = [:literal(unescape(span.text.cut('<').0))]
+  for part in span.marked_by('<') {
+    (inside, after) = part.text.cut('>')
+    if after is some(rest) and is_name(inside) {
+      if inside.strip_prefix("~") is some(name) {
+        pieces.push(:literal("<{unescape(name)}>"))
+      } else {
+        pieces.push(:placeholder(unescape(inside), part.position))
+      }
+
+      pieces.push(:literal(unescape(rest)))
+    } else {
+      pieces.push(:literal("<{unescape(part.text)}"))
+    }
+  }
+
+  Template { plain: unescape(span.text), pieces }
+}
+
+pub fn read_plain(span: Span) -> Template { read_escaped(span, text => text) }
+
+// Cells are trimmed, so no column could match a name with space at an end. That leaves "a < b > c"
+// and "a <> b" as plain text.
+fn is_name(text: Str) -> Bool { not text.is_empty() and unicode.trim(text).size == text.size }
+
+pub fn join_lines(take lines: List<Template>) -> Template {
+  plain = lines.map(line => line.plain).join("\n")
+  var pieces = List<Piece>()
+  for index, line in take lines {
+    if index > 0 { pieces.push(:literal("\n")) }
+    pieces.append(line.pieces)
+  }
+
+  Template { plain, pieces }
+}
+
+// Fails at the first placeholder that has no value.
+pub fn Template.fill(self, values: Values) -> Text fails Error {
+  var text = ""
+  for piece in @pieces {
+    match piece {
+      :literal(literal) => text.add(literal)
+      :placeholder(name, position) => {
+        value = values.get(name) else fail error_at(position, :unknown_placeholder(name))
+        text.add(value)
+      }
+    }
+  }
+
+  text
+}

@@ -1,0 +1,45 @@
+fn template(text: Str) -> Template {
+  read_plain(Span { text, position: Position { line: 7, column: 10 } })
+}
+
+fn filled(text: Str) -> Text {
+  values = Map<Text, Text>.of_pairs([
+    ("a", "1"),
+    ("unit price", "2"),
+    ("b", "<a>"),
+    ("open", "<"),
+    ("none", ""),
+  ])
+  template(text).fill(values)
+}
+
+expect filled("<a>, <a><unit price> é") == "1, 12 é"
+expect filled("<<a>> <a <a>") == "<1> <a 1"
+
+test "a value isn't substituted again, alone or with the text beside it" {
+  expect filled("<b> <a>") == "<a> 1"
+  expect filled("<open>a> <<none>a>") == "<a> <a>"
+}
+
+test "brackets that don't enclose a name are plain text" {
+  text = each("", "1 < 2 and 3 > 2", "x <> y", "<a", "a>", "<a >", "< a>", "<~", "-> <-")
+  expect filled(text) == text
+}
+
+test "a tilde keeps the brackets, but only in an outline" {
+  expect filled("<~a><a><~/a> <~~a>") == "<a>1</a> <~a>"
+  expect template("<~a><a>").plain == "<~a><a>"
+}
+
+test "the first placeholder with no value is an error at its own column" {
+  expect filled("é <a> < <A> <z>") fails Error {
+    position: Position { line: 7, column: 18 },
+    problem: :unknown_placeholder("A"),
+  }
+}
+
+test "joined lines keep their line breaks" {
+  joined = join_lines([template("<a>"), template(""), template("x")])
+  expect joined.plain == "<a>\n\nx"
+  expect joined.fill(Map<Text, Text>.of_pairs([("a", "1")])) == "1\n\nx"
+}
