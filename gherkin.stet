@@ -11,6 +11,7 @@ import ./src/parser
 import ./src/source
 
 pub type Case = cases.Case
+pub type Example = cases.Example
 pub type Step = cases.Step
 pub type Kind = cases.Kind
 pub type Attachment = cases.Attachment

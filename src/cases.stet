@@ -9,12 +9,20 @@ pub data Case {
   name: Text,
   description: Text,   // The free text under the scenario's heading, with each line trimmed.
   position: Position,  // Of the scenario's keyword.
+  example: Example?,   // It's none unless the case comes from an outline.
   tags: List<Tag>,     // The outermost first. One that was written twice is here twice.
   steps: List<Step>,   // The feature's background, then the rule's, then the scenario's own.
 }
 
 // The name includes its @, as in `case.has_tag("@smoke")`.
 pub fn Case.has_tag(self, name: Str) -> Bool { @tags.any(tag => tag.name == name) }
+
+// The row that an outline was filled from.
+pub data Example {
+  table_name: Text,         // What follows "Examples:".
+  values: Map<Text, Text>,  // By the names of the columns, in their order.
+  position: Position,
+}
 
 pub data Tag { name: Text, position: Position }
 

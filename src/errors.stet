@@ -9,7 +9,7 @@ pub type Problem =
   | missing_feature
   | second_feature
   | misplaced_background
-  | misplaced_heading
+  | misplaced_examples
   | step_outside_scenario
   | unexpected_text
   | no_step_before
@@ -20,6 +20,9 @@ pub type Problem =
   | unclosed_text_block
   | text_after_fence
   | misplaced_attachment
+  | missing_examples
+  | missing_header
+  | repeated_column(name: Text)
   | unknown_placeholder(name: Text)
 
 Error is Shown {
@@ -32,7 +35,7 @@ Problem is Shown {
       :missing_feature => "the file has to begin with a Feature heading"
       :second_feature => "a file can have only one Feature"
       :misplaced_background => "a feature or a rule can have one background, above its scenarios"
-      :misplaced_heading => "this heading can't go here"
+      :misplaced_examples => "examples have to be below a scenario"
       :step_outside_scenario =>
         "this step isn't in a scenario or a background, so it would never run"
       :unexpected_text => "this line doesn't begin with a keyword"
@@ -45,6 +48,9 @@ Problem is Shown {
       :unclosed_text_block => "this text block is never closed"
       :text_after_fence => "nothing can follow the fence that closes a text block"
       :misplaced_attachment => "a step can have one table or one text block, directly below it"
+      :missing_examples => "this outline has no examples, so it would never run"
+      :missing_header => "these examples have no table"
+      :repeated_column(name) => "another column is already named \"{name}\""
       :unknown_placeholder(name) =>
         "<{name}> has no column in the examples (for plain text, write <~{name}>)"
     }

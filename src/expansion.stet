@@ -1,12 +1,16 @@
 // Turns a file's syntax tree into a flat list of cases.
 
-import ./cases { Case, Kind, Step, Tag }
+import ./cases { Attachment, Case, Example, Kind, Row, Step, Tag, TextBlock }
 import ./errors { error_at }
 import ./keywords { StepRole }
-import ./syntax { Feature, Group, Scenario }
+import ./syntax { Examples, Feature, Group, Scenario }
+import ./templates { Template, Values }
 
 // What a scenario inherits from the feature and the rule that enclose it.
 data Scope { feature: Text, rule: Text?, tags: List<Tag>, background: List<Step> }
+
+// Where some text was written. Only in an outline are its placeholders filled.
+type Context = background | scenario | outline(Example)
 
 pub fn expand(feature: Feature) -> List<Case> {
   top = enter(
@@ -22,37 +26,62 @@ pub fn expand(feature: Feature) -> List<Case> {
 }
 
 fn enter(outer: Scope, group: Group) -> Scope {
-  Scope {
-    ..outer,
-    tags: outer.tags + group.tags,
-    background: followed_by(outer.background, group.background, true),
-  }
+  background = followed_by(outer.background, group.background, :background)
+  Scope { ..outer, tags: outer.tags + group.tags, background }
 }
 
 fn expand_scenarios(scope: Scope, scenarios: [Scenario]) -> List<Case> {
-  scenarios.map(scenario => Case {
+  var all = List<Case>()
+  for scenario in scenarios {
+    if scenario.examples.is_empty() { all.push(make_case(scope, scenario, :scenario, [])) }
+    for examples in scenario.examples { all.append(expand_examples(scope, scenario, examples)) }
+  }
+
+  all
+}
+
+fn expand_examples(scope: Scope, outline: Scenario, examples: Examples) -> List<Case> {
+  // Filling the outline from the header finds an unknown placeholder even if there are no rows.
+  _ = make_case(scope, outline, :outline(example_of(examples, examples.header)), [])
+
+  examples.rows.map(
+    row => make_case(scope, outline, :outline(example_of(examples, row)), examples.tags)
+  )
+}
+
+fn example_of(examples: Examples, row: Row) -> Example {
+  require row.cells.size == examples.header.cells.size
+
+  var values = Values()
+  for index, column in examples.header.cells { values[column] = row.cells[index] }
+  Example { table_name: examples.name, values, position: row.position }
+}
+
+fn make_case(scope: Scope, scenario: Scenario, context: Context, example_tags: [Tag]) -> Case {
+  Case {
     feature: scope.feature,
     rule: scope.rule,
-    name: scenario.name,
+    name: render(scenario.name, context),
     description: scenario.description,
     position: scenario.position,
-    tags: scope.tags + scenario.tags,
-    steps: followed_by(scope.background, scenario.steps, false),
-  })
+    example: if context is :outline(example) { example } else { none },
+    tags: scope.tags + scenario.tags + example_tags,
+    steps: followed_by(scope.background, scenario.steps, context),
+  }
 }
 
 // Returns the steps that come before, and then the written ones made concrete.
-fn followed_by(before: [Step], written: [syntax.Step], is_background: Bool) -> List<Step> {
+fn followed_by(before: [Step], written: [syntax.Step], context: Context) -> List<Step> {
   var steps = copy before
   for step in written {
     kind = kind_of(step.role, steps.last()?.kind) else fail error_at(step.position, :no_step_before)
     steps.push(Step {
       kind,
       keyword: step.keyword,
-      text: step.text,
+      text: render(step.text, context),
       position: step.position,
-      is_background,
-      attachment: step.attachment,
+      is_background: context is :background,
+      attachment: step.attachment.map(attachment => render_attachment(attachment, context)),
     })
   }
 
@@ -68,4 +97,23 @@ fn kind_of(role: StepRole, previous: Kind?) -> Kind? {
     :conjunction => previous
     :bullet => previous else :unspecified
   }
+}
+
+fn render_attachment(attachment: syntax.Attachment, context: Context) -> Attachment {
+  match attachment {
+    :data_table(rows) => :data_table(rows.map(row => render_row(row, context)))
+    :text_block(block) => :text_block(TextBlock {
+      media_type: render(block.media_type, context),
+      text: render(block.text, context),
+      position: block.position,
+    })
+  }
+}
+
+fn render_row(row: syntax.TemplateRow, context: Context) -> Row {
+  Row { cells: row.cells.map(cell => render(cell, context)), position: row.position }
+}
+
+fn render(template: Template, context: Context) -> Text {
+  if context is :outline(example) { template.fill(example.values) } else { template.plain }
 }

@@ -1,11 +1,12 @@
 // Builds a file's syntax tree from its tokens.
 
-import ./cases { Attachment, Row, TextBlock }
+import ./blocks { BlockLines }
 import ./errors { Error, Problem, error_at }
 import ./keywords { HeadingRole }
 import ./lexer { Heading, Token }
 import ./rows { RowLine }
-import ./syntax { Feature, Group, Scenario, Step }
+import ./syntax { Attachment, Examples, Feature, Group, Scenario, Step, TemplateRow, TextBlock }
+import ./templates
 
 // Each part of the grammar takes the tokens that belong to it, and leaves the first that doesn't.
 // So a token that belongs nowhere is still there at the end, where `parse` reports it.
@@ -29,7 +30,7 @@ fn why_misplaced(token: Token) -> Problem {
   match token.content {
     :heading(heading) if heading.role is :feature => :second_feature
     :heading(heading) if heading.role is :background => :misplaced_background
-    :heading(_) => :misplaced_heading
+    :heading(_) => :misplaced_examples
     :step(_) => :step_outside_scenario
     :row(_) | :block(_) => :misplaced_attachment
     :prose(_) => :unexpected_text
@@ -57,7 +58,7 @@ fn Parser.group(edit self, heading: Heading) -> Group {
   background = @background()
 
   var scenarios = List<Scenario>()
-  while @heading([:scenario]) is some(scenario) { scenarios.push(@scenario(scenario)) }
+  while @heading([:scenario, :outline]) is some(scenario) { scenarios.push(@scenario(scenario)) }
 
   Group { name: heading.name.text, tags: heading.tags, background, scenarios }
 }
@@ -91,14 +92,50 @@ fn Parser.description(edit self) -> Text {
   lines.join("\n")
 }
 
+// As in Gherkin, examples make any scenario an outline, whatever its keyword.
 fn Parser.scenario(edit self, heading: Heading) -> Scenario {
   description = @description()
+  steps = @steps()
+
+  var examples = List<Examples>()
+  while @heading([:examples]) is some(start) { examples.push(@examples(start)) }
+
+  // If the next token is out of place, it's what cut the outline short, and `parse` reports that.
+  is_cut_short = @peek() is some(token) and token.content is not :heading(_)
+  if heading.role is :outline and examples.is_empty() and not is_cut_short {
+    fail error_at(heading.position, :missing_examples)
+  }
+
   Scenario {
-    name: heading.name.text,
+    name: templates.read_plain(heading.name),
     description,
     position: heading.position,
     tags: heading.tags,
-    steps: @steps(),
+    steps,
+    examples,
+  }
+}
+
+fn Parser.examples(edit self, heading: Heading) -> Examples {
+  _ = @description()
+  lines = @rows()
+  header = lines.first() else fail error_at(heading.position, :missing_header)
+  refuse_repeated_columns(header)
+  Examples {
+    name: heading.name.text,
+    tags: heading.tags,
+    header: header.row(),
+    rows: lines[1..].map(line => line.row()),
+  }
+}
+
+// A placeholder couldn't say which of the two it means.
+fn refuse_repeated_columns(header: RowLine) {
+  var names = Set<Text>()
+  for cell in header.cells {
+    name = rows.unescape(cell.text)
+    if names.has(name) { fail error_at(cell.position, :repeated_column(name)) }
+    names.add(name)
   }
 }
 
@@ -109,7 +146,7 @@ fn Parser.steps(edit self) -> List<Step> {
     steps.push(Step {
       role: line.role,
       keyword: line.keyword,
-      text: line.text.text,
+      text: templates.read_plain(line.text),
       position: token.position,
       attachment: @attachment(),
     })
@@ -121,19 +158,25 @@ fn Parser.steps(edit self) -> List<Step> {
 fn Parser.attachment(edit self) -> Attachment? {
   if @peek() is some(token) and token.content is :block(block) {
     @next += 1
-    return :text_block(TextBlock {
-      text: block.lines.map(line => block.fence.unescape(line.text)).join("\n"),
-      media_type: block.media_type.text,
-      position: block.position,
-    })
+    return :text_block(text_block(block))
   }
 
   lines = @rows()
-  if lines.is_empty() { return none }
-  :data_table(lines.map(line => Row {
-    cells: line.cells.map(cell => rows.unescape(cell.text)),
-    position: line.position,
-  }))
+  if lines.is_empty() { none } else { :data_table(lines.map(line => template_row(line))) }
+}
+
+fn text_block(block: BlockLines) -> TextBlock {
+  lines = block.lines.map(line => templates.read_escaped(line, text => block.fence.unescape(text)))
+  TextBlock {
+    text: templates.join_lines(lines),
+    media_type: templates.read_plain(block.media_type),
+    position: block.position,
+  }
+}
+
+fn template_row(line: RowLine) -> TemplateRow {
+  cells = line.cells.map(cell => templates.read_escaped(cell, rows.unescape))
+  TemplateRow { cells, position: line.position }
 }
 
 // Takes a table's rows, or none if no table is next.

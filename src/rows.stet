@@ -1,5 +1,6 @@
 // Reads one row of a table, such as "| tea | 2 |".
 
+import ./cases { Row }
 import ./errors { error_at }
 import ./source { Position, Span }
 
@@ -25,6 +26,10 @@ pub fn read_line(line: Span) -> RowLine {
   rest = Span { text: inside[start..], position }.trimmed()
   if not rest.is_empty_or_comment() { fail error_at(rest.position, :unclosed_row) }
   RowLine { cells, position: line.position }
+}
+
+internal fn RowLine.row(self) -> Row {
+  Row { cells: @cells.map(cell => unescape(cell.text)), position: @position }
 }
 
 // Reads \|, \\ and \n. Any other backslash stands for itself, as in a regular expression.

@@ -20,6 +20,7 @@ test "a scenario is one case that points back to its lines" {
     name: "Paying",
     description: "By card,\nin the shop.",
     position: at(4, 3),
+    example: none,
     tags: [],
     steps: [
       Step {
