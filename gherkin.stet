@@ -6,6 +6,7 @@ import ./languages
 import ./src/cases
 import ./src/errors
 import ./src/expansion
+import ./src/language_header
 import ./src/lexer
 import ./src/parser
 import ./src/source
@@ -19,12 +20,28 @@ pub type Row = cases.Row
 pub type TextBlock = cases.TextBlock
 pub type Tag = cases.Tag
 pub type Position = source.Position
+pub type Language = languages.Language
 pub type Error = errors.Error
 pub type Problem = errors.Problem
 
 // Returns the cases in a file's text, in the order that they were written.
-pub fn parse(text: Str) -> List<Case> fails Error {
-  tokens = lexer.tokenize(source.split_lines(text), languages.english)
+//
+// The file is read in `language`, unless it names another in a comment at its top, as in
+// "# language: fr". That one has to be among the `others`.
+pub fn parse(
+  text: Str,
+  language: Language = languages.english,
+  others: [Language] = languages.built_in,
+) -> List<Case> fails Error {
+  lines = source.split_lines(text)
+  tokens = lexer.tokenize(lines, choose_language(lines, language, others))
   feature = parser.parse(tokens) else return []
   expansion.expand(feature)
+}
+
+fn choose_language(lines: [source.Span], usual: Language, others: [Language]) -> read Language {
+  code = language_header.find_code(lines) else return usual
+  if usual.code.equals_no_case_ascii(code.text) { return usual }
+  others.first_where(other => other.code.equals_no_case_ascii(code.text))
+    else fail errors.error_at(code.position, :unknown_language(code.text))
 }

@@ -16,10 +16,10 @@ pub data BlockLines { fence: Fence, media_type: Span, lines: List<Span>, positio
 // Returns none if the trimmed line `opening` isn't a fence. `below` is the rest of the file.
 pub fn read_block(opening: Span, below: [Span]) -> BlockLines? {
   fence = try Fence.all.first_where(fence => opening.text.starts_with(fence.mark))
-  media_type = try after_fence(opening, fence)
+  media_type = try opening.after_prefix(fence.mark)
   var lines = List<Span>()
   for line in below {
-    if after_fence(line.trimmed(), fence) is some(rest) {
+    if line.trimmed().after_prefix(fence.mark) is some(rest) {
       // This is probably the next block's opening, and reading on would swallow the steps between.
       if not rest.is_empty_or_comment() { fail error_at(rest.position, :text_after_fence) }
       return BlockLines { fence, media_type, lines, position: opening.position }
@@ -29,10 +29,6 @@ pub fn read_block(opening: Span, below: [Span]) -> BlockLines? {
   }
 
   fail error_at(opening.position, :unclosed_text_block)
-}
-
-fn after_fence(line: Span, fence: Fence) -> Span? {
-  line.ending(try line.text.strip_prefix(fence.mark)).trimmed()
 }
 
 // Removes up to `width` characters of whitespace.

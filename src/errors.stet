@@ -6,6 +6,7 @@ import ./source { Position }
 pub data Error { position: Position, problem: Problem }
 
 pub type Problem =
+  | unknown_language(code: Text)
   | missing_feature
   | second_feature
   | misplaced_background
@@ -32,6 +33,7 @@ Error is Shown {
 Problem is Shown {
   fn text(self) -> Text {
     match self {
+      :unknown_language(code) => "there is no table of keywords for the language \"{code}\""
       :missing_feature => "the file has to begin with a Feature heading"
       :second_feature => "a file can have only one Feature"
       :misplaced_background => "a feature or a rule can have one background, above its scenarios"

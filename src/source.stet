@@ -32,6 +32,13 @@ internal fn Span.ending(self, suffix: Str) -> Span {
   Span { text: suffix, position: @position.after(@text.trim_suffix(suffix)) }
 }
 
+// What follows `prefix`, trimmed, if the span begins with it.
+internal fn Span.after_prefix(self, prefix: Str) -> Span? {
+  from self
+
+  Span { text: try @text.strip_prefix(prefix), position: @position.after(prefix) }.trimmed()
+}
+
 // The text that follows a mark, up to the next mark. The position is the mark's own.
 pub data Marked { text: Str, position: Position }
 

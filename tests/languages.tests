@@ -1,0 +1,97 @@
+import gherkin { Language }
+import gherkin/languages
+import ./helpers { at, expect_error, only_case, steps_of }
+
+const pirate = Language {
+  ..languages.english,
+  code: "pirate",
+  feature: ["Ahoy"],
+  given: ["Gangway! "],
+}
+
+test "a file can name its language" {
+  text = """
+    # Écrit par Anne.
+
+    #language : fr
+    Fonctionnalité: Caisse
+      Plan du scénario : Payer
+        Étant donné qu'il a <somme> €
+        Et que la caisse est ouverte
+        Lorsqu'il paie
+        Alors il part
+        Exemples:
+          | somme |
+          | 5     |
+    """
+
+  expect steps_of(only_case(text))
+    == ["given il a 5 €", "given la caisse est ouverte", "when il paie", "then il part"]
+}
+
+test "a column counts characters in a language with no spaces" {
+  text = "# language: zh-cn\n功能：\n场景大纲：\n\u{3000}假如有<数>个\n例子：\n|量|"
+  expect_error(text, at(4, 5), :unknown_placeholder("数"))
+}
+
+test "the caller chooses the language of a file that names none" {
+  expect gherkin.parse("Funktion:\nSzenario:", languages.german).size == 1
+  expect gherkin.parse("# language: en\nFeature:\nScenario:", languages.german).size == 1
+}
+
+test "the caller can bring its own table" {
+  text = "Ahoy:\nScenario:\nGangway! a ship"
+  named = "# language: pirate\n{text}"
+  expect steps_of(gherkin.parse(text, pirate)[0]) == ["given a ship"]
+  expect steps_of(gherkin.parse(named, pirate)[0]) == ["given a ship"]
+  expect steps_of(gherkin.parse(named, others: [pirate])[0]) == ["given a ship"]
+}
+
+test "an unknown language is an error at its code" {
+  expect_error("\n# language: tlh\nFeature:", at(2, 13), :unknown_language("tlh"))
+}
+
+test "other comments don't change the language" {
+  top = each(
+    "# language: ask Ann\nFeature:",
+    "# languages: fr\nFeature:",
+    "Feature:\n# language: fr",
+  )
+  expect gherkin.parse("{top}\nScenario:").size == 1
+}
+
+test "no built-in keyword is hidden by another" {
+  language = languages.built_in[each(0..languages.built_in.size)]
+  top = "# language: {language.code}\n"
+  for word in language.feature { expect gherkin.parse("{top}{word}: x") == [] }
+
+  feature = "{top}{language.feature[0]}:\n"
+  scenario = "{language.scenario[0]}:\n"
+  given = "{language.given[0]}a\n"
+  for word in language.rule {
+    expect only_case("{feature}{word}: x\n{scenario}").rule == "x"
+  }
+
+  for word in language.background {
+    expect only_case("{feature}{word}:\n{given}{scenario}").steps[0].is_background
+  }
+
+  for word in language.scenario { expect only_case("{feature}{word}: x").name == "x" }
+  for word in language.outline {
+    expect_error("{feature}{word}:", at(3, 1), :missing_examples)
+  }
+
+  for word in language.examples {
+    expect only_case("{feature}{scenario}{word}: x\n|a|\n|1|").example?.table_name == "x"
+  }
+
+  kinds = [("given", language.given), ("when", language.when), ("then", language.then)]
+  for (kind, words) in kinds {
+    for word in words {
+      for conjunction in language.conjunctions {
+        case = only_case("{feature}{scenario}{word}x\n{conjunction}y")
+        expect steps_of(case) == ["{kind} x", "{kind} y"]
+      }
+    }
+  }
+}
