@@ -1,0 +1,167 @@
+// Writes out a generated plan as a file, works out its cases from SPEC.md's words as it goes, and
+// compares those with the package's. The model never parses anything.
+
+import gherkin { Attachment, Case, Example, Kind, Position, Row, Step, Tag, TextBlock }
+
+// Values are made of the same words as steps, so they often look like placeholders.
+table Word | text: Str {
+  first    | "<a>"
+  second   | "<b>"
+  open     | "<"
+  close    | "a>"
+  accented | "é"
+}
+
+table Opener | keyword: Str {
+  given      | "Given"
+  when       | "When"
+  then       | "Then"
+  also       | "And"
+  but        | "But"
+}
+
+type Phrase = [Word; 2]
+type Extra = nothing | cell(Phrase) | block(Phrase)
+data StepPlan { opener: Opener, phrase: Phrase, extra: Extra }
+data ExamplesPlan { is_tagged: Bool, rows: List<[Phrase; 2]> }
+data ScenarioPlan { is_tagged: Bool, steps: List<StepPlan>, examples: List<ExamplesPlan> }
+data GroupPlan { is_tagged: Bool, background: List<StepPlan>, scenarios: List<ScenarioPlan> }
+
+// The space keeps two words from making a placeholder between them.
+fn spell(phrase: Phrase, row: [Text] = []) -> Text {
+  phrase
+    .map(word => match word {
+      :first if not row.is_empty() => row[0]
+      :second if not row.is_empty() => row[1]
+      else => "{word.text}"
+    })
+    .join(" ")
+}
+
+data WrittenStep { plan: StepPlan, position: Position }
+data Inherited { rule: Text?, tags: List<Tag>, steps: List<Step> }
+
+type Writer { lines: List<Text> = [], cases: List<Case> = [] }
+
+// Varies the indent and the lines between, so that no two positions are related by accident.
+fn Writer.write(edit self, line: Str) -> Position {
+  if @lines.size % 5 == 0 { @lines.push("") }
+  if @lines.size % 7 == 0 { @lines.push("# Given <c>") }
+  indent = @lines.size % 3
+  @lines.push("{" ".repeat(indent)}{line}")
+  Position { line: @lines.size, column: indent + 1 }
+}
+
+fn Writer.tag(edit self, is_tagged: Bool) -> List<Tag> {
+  if not is_tagged { return [] }
+  name = "@tag{@lines.size}"
+  [Tag { name, position: @write(name) }]
+}
+
+fn Writer.steps(edit self, plans: [StepPlan], is_first: Bool) -> List<WrittenStep> {
+  var written = List<WrittenStep>()
+  for index, drawn in plans {
+    // An And with nothing before it is an error, which scenarios.tests covers.
+    is_stranded = is_first and index == 0 and drawn.opener is :also | :but
+    plan = if is_stranded { StepPlan { ..drawn, opener: :when } } else { drawn }
+    written.push(WrittenStep {
+      plan,
+      position: @write("{plan.opener.keyword} {spell(plan.phrase)}"),
+    })
+
+    match plan.extra {
+      :nothing => {}
+      :cell(phrase) => @lines.push("| {spell(phrase)} |")
+      :block(phrase) => @lines.append(["```", spell(phrase), "```"])
+    }
+  }
+
+  written
+}
+
+fn expected_steps(
+  before: [Step],
+  written: [WrittenStep],
+  is_background: Bool,
+  row: [Text] = [],
+) -> List<Step> {
+  var steps = copy before
+  for step in written {
+    kind: Kind = match step.plan.opener {
+      :given => :given
+      :when => :when
+      :then => :then
+      :also | :but => steps[steps.size - 1].kind
+    }
+
+    below = Position { line: step.position.line + 1, column: 1 }
+    attachment: Attachment? = match step.plan.extra {
+      :nothing => none
+      :cell(phrase) => :data_table([Row { cells: [spell(phrase, row)], position: below }])
+      :block(phrase) =>
+        :text_block(TextBlock { text: spell(phrase, row), media_type: "", position: below })
+    }
+
+    steps.push(Step {
+      kind,
+      keyword: step.plan.opener.keyword,
+      text: spell(step.plan.phrase, row),
+      position: step.position,
+      is_background,
+      attachment,
+    })
+  }
+
+  steps
+}
+
+fn Writer.scenario(edit self, plan: ScenarioPlan, inherited: Inherited) {
+  tags = inherited.tags + @tag(plan.is_tagged)
+  position =
+    @write(if plan.examples.is_empty() { "Scenario: <a>" } else { "Scenario Outline: <a>" })
+  written = @steps(plan.steps, inherited.steps.is_empty())
+  plain = Case {
+    feature: "F",
+    rule: inherited.rule,
+    name: "<a>",
+    description: "",
+    position,
+    example: none,
+    tags,
+    steps: expected_steps(inherited.steps, written, false),
+  }
+
+  if plan.examples.is_empty() { @cases.push(plain) }
+  for examples in plan.examples {
+    all_tags = tags + @tag(examples.is_tagged)
+    _ = @write("Examples: E")
+    _ = @write("| b | a |")
+    for phrases in examples.rows {
+      row = phrases.map(phrase => spell(phrase))
+      values = Map<Text, Text>.of_pairs([("a", row[0]), ("b", row[1])])
+      example = Example { table_name: "E", values, position: @write("| {row[1]} | {row[0]} |") }
+      steps = expected_steps(inherited.steps, written, false, row)
+      @cases.push(Case { ..plain, name: row[0], example, tags: all_tags, steps })
+    }
+  }
+}
+
+fn Writer.group(edit self, heading: Str, plan: GroupPlan, outer: Inherited) -> Inherited {
+  tags = outer.tags + @tag(plan.is_tagged)
+  _ = @write(heading)
+  if not plan.background.is_empty() { _ = @write("Background:") }
+  steps = expected_steps(outer.steps, @steps(plan.background, outer.steps.is_empty()), true)
+  inherited = Inherited { rule: outer.rule, tags, steps }
+  for scenario in plan.scenarios { @scenario(scenario, inherited) }
+  inherited
+}
+
+test "any file gives the cases that its writer meant" (top: GroupPlan, rules: List<GroupPlan>) {
+  var writer = Writer {}
+  shared = writer.group("Feature: F", top, Inherited { rule: none, tags: [], steps: [] })
+  for index, rule in rules {
+    _ = writer.group("Rule: R{index}", rule, Inherited { ..shared, rule: "R{index}" })
+  }
+
+  expect gherkin.parse(writer.lines.join("\n")) == writer.cases
+}
