@@ -1,0 +1,32 @@
+// Each of these would take far too long if some part of the work were quadratic.
+
+import gherkin
+import ./helpers { at, block_of, expect_error, only_case }
+
+const count = 50_000
+
+test "many rows" {
+  rows = List.filled_by(count, index => "|{index}|").join("\n")
+  cases = gherkin.parse("Feature:\nScenario Outline:\nGiven <a>\nExamples:\n|a|\n{rows}")
+  expect cases.map(case => case.steps[0].text) == List.filled_by(count, index => "{index}")
+}
+
+test "many columns, and many placeholders on one line" {
+  names = List.filled_by(count, index => "c{index}")
+  step = names.map(name => "<{name}>").join("")
+  row = "|é".repeat(count)
+  case = only_case("Feature:\nScenario:\nGiven {step}\nExamples:\n|{names.join("|")}|\n{row}|")
+  expect case.steps[0].text == "é".repeat(count)
+}
+
+test "many steps and tags, and a long text block" {
+  text = "Feature:\n{"@a".repeat(count)}\nScenario:\nGiven a\n{"And b\n".repeat(count)}"
+  case = only_case("{text}```\n{"c\n".repeat(count)}```")
+  expect case.tags.size == count and case.steps[count].kind == :given
+  expect block_of(case.steps[count]).text.size == 2 * count - 1
+}
+
+test "an error at the end of a long line of brackets" {
+  text = "Feature:\nScenario:\nGiven {"<é".repeat(count)}<b>\nExamples:\n|a|"
+  expect_error(text, at(3, 7 + 2 * count), :unknown_placeholder("b"))
+}
