@@ -1,7 +1,9 @@
 // Turns a file's syntax tree into a flat list of cases.
 
+part expansion_rules
+
 import ./cases { Attachment, Case, Example, Kind, Row, Step, Tag, TextBlock }
-import ./errors { error_at }
+import ./errors { Error, error_at }
 import ./keywords { StepRole }
 import ./syntax { Examples, Feature, Group, Scenario }
 import ./templates { Template, Values }
@@ -72,6 +74,9 @@ fn make_case(scope: Scope, scenario: Scenario, context: Context, example_tags: [
 
 // Returns the steps that come before, and then the written ones made concrete.
 fn followed_by(before: [Step], written: [syntax.Step], context: Context) -> List<Step> {
+  claim if succeeds { are_steps_of(result, before, written, context) }
+  claim if fails error { are_steps_blamed(before, written, context, error) }
+
   var steps = copy before
   for step in written {
     kind = kind_of(step.role, steps.last()?.kind) else fail error_at(step.position, :no_step_before)
@@ -100,6 +105,9 @@ fn kind_of(role: StepRole, previous: Kind?) -> Kind? {
 }
 
 fn render_attachment(attachment: syntax.Attachment, context: Context) -> Attachment {
+  claim if succeeds { is_attachment_of(result, attachment, context) }
+  claim if fails error { is_attachment_blamed(attachment, context, error) }
+
   match attachment {
     :data_table(rows) => :data_table(rows.map(row => render_row(row, context)))
     :text_block(block) => :text_block(TextBlock {
@@ -111,9 +119,17 @@ fn render_attachment(attachment: syntax.Attachment, context: Context) -> Attachm
 }
 
 fn render_row(row: syntax.TemplateRow, context: Context) -> Row {
+  claim if succeeds { is_row_of(result, row, context) }
+  claim if fails error {
+    any cell in row.cells { is_blamed(cell, context, error) }
+  }
+
   Row { cells: row.cells.map(cell => render(cell, context)), position: row.position }
 }
 
 fn render(template: Template, context: Context) -> Text {
+  claim if succeeds { is_text_of(result, template, context) }
+  claim if fails error { is_blamed(template, context, error) }
+
   if context is :outline(example) { template.fill(example.values) } else { template.plain }
 }

@@ -58,6 +58,9 @@ pub fn join_lines(take lines: List<Template>) -> Template {
 
 // Fails at the first placeholder that has no value.
 pub fn Template.fill(self, values: Values) -> Text fails Error {
+  claim if succeeds { @fills_to(values, result) }
+  claim if fails error { @is_blamed(values, error) }
+
   var text = ""
   for piece in @pieces {
     match piece {
@@ -70,4 +73,28 @@ pub fn Template.fill(self, values: Values) -> Text fails Error {
   }
 
   text
+}
+
+// Every placeholder has a value, and `text` is the pieces with each value in its place, unchanged.
+pub spec fn Template.fills_to(self, values: Values, text: Str) -> Bool {
+  (every piece in @pieces {
+    if piece is :placeholder(name, _) { values.has(name) }
+  }) and text.bytes == @pieces.flat_map(piece => meaning(piece, values))
+}
+
+spec fn meaning(piece: Piece, values: Values) -> [u8] {
+  match piece {
+    :literal(text) => text.bytes
+    :placeholder(name, _) => if values.get(name) is some(value) { value.bytes } else { [] }
+  }
+}
+
+// The error gives the name and the position of one of the placeholders, which has no value.
+pub spec fn Template.is_blamed(self, values: Values, error: Error) -> Bool {
+  any piece in @pieces {
+    piece is :placeholder(name, position)
+      and not values.has(name)
+      and error.position == position
+      and error.problem == :unknown_placeholder(name)
+  }
 }

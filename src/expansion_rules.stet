@@ -1,0 +1,106 @@
+// What expansion has to produce, in the terms that its claims use. None of this is compiled.
+
+part of expansion
+
+// The steps are those that came before, and then one for each that was written.
+spec fn are_steps_of(
+  steps: [Step],
+  before: [Step],
+  written: [syntax.Step],
+  context: Context,
+) -> Bool {
+  steps.size == before.size + written.size
+    and identical(steps[..before.size], before)
+    and every index, step in written {
+      is_step_of(steps[before.size + index], step, context)
+        and has_right_kind(steps, before.size + index, step.role)
+    }
+}
+
+spec fn has_right_kind(steps: [Step], index: Int, role: StepRole) -> Bool {
+  require 0 <= index < steps.size
+
+  kind = steps[index].kind
+  match role {
+    :given => kind is :given
+    :when => kind is :when
+    :then => kind is :then
+    :conjunction => index > 0 and kind == steps[index - 1].kind
+    :bullet => if index > 0 { kind == steps[index - 1].kind } else { kind is :unspecified }
+  }
+}
+
+spec fn is_step_of(step: Step, written: syntax.Step, context: Context) -> Bool {
+  step.position == written.position
+    and step.keyword == written.keyword
+    and step.is_background == (context is :background)
+    and is_text_of(step.text, written.text, context)
+    and match (step.attachment, written.attachment) {
+      (some(attachment), some(original)) => is_attachment_of(attachment, original, context)
+      (none, none) => true
+      else => false
+    }
+}
+
+spec fn is_attachment_of(
+  attachment: Attachment,
+  written: syntax.Attachment,
+  context: Context,
+) -> Bool {
+  match (attachment, written) {
+    (:data_table(rows), :data_table(originals)) => rows.size == originals.size
+      and every index, row in rows { is_row_of(row, originals[index], context) }
+    (:text_block(block), :text_block(original)) => block.position == original.position
+      and is_text_of(block.text, original.text, context)
+      and is_text_of(block.media_type, original.media_type, context)
+    else => false
+  }
+}
+
+spec fn is_row_of(row: Row, written: syntax.TemplateRow, context: Context) -> Bool {
+  row.position == written.position
+    and row.cells.size == written.cells.size
+    and every index, cell in row.cells { is_text_of(cell, written.cells[index], context) }
+}
+
+spec fn is_text_of(text: Str, written: Template, context: Context) -> Bool {
+  if context is :outline(example) {
+    written.fills_to(example.values, text)
+  } else {
+    text == written.plain
+  }
+}
+
+// The rest says when an error is justified: it points at a placeholder that has no column, or at an
+// And that has no step before it.
+
+spec fn are_steps_blamed(
+  before: [Step],
+  written: [syntax.Step],
+  context: Context,
+  error: Error,
+) -> Bool {
+  is_stranded = before.size == 0 and written.size > 0 and written[0].role is :conjunction
+  if is_stranded {
+    return error.position == written[0].position and error.problem is :no_step_before
+  }
+
+  any step in written {
+    is_blamed(step.text, context, error)
+      or (step.attachment is some(attachment) and is_attachment_blamed(attachment, context, error))
+  }
+}
+
+spec fn is_attachment_blamed(written: syntax.Attachment, context: Context, error: Error) -> Bool {
+  match written {
+    :data_table(rows) => any row in rows {
+      any cell in row.cells { is_blamed(cell, context, error) }
+    }
+    :text_block(block) =>
+      is_blamed(block.media_type, context, error) or is_blamed(block.text, context, error)
+  }
+}
+
+spec fn is_blamed(written: Template, context: Context, error: Error) -> Bool {
+  context is :outline(example) and written.is_blamed(example.values, error)
+}
