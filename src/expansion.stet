@@ -18,18 +18,19 @@ pub fn expand(feature: Feature) -> List<Case> {
   top = enter(
     Scope { feature: feature.top.name, rule: none, tags: [], background: [] },
     feature.top,
+    none,
   )
   var all = expand_scenarios(top, feature.top.scenarios)
   for rule in feature.rules {
-    all.append(expand_scenarios(enter(Scope { ..top, rule: rule.name }, rule), rule.scenarios))
+    all.append(expand_scenarios(enter(top, rule, rule.name), rule.scenarios))
   }
 
   all
 }
 
-fn enter(outer: Scope, group: Group) -> Scope {
+fn enter(outer: Scope, group: Group, take rule: Text?) -> Scope {
   background = followed_by(outer.background, group.background, :background)
-  Scope { ..outer, tags: outer.tags + group.tags, background }
+  Scope { feature: outer.feature, rule, tags: outer.tags + group.tags, background }
 }
 
 fn expand_scenarios(scope: Scope, scenarios: [Scenario]) -> List<Case> {
@@ -43,23 +44,43 @@ fn expand_scenarios(scope: Scope, scenarios: [Scenario]) -> List<Case> {
 }
 
 fn expand_examples(scope: Scope, outline: Scenario, examples: Examples) -> List<Case> {
-  // Filling the outline from the header finds an unknown placeholder even if there are no rows.
-  _ = make_case(scope, outline, :outline(example_of(examples, examples.header)), [])
+  claim if succeeds {
+    result.size == examples.rows.size and every index, case in result {
+      is_case_of_row(case, scope, outline, examples, examples.rows[index])
+    }
+  }
 
-  examples.rows.map(
-    row => make_case(scope, outline, :outline(example_of(examples, row)), examples.tags)
-  )
+  // Filling the outline from the header finds an unknown placeholder even if there are no rows.
+  _ = case_of_row(scope, outline, examples, examples.header)
+
+  examples.rows.map(row => case_of_row(scope, outline, examples, row))
 }
 
-fn example_of(examples: Examples, row: Row) -> Example {
-  require row.cells.size == examples.header.cells.size
+fn case_of_row(scope: Scope, outline: Scenario, examples: Examples, row: Row) -> Case {
+  proved require row.cells.size == examples.header.cells.size
+  claim if succeeds { is_case_of_row(result, scope, outline, examples, row) }
+
+  example = Example {
+    table_name: examples.name,
+    values: values_of(examples, row),
+    position: row.position,
+  }
+
+  make_case(scope, outline, :outline(example), examples.tags)
+}
+
+fn values_of(examples: Examples, row: Row) -> Values {
+  proved require row.cells.size == examples.header.cells.size
+  claim are_values_of(result, examples.header, row)
 
   var values = Values()
   for index, column in examples.header.cells { values[column] = row.cells[index] }
-  Example { table_name: examples.name, values, position: row.position }
+  values
 }
 
 fn make_case(scope: Scope, scenario: Scenario, context: Context, example_tags: [Tag]) -> Case {
+  claim if succeeds { is_case_of(result, scope, scenario, context, example_tags) }
+
   Case {
     feature: scope.feature,
     rule: scope.rule,

@@ -2,6 +2,42 @@
 
 part of expansion
 
+spec fn is_case_of_row(
+  case: Case,
+  scope: Scope,
+  outline: Scenario,
+  examples: Examples,
+  row: Row,
+) -> Bool {
+  case.example is some(example)
+    and example.position == row.position
+    and example.table_name == examples.name
+    and are_values_of(example.values, examples.header, row)
+    and is_case_of(case, scope, outline, :outline(example), examples.tags)
+}
+
+// Each column's name gives the cell below it, and no other name gives anything.
+spec fn are_values_of(values: Values, header: Row, row: Row) -> Bool {
+  row.cells.size == header.cells.size
+    and (every index, column in header.cells { values.get(column) == row.cells[index] })
+    and every name, _ in values { header.cells.has(name) }
+}
+
+spec fn is_case_of(
+  case: Case,
+  scope: Scope,
+  scenario: Scenario,
+  context: Context,
+  example_tags: [Tag],
+) -> Bool {
+  case.position == scenario.position
+    and case.feature == scope.feature
+    and case.rule == scope.rule
+    and is_text_of(case.name, scenario.name, context)
+    and case.tags == scope.tags + scenario.tags + example_tags
+    and are_steps_of(case.steps, scope.background, scenario.steps, context)
+}
+
 // The steps are those that came before, and then one for each that was written.
 spec fn are_steps_of(
   steps: [Step],

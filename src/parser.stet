@@ -1,6 +1,7 @@
 // Builds a file's syntax tree from its tokens.
 
 import ./blocks { BlockLines }
+import ./cases { Row }
 import ./errors { Error, Problem, error_at }
 import ./keywords { HeadingRole }
 import ./lexer { Heading, Token }
@@ -120,23 +121,27 @@ fn Parser.examples(edit self, heading: Heading) -> Examples {
   _ = @description()
   lines = @rows()
   header = lines.first() else fail error_at(heading.position, :missing_header)
-  refuse_repeated_columns(header)
-  Examples {
-    name: heading.name.text,
-    tags: heading.tags,
-    header: header.row(),
-    rows: lines[1..].map(line => line.row()),
-  }
+  Examples(heading.name.text, heading.tags, header_row(header), lines[1..].map(line => line.row()))
 }
 
-// A placeholder couldn't say which of the two it means.
-fn refuse_repeated_columns(header: RowLine) {
-  var names = Set<Text>()
-  for cell in header.cells {
-    name = rows.unescape(cell.text)
-    if names.has(name) { fail error_at(cell.position, :repeated_column(name)) }
-    names.add(name)
+// Refuses a repeated name, since a placeholder couldn't say which column it means.
+fn header_row(line: RowLine) -> Row {
+  claim if succeeds { result.cells.size == line.cells.size }
+  claim if succeeds {
+    every later, name in result.cells { not result.cells[..later].has(name) }
   }
+
+  header = line.row()
+  var seen = Set<Text>()
+  for index, name in header.cells {
+    if seen.has(name) {
+      fail error_at(line.cells[index].position, :repeated_column(name))
+    }
+
+    seen.add(name)
+  }
+
+  header
 }
 
 fn Parser.steps(edit self) -> List<Step> {
@@ -182,6 +187,9 @@ fn template_row(line: RowLine) -> TemplateRow {
 // Takes a table's rows, or none if no table is next.
 fn Parser.rows(edit self) -> List<RowLine> {
   from self
+  claim if succeeds {
+    every line in result { line.cells.size == result[0].cells.size }
+  }
 
   var lines = List<RowLine>()
   while @peek() is some(token) and token.content is :row(line) {

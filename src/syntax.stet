@@ -20,8 +20,25 @@ pub data Scenario {
   examples: List<Examples>,
 }
 
-pub data Examples { name: Text, tags: List<Tag>, header: Row, rows: List<Row> }
-  where every row in rows { row.cells.size == header.cells.size }
+pub type Examples {
+  pub readonly name: Text,
+  pub readonly tags: List<Tag>,
+  pub readonly header: Row,
+  pub readonly rows: List<Row>,
+}
+  claim is_table_of_values(@header, @rows)
+
+pub fn Examples.new(name: Str, tags: [Tag], take header: Row, take rows: List<Row>) -> Examples {
+  proved require is_table_of_values(header, rows)
+
+  Examples { name, tags, header, rows }
+}
+
+// Each row has exactly one value for each column's name.
+pub spec fn is_table_of_values(header: Row, rows: [Row]) -> Bool {
+  (every row in rows { row.cells.size == header.cells.size })
+    and every later, name in header.cells { not header.cells[..later].has(name) }
+}
 
 pub data Step {
   role: StepRole,
