@@ -8,29 +8,27 @@ import ./keywords { StepRole }
 import ./syntax { Examples, Feature, Group, Scenario }
 import ./templates { Template, Values }
 
-// What a scenario inherits from the feature and the rule that enclose it.
-data Scope { feature: Text, rule: Text?, tags: List<Tag>, background: List<Step> }
+// What encloses a scenario.
+data Scope { feature: read Group, rule: read Group? }
+
+fn Scope.rule_tags(self) -> [Tag] {
+  if @rule is some(rule) { rule.tags } else { [] }
+}
+
+fn Scope.rule_background(self) -> [syntax.Step] {
+  if @rule is some(rule) { rule.background } else { [] }
+}
 
 // Where some text was written. Only in an outline are its placeholders filled.
 type Context = background | scenario | outline(Example)
 
 pub fn expand(feature: Feature) -> List<Case> {
-  top = enter(
-    Scope { feature: feature.top.name, rule: none, tags: [], background: [] },
-    feature.top,
-    none,
-  )
-  var all = expand_scenarios(top, feature.top.scenarios)
+  var all = expand_scenarios(Scope { feature: feature.top, rule: none }, feature.top.scenarios)
   for rule in feature.rules {
-    all.append(expand_scenarios(enter(top, rule, rule.name), rule.scenarios))
+    all.append(expand_scenarios(Scope { feature: feature.top, rule }, rule.scenarios))
   }
 
   all
-}
-
-fn enter(outer: Scope, group: Group, take rule: Text?) -> Scope {
-  background = followed_by(outer.background, group.background, :background)
-  Scope { feature: outer.feature, rule, tags: outer.tags + group.tags, background }
 }
 
 fn expand_scenarios(scope: Scope, scenarios: [Scenario]) -> List<Case> {
@@ -81,24 +79,33 @@ fn values_of(examples: Examples, row: Row) -> Values {
 fn make_case(scope: Scope, scenario: Scenario, context: Context, example_tags: [Tag]) -> Case {
   claim if succeeds { is_case_of(result, scope, scenario, context, example_tags) }
 
+  var steps = List<Step>()
+  add_steps(edit steps, scope.feature.background, :background)
+  add_steps(edit steps, scope.rule_background(), :background)
+  add_steps(edit steps, scenario.steps, context)
+
   Case {
-    feature: scope.feature,
-    rule: scope.rule,
+    feature: scope.feature.name,
+    rule: scope.rule?.name,
     name: render(scenario.name, context),
     description: scenario.description,
     position: scenario.position,
     example: if context is :outline(example) { example } else { none },
-    tags: scope.tags + scenario.tags + example_tags,
-    steps: followed_by(scope.background, scenario.steps, context),
+    tags: scope.feature.tags + scope.rule_tags() + scenario.tags + example_tags,
+    steps,
   }
 }
 
-// Returns the steps that come before, and then the written ones made concrete.
-fn followed_by(before: [Step], written: [syntax.Step], context: Context) -> List<Step> {
-  claim if succeeds { are_steps_of(result, before, written, context) }
+fn add_steps(edit steps: List<Step>, written: [syntax.Step], context: Context) {
+  spec before = old steps
+
+  claim if succeeds {
+    steps.size == before.size + written.size and identical(steps[..before.size], before)
+  }
+
+  claim if succeeds { has_steps_at(steps, before.size, written, context) }
   claim if fails error { are_steps_blamed(before, written, context, error) }
 
-  var steps = copy before
   for step in written {
     kind = kind_of(step.role, steps.last()?.kind) else fail error_at(step.position, :no_step_before)
     steps.push(Step {
@@ -110,8 +117,6 @@ fn followed_by(before: [Step], written: [syntax.Step], context: Context) -> List
       attachment: step.attachment.map(attachment => render_attachment(attachment, context)),
     })
   }
-
-  steps
 }
 
 // Returns none for a conjunction that has nothing to continue.

@@ -30,27 +30,28 @@ spec fn is_case_of(
   context: Context,
   example_tags: [Tag],
 ) -> Bool {
+  rule_tags = if scope.rule is some(rule) { rule.tags } else { [] }
+  rule_steps = if scope.rule is some(rule) { rule.background } else { [] }
+  rule_start = scope.feature.background.size
+  own_start = rule_start + rule_steps.size
+
   case.position == scenario.position
-    and case.feature == scope.feature
-    and case.rule == scope.rule
+    and case.feature == scope.feature.name
+    and case.rule == scope.rule?.name
     and is_text_of(case.name, scenario.name, context)
-    and case.tags == scope.tags + scenario.tags + example_tags
-    and are_steps_of(case.steps, scope.background, scenario.steps, context)
+    and case.tags == scope.feature.tags + rule_tags + scenario.tags + example_tags
+    and case.steps.size == own_start + scenario.steps.size
+    and has_steps_at(case.steps, 0, scope.feature.background, :background)
+    and has_steps_at(case.steps, rule_start, rule_steps, :background)
+    and has_steps_at(case.steps, own_start, scenario.steps, context)
 }
 
-// The steps are those that came before, and then one for each that was written.
-spec fn are_steps_of(
-  steps: [Step],
-  before: [Step],
-  written: [syntax.Step],
-  context: Context,
-) -> Bool {
-  steps.size == before.size + written.size
-    and identical(steps[..before.size], before)
-    and every index, step in written {
-      is_step_of(steps[before.size + index], step, context)
-        and has_right_kind(steps, before.size + index, step.role)
-    }
+// From `start` on, there's a step for each one that was written.
+spec fn has_steps_at(steps: [Step], start: Int, written: [syntax.Step], context: Context) -> Bool {
+  0 <= start <= steps.size - written.size and every index, step in written {
+    is_step_of(steps[start + index], step, context)
+      and has_right_kind(steps, start + index, step.role)
+  }
 }
 
 spec fn has_right_kind(steps: [Step], index: Int, role: StepRole) -> Bool {

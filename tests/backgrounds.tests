@@ -48,7 +48,8 @@ test "a scenario's first And continues the background" {
 }
 
 test "a background can't begin with And unless another is above it" {
-  expect_error("Feature:\nBackground:\nAnd a", at(3, 1), :no_step_before)
+  expect_error("Feature:\nBackground:\nAnd a\nScenario:", at(3, 1), :no_step_before)
+  expect gherkin.parse("Feature:\nBackground:\nAnd a") == []  // No case has this step.
 }
 
 test "a late or second background is refused" {

@@ -30,3 +30,8 @@ test "an error at the end of a long line of brackets" {
   text = "Feature:\nScenario:\nGiven {"<é".repeat(count)}<b>\nExamples:\n|a|"
   expect_error(text, at(3, 7 + 2 * count), :unknown_placeholder("b"))
 }
+
+test "a long background costs nothing in rules that have no scenarios" {
+  text = "Feature:\nBackground:\n{"Given a\n".repeat(count)}{"Rule:\n".repeat(count)}"
+  expect gherkin.parse(text) == []
+}
