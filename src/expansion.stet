@@ -23,8 +23,16 @@ fn Scope.rule_background(self) -> [syntax.Step] {
 type Context = background | scenario | outline(Example)
 
 pub fn expand(feature: Feature) -> List<Case> {
+  claim if succeeds { are_cases_of(result, origins_in_feature(feature)) }
+
   var all = expand_scenarios(Scope { feature: feature.top, rule: none }, feature.top.scenarios)
-  for rule in feature.rules {
+  for index, rule in feature.rules {
+    invariant are_cases_of(
+      all,
+      origins_in_group(Scope { feature: feature.top, rule: none }, feature.top.scenarios)
+        + origins_in_rules(feature.top, feature.rules[..index]),
+    )
+
     all.append(expand_scenarios(Scope { feature: feature.top, rule }, rule.scenarios))
   }
 
@@ -32,10 +40,28 @@ pub fn expand(feature: Feature) -> List<Case> {
 }
 
 fn expand_scenarios(scope: Scope, scenarios: [Scenario]) -> List<Case> {
+  claim if succeeds { are_cases_of(result, origins_in_group(scope, scenarios)) }
+
   var all = List<Case>()
-  for scenario in scenarios {
-    if scenario.examples.is_empty() { all.push(make_case(scope, scenario, :scenario, [])) }
-    for examples in scenario.examples { all.append(expand_examples(scope, scenario, examples)) }
+  for index, scenario in scenarios {
+    invariant are_cases_of(all, origins_in_group(scope, scenarios[..index]))
+
+    all.append(expand_scenario(scope, scenario))
+  }
+
+  all
+}
+
+fn expand_scenario(scope: Scope, scenario: Scenario) -> List<Case> {
+  claim if succeeds { are_cases_of(result, origins_in_scenario(scope, scenario)) }
+
+  if scenario.examples.is_empty() { return [make_case(scope, scenario, :scenario, [])] }
+
+  var all = List<Case>()
+  for index, examples in scenario.examples {
+    invariant are_cases_of(all, origins_in_outline(scope, scenario, scenario.examples[..index]))
+
+    all.append(expand_examples(scope, scenario, examples))
   }
 
   all
@@ -43,9 +69,7 @@ fn expand_scenarios(scope: Scope, scenarios: [Scenario]) -> List<Case> {
 
 fn expand_examples(scope: Scope, outline: Scenario, examples: Examples) -> List<Case> {
   claim if succeeds {
-    result.size == examples.rows.size and every index, case in result {
-      is_case_of_row(case, scope, outline, examples, examples.rows[index])
-    }
+    are_cases_of(result, origins_in_table(scope, outline, examples))
   }
 
   // Filling the outline from the header finds an unknown placeholder even if there are no rows.

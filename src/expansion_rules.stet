@@ -2,6 +2,51 @@
 
 part of expansion
 
+// What a case is made from.
+spec type Origin = plain(Scope, Scenario) | row(Scope, Scenario, Examples, Row)
+
+// One origin for each plain scenario and each row of examples, in the order of the file.
+spec fn origins_in_feature(feature: Feature) -> [Origin] {
+  origins_in_group(Scope { feature: feature.top, rule: none }, feature.top.scenarios)
+    + origins_in_rules(feature.top, feature.rules)
+}
+
+spec fn origins_in_rules(top: Group, rules: [Group]) -> [Origin] {
+  rules.flat_map(rule => origins_in_group(Scope { feature: top, rule }, rule.scenarios))
+}
+
+spec fn origins_in_group(scope: Scope, scenarios: [Scenario]) -> [Origin] {
+  scenarios.flat_map(scenario => origins_in_scenario(scope, scenario))
+}
+
+spec fn origins_in_scenario(scope: Scope, scenario: Scenario) -> [Origin] {
+  if scenario.examples.size == 0 {
+    [:plain(scope, scenario)]
+  } else {
+    origins_in_outline(scope, scenario, scenario.examples)
+  }
+}
+
+spec fn origins_in_outline(scope: Scope, outline: Scenario, tables: [Examples]) -> [Origin] {
+  tables.flat_map(examples => origins_in_table(scope, outline, examples))
+}
+
+spec fn origins_in_table(scope: Scope, outline: Scenario, examples: Examples) -> [Origin] {
+  examples.rows.map(row => Origin.row(scope, outline, examples, row))
+}
+
+spec fn are_cases_of(all: [Case], origins: [Origin]) -> Bool {
+  all.size == origins.size and every index, case in all { comes_from(case, origins[index]) }
+}
+
+spec fn comes_from(case: Case, origin: Origin) -> Bool {
+  match origin {
+    :plain(scope, scenario) =>
+      case.example is none and is_case_of(case, scope, scenario, :scenario, [])
+    :row(scope, outline, examples, row) => is_case_of_row(case, scope, outline, examples, row)
+  }
+}
+
 spec fn is_case_of_row(
   case: Case,
   scope: Scope,
