@@ -24,6 +24,12 @@ type Context = background | scenario | outline(Example)
 
 pub fn expand(feature: Feature) -> List<Case> {
   claim if succeeds { are_cases_of(result, origins_in_feature(feature)) }
+  claim if fails error {
+    is_group_blamed(Scope { feature: feature.top, rule: none }, feature.top.scenarios, error)
+      or any rule in feature.rules {
+        is_group_blamed(Scope { feature: feature.top, rule }, rule.scenarios, error)
+      }
+  }
 
   var all = expand_scenarios(Scope { feature: feature.top, rule: none }, feature.top.scenarios)
   for index, rule in feature.rules {
@@ -41,6 +47,7 @@ pub fn expand(feature: Feature) -> List<Case> {
 
 fn expand_scenarios(scope: Scope, scenarios: [Scenario]) -> List<Case> {
   claim if succeeds { are_cases_of(result, origins_in_group(scope, scenarios)) }
+  claim if fails error { is_group_blamed(scope, scenarios, error) }
 
   var all = List<Case>()
   for index, scenario in scenarios {
@@ -54,6 +61,7 @@ fn expand_scenarios(scope: Scope, scenarios: [Scenario]) -> List<Case> {
 
 fn expand_scenario(scope: Scope, scenario: Scenario) -> List<Case> {
   claim if succeeds { are_cases_of(result, origins_in_scenario(scope, scenario)) }
+  claim if fails error { is_scenario_blamed(scope, scenario, error) }
 
   if scenario.examples.is_empty() { return [make_case(scope, scenario, :scenario, [])] }
 
@@ -72,6 +80,10 @@ fn expand_examples(scope: Scope, outline: Scenario, examples: Examples) -> List<
     are_cases_of(result, origins_in_table(scope, outline, examples))
   }
 
+  claim if fails error {
+    if outline.examples.has(examples) { is_scenario_blamed(scope, outline, error) }
+  }
+
   // Filling the outline from the header finds an unknown placeholder even if there are no rows.
   _ = case_of_row(scope, outline, examples, examples.header)
 
@@ -81,6 +93,9 @@ fn expand_examples(scope: Scope, outline: Scenario, examples: Examples) -> List<
 fn case_of_row(scope: Scope, outline: Scenario, examples: Examples, row: Row) -> Case {
   proved require row.cells.size == examples.header.cells.size
   claim if succeeds { is_case_of_row(result, scope, outline, examples, row) }
+  claim if fails error {
+    if outline.examples.has(examples) { is_scenario_blamed(scope, outline, error) }
+  }
 
   example = Example {
     table_name: examples.name,
@@ -102,6 +117,10 @@ fn values_of(examples: Examples, row: Row) -> Values {
 
 fn make_case(scope: Scope, scenario: Scenario, context: Context, example_tags: [Tag]) -> Case {
   claim if succeeds { is_case_of(result, scope, scenario, context, example_tags) }
+  claim if fails error {
+    is_case_stranded(scope, scenario, error)
+      or (is_outline_blamed(scenario, error) and lacks_column(context, error))
+  }
 
   var steps = List<Step>()
   add_steps(edit steps, scope.feature.background, :background)
@@ -128,7 +147,10 @@ fn add_steps(edit steps: List<Step>, written: [syntax.Step], context: Context) {
   }
 
   claim if succeeds { has_steps_at(steps, before.size, written, context) }
-  claim if fails error { are_steps_blamed(before, written, context, error) }
+  claim if fails error {
+    (before.size == 0 and is_stranded(written, error))
+      or (is_step_blamed(written, error) and lacks_column(context, error))
+  }
 
   for step in written {
     kind = kind_of(step.role, steps.last()?.kind) else fail error_at(step.position, :no_step_before)
@@ -156,7 +178,9 @@ fn kind_of(role: StepRole, previous: Kind?) -> Kind? {
 
 fn render_attachment(attachment: syntax.Attachment, context: Context) -> Attachment {
   claim if succeeds { is_attachment_of(result, attachment, context) }
-  claim if fails error { is_attachment_blamed(attachment, context, error) }
+  claim if fails error {
+    is_attachment_blamed(attachment, error) and lacks_column(context, error)
+  }
 
   match attachment {
     :data_table(rows) => :data_table(rows.map(row => render_row(row, context)))
@@ -170,16 +194,14 @@ fn render_attachment(attachment: syntax.Attachment, context: Context) -> Attachm
 
 fn render_row(row: syntax.TemplateRow, context: Context) -> Row {
   claim if succeeds { is_row_of(result, row, context) }
-  claim if fails error {
-    any cell in row.cells { is_blamed(cell, context, error) }
-  }
+  claim if fails error { is_row_blamed(row, error) and lacks_column(context, error) }
 
   Row { cells: row.cells.map(cell => render(cell, context)), position: row.position }
 }
 
 fn render(template: Template, context: Context) -> Text {
   claim if succeeds { is_text_of(result, template, context) }
-  claim if fails error { is_blamed(template, context, error) }
+  claim if fails error { template.is_blamed(error) and lacks_column(context, error) }
 
   if context is :outline(example) { template.fill(example.values) } else { template.plain }
 }

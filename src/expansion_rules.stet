@@ -153,36 +153,54 @@ spec fn is_text_of(text: Str, written: Template, context: Context) -> Bool {
   }
 }
 
-// The rest says when an error is justified: it points at a placeholder that has no column, or at an
-// And that has no step before it.
+// The rest says when an error is justified, so that a good file can't be refused.
 
-spec fn are_steps_blamed(
-  before: [Step],
-  written: [syntax.Step],
-  context: Context,
-  error: Error,
-) -> Bool {
-  is_stranded = before.size == 0 and written.size > 0 and written[0].role is :conjunction
-  if is_stranded {
-    return error.position == written[0].position and error.problem is :no_step_before
-  }
+spec fn is_group_blamed(scope: Scope, scenarios: [Scenario], error: Error) -> Bool {
+  any scenario in scenarios { is_scenario_blamed(scope, scenario, error) }
+}
 
+// The error points at an And that would be a case's first step, or at a placeholder that one of the
+// outline's tables has no column for.
+spec fn is_scenario_blamed(scope: Scope, scenario: Scenario, error: Error) -> Bool {
+  :unknown_placeholder(name) = error.problem else return is_case_stranded(scope, scenario, error)
+  is_outline_blamed(scenario, error)
+    and any examples in scenario.examples { not examples.header.cells.has(name) }
+}
+
+spec fn is_case_stranded(scope: Scope, scenario: Scenario, error: Error) -> Bool {
+  rule_steps = if scope.rule is some(rule) { rule.background } else { [] }
+  is_stranded(scope.feature.background + rule_steps + scenario.steps, error)
+}
+
+spec fn is_stranded(written: [syntax.Step], error: Error) -> Bool {
+  written.size > 0
+    and written[0].role is :conjunction
+    and error.position == written[0].position
+    and error.problem is :no_step_before
+}
+
+spec fn is_outline_blamed(outline: Scenario, error: Error) -> Bool {
+  outline.name.is_blamed(error) or is_step_blamed(outline.steps, error)
+}
+
+spec fn is_step_blamed(written: [syntax.Step], error: Error) -> Bool {
   any step in written {
-    is_blamed(step.text, context, error)
-      or (step.attachment is some(attachment) and is_attachment_blamed(attachment, context, error))
+    step.text.is_blamed(error)
+      or (step.attachment is some(attachment) and is_attachment_blamed(attachment, error))
   }
 }
 
-spec fn is_attachment_blamed(written: syntax.Attachment, context: Context, error: Error) -> Bool {
+spec fn is_attachment_blamed(written: syntax.Attachment, error: Error) -> Bool {
   match written {
-    :data_table(rows) => any row in rows {
-      any cell in row.cells { is_blamed(cell, context, error) }
-    }
-    :text_block(block) =>
-      is_blamed(block.media_type, context, error) or is_blamed(block.text, context, error)
+    :data_table(rows) => any row in rows { is_row_blamed(row, error) }
+    :text_block(block) => block.media_type.is_blamed(error) or block.text.is_blamed(error)
   }
 }
 
-spec fn is_blamed(written: Template, context: Context, error: Error) -> Bool {
-  context is :outline(example) and written.is_blamed(example.values, error)
+spec fn is_row_blamed(written: syntax.TemplateRow, error: Error) -> Bool {
+  any cell in written.cells { cell.is_blamed(error) }
+}
+
+spec fn lacks_column(context: Context, error: Error) -> Bool {
+  context is :outline(example) and templates.lacks_value(example.values, error)
 }

@@ -59,7 +59,7 @@ pub fn join_lines(take lines: List<Template>) -> Template {
 // Fails at the first placeholder that has no value.
 pub fn Template.fill(self, values: Values) -> Text fails Error {
   claim if succeeds { @fills_to(values, result) }
-  claim if fails error { @is_blamed(values, error) }
+  claim if fails error { @is_blamed(error) and lacks_value(values, error) }
 
   var text = ""
   for piece in @pieces {
@@ -89,12 +89,12 @@ spec fn meaning(piece: Piece, values: Values) -> [u8] {
   }
 }
 
-// The error gives the name and the position of one of the placeholders, which has no value.
-pub spec fn Template.is_blamed(self, values: Values, error: Error) -> Bool {
-  any piece in @pieces {
-    piece is :placeholder(name, position)
-      and not values.has(name)
-      and error.position == position
-      and error.problem == :unknown_placeholder(name)
-  }
+// The error gives the name and the position of one of the placeholders.
+pub spec fn Template.is_blamed(self, error: Error) -> Bool {
+  error.problem is :unknown_placeholder(name) and @pieces.has(:placeholder(name, error.position))
+}
+
+// The error is about a name that really has no value.
+pub spec fn lacks_value(values: Values, error: Error) -> Bool {
+  error.problem is :unknown_placeholder(name) and not values.has(name)
 }
