@@ -33,6 +33,10 @@ pub fn parse(
   language: Language = languages.english,
   others: [Language] = languages.built_in,
 ) -> List<Case> fails Error {
+  // A column would have to pass 2^63 for that one to panic.
+  claim never panics except [source.column_overflowed]
+  claim terminates
+
   lines = source.split_lines(text)
   tokens = lexer.tokenize(lines, choose_language(lines, language, others))
   feature = parser.parse(tokens) else return []

@@ -55,6 +55,8 @@ fn Parser.heading(edit self, roles: [HeadingRole]) -> Heading? {
 }
 
 fn Parser.group(edit self, heading: Heading) -> Group {
+  claim @tokens.size == old @tokens.size and @next >= old @next
+
   @skip_introduction()
   background = @background()
 
@@ -95,6 +97,8 @@ fn Parser.description(edit self) -> Text {
 
 // As in Gherkin, examples make any scenario an outline, whatever its keyword.
 fn Parser.scenario(edit self, heading: Heading) -> Scenario {
+  claim @tokens.size == old @tokens.size and @next >= old @next
+
   description = @description()
   steps = @steps()
 

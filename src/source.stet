@@ -3,18 +3,22 @@
 import unicode
 
 // Both count from 1. A column counts Unicode characters, and a tab is one of them.
-pub data Position { line: Int, column: Int }
+pub data Position { line: Int, column: Int } where line >= 1 and column >= 1
 
 Position is Shown {
   fn text(self) -> Text { "{@line}:{@column}" }
 }
 
 // Where `text` ends, if it starts here and has no line break.
-internal fn Position.after(self, text: Str) -> Position {
-  Position { line: @line, column: @column + text.char_count() }
+internal fn Position.after(self, text: Str) -> Position { @moved_right(text.char_count()) }
+
+internal fn Position.next(self) -> Position { @moved_right(1) }
+
+fn Position.moved_right(self, count: Size) -> Position {
+  Position { line: @line, column: @column.checked_add(count) else column_overflowed() }
 }
 
-internal fn Position.next(self) -> Position { Position { line: @line, column: @column + 1 } }
+pub fn column_overflowed() -> never { panic("a column is far beyond the end of its line") }
 
 // A part of one line.
 pub data Span { text: Str, position: Position }
