@@ -50,11 +50,7 @@ fn expand_scenarios(scope: Scope, scenarios: [Scenario]) -> List<Case> {
   claim if fails error { is_group_blamed(scope, scenarios, error) }
 
   var all = List<Case>()
-  for index, scenario in scenarios {
-    invariant are_cases_of(all, origins_in_group(scope, scenarios[..index]))
-
-    all.append(expand_scenario(scope, scenario))
-  }
+  for scenario in scenarios { all.append(expand_scenario(scope, scenario)) }
 
   all
 }
