@@ -5,7 +5,7 @@
 - **What kind is an And with no step before it?** The last background step counts as the step before a scenario's first. If there is none, it's an error, while a leading `*` is a step of unspecified kind.
 - **What is a placeholder?** Any `<name>` on one line of an outline, where the name has no angle brackets and no space at either end. So `a < b` is plain text, but the HTML tag `<b>` needs a column. SPEC.md gives no way to write such a tag, so `<~b>` stands for `<b>`. A backslash would have changed the meaning of `C:\<folder>`.
 - **What does an outline with no rows yield?** A table with only its header yields no cases. An outline with no table at all is an error, since it would never run and nobody would notice.
-- **How is a misspelled keyword told from a description?** Not always. Free text under a feature or a rule can't have a line that begins with Given, When or Then, so a misspelled heading is an error at its first such step. That refuses some honest prose, and misses a scenario whose steps are all bullets. A misspelled first step becomes the description of its scenario or background, as in Gherkin.
+- **How is a misspelled keyword told from a description?** Not always. Free text under a feature or a rule can't have a line that begins with Given, When or Then, so a misspelled heading is an error at its first such step. That refuses some honest prose, and misses a scenario whose steps all begin with And, But or `*`. As in Gherkin, a misspelled first step becomes the description of its scenario or background. So does a misspelled heading below one that has no steps yet, which then gets the steps that follow.
 
 ## Rules that must always hold
 1. An outline gives me exactly one case for each example row, in the order that I wrote them, and every other scenario gives me exactly one.
@@ -24,7 +24,7 @@
 - Keywords and columns' names are matched exactly, including case. A language's code may be in either case.
 - A heading's colon may have a space before it, or be the wide colon of Chinese and Japanese.
 - A line ends with LF, CR LF or CR, and a byte order mark is ignored.
-- A comment may follow tags, a table's row or a closing fence. Anywhere else within a line, `#` is plain text.
+- A comment may follow tags, a table's row or a closing fence. Anywhere else within a line, `#` is plain text. A row ends at its last bar, so a comment after it can't have one.
 - Every `@` on a line of tags begins a tag. A tag above anything that can't have one is an error.
 - It's an error if a row isn't as wide as its table's first, or has text after its last bar, or if text follows a closing fence.
 - Only a scenario's description is kept.

@@ -2,6 +2,8 @@ import gherkin { Case, Position }
 
 pub fn at(line: Int, column: Int) -> Position { Position { line, column } }
 
+pub fn each_space() -> Str { each(" ", "\t", "\u{a0}", "\u{3000}") }
+
 // Each step's kind and text, as in "given a cart".
 pub fn steps_of(case: Case) -> List<Text> { case.steps.map(step => "{step.kind.name} {step.text}") }
 

@@ -47,6 +47,23 @@ test "the caller can bring its own table" {
   expect steps_of(gherkin.parse(named, others: [pirate])[0]) == ["given a ship"]
 }
 
+test "the caller's language wins over another with its code, in either case" {
+  own = Language { ..pirate, code: "en" }
+  expect gherkin.parse("# language: {each("en", "EN")}\nAhoy:\nScenario:", own).size == 1
+}
+
+test "a file can only name a language that the caller offers" {
+  expect gherkin.parse("# language: fr", others: [pirate]) fails gherkin.Error {
+    problem: :unknown_language("fr"),
+    ..,
+  }
+}
+
+test "the first comment that names a language counts, and English is then plain text" {
+  case = only_case("\u{feff}\t# language: de \n# language: fr\nFunktion:\nSzenario:\nGiven a\n* b")
+  expect case.description == "Given a" and steps_of(case) == ["unspecified b"]
+}
+
 test "an unknown language is an error at its code" {
   expect_error("\n# language: tlh\nFeature:", at(2, 13), :unknown_language("tlh"))
 }

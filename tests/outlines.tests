@@ -48,6 +48,22 @@ test "a case points to its outline, its row and its steps" {
   expect case.steps.map(step => step.position.line) == [4, 8, 9]
 }
 
+test "a row is a case whatever it holds, even if it looks like a ruler or the header" {
+  value = each("-1", "-", "---", ":-:", "===", "", "a", "#", "@b", "*", "```", "Examples:")
+  expect only_case(outline("Given <a>", value)).steps[0].text == value
+}
+
+test "a row's values are in the order of the columns" {
+  expect gherkin.parse(eating).filter_map(case => case.example?.values.keys())
+    == [["start", "eat"], ["start", "eat"], ["eat", "note", "start"]]
+}
+
+test "each case has its outline's description, which isn't filled" {
+  text = "Feature:\nScenario Outline:\n<a> or\n<b> <~c>\nExamples:\nNot this.\n|a|\n|1|\n|2|"
+  expect gherkin.parse(text).map(case => case.description)
+    == ["<a> or\n<b> <~c>", "<a> or\n<b> <~c>"]
+}
+
 test "the outline's steps are filled, and the background's aren't" {
   expect steps_of(gherkin.parse(eating)[2]) == ["given a <bowl>", "given 12 plums", "when I eat 9"]
 }
@@ -61,6 +77,21 @@ test "tables and text blocks are filled" {
   steps = only_case(outline("Given x\n|<a>|\\|<a>|\nAnd y\n```v<a>\n<~p><a>\n<a>\n```")).steps
   expect cells_of(steps[0]) == [["1", "|1"]]
   expect block_of(steps[1]).text == "<p>1\n1" and block_of(steps[1]).media_type == "v1"
+}
+
+test "a placeholder in a cell has the same escapes as its column's name" {
+  name = each(`a\|b`, `a\\b`, `a\nb`)
+  case = only_case("Feature:\nScenario:\nGiven x\n|<{name}>|\nExamples:\n|{name}|\n|1|")
+  expect cells_of(case.steps[0]) == [["1"]]
+}
+
+test "a step's own text has no escapes" {
+  case = only_case("Feature:\nScenario:\nGiven C:\\new\\\\<a|b>\nExamples:\n|a\\|b|\n|1|")
+  expect case.steps[0].text == `C:\new\\1`
+}
+
+test "columns whose names differ only in case are two columns" {
+  expect only_case("Feature:\nScenario: <A><a>\nExamples:\n|a|A|\n|1|2|").name == "21"
 }
 
 test "a value isn't read again as a placeholder, an escape or a cell's edge" {

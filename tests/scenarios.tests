@@ -82,6 +82,40 @@ test "a misspelled heading doesn't silently lose its scenario" {
   expect_error("Feature:\nScenario:\nGiven a\n Scenaro: b\nGiven c", at(4, 2), :unexpected_text)
 }
 
+test "a misspelled heading is caught at a Given, a When or a Then, below any description" {
+  top = each("Feature:\n", "Feature:\nRule:")
+  description = each("\n", "a\nb", "* a\nAnd b", "|a|\n|b|c|", "```\n```")
+  step = each("Given", "When", "Then")
+  expect_error(
+    "{top}\n{description}\nScenaro: a\n {step} b\nScenario:",
+    at(6, 2),
+    :step_outside_scenario,
+  )
+}
+
+test "a text block in a feature's or a rule's description may quote a scenario" {
+  top = each("Feature:", "Feature:\nRule:")
+  fence = each(`"""`, "```")
+  case = only_case("{top}\n{fence}\nScenario: a\nGiven b\n{fence}\nScenario: c\nWhen d")
+  expect case.name == "c" and steps_of(case) == ["when d"]
+}
+
+test "a scenario's description has no comments, and no text from other headings" {
+  text = "Feature:\na\nRule:\nb\nBackground:\nc\nScenario:\nd #1\n\n# e\nGivn f\nScenario:"
+  expect gherkin.parse(text).map(case => case.description) == ["d #1\nGivn f", ""]
+}
+
+test "a name or a step may hold the marks that begin other lines" {
+  words = each("# a", "@a", "|a|", "```", "Scenario: a", "Given a", "a:", "")
+  case = only_case("Feature: {words}\nRule: {words}\nScenario: {words}\nWhen {words}")
+  expect case.feature == words and case.rule == words and case.name == words
+  expect steps_of(case) == ["when {words}"]
+}
+
+test "line endings may be mixed" {
+  expect only_case("Feature:\r\r\n\n\rScenario:\r").position == at(5, 1)
+}
+
 test "a file has one feature, at its top" {
   expect_error("\n Scenario: a", at(2, 2), :missing_feature)
   expect_error("Feature: a\nScenario:\nFeature: b", at(3, 1), :second_feature)

@@ -49,6 +49,11 @@ test "a cell with no bar after it is refused" {
   expect_error("Feature:\nScenario:\nGiven a\n| b \\|", at(4, 3), :unclosed_row)
 }
 
+test "a comment after a row can't have a bar, since a cell may begin with #" {
+  expect cells_in("| a | # b |") == ["a", "# b"]
+  expect_error("Feature:\nScenario:\nGiven a\n| a | # b | c", at(4, 13), :unclosed_row)
+}
+
 test "every row is as wide as the first" {
   expect_error("Feature:\nScenario:\nGiven a\n|a|b|\n|a|b|\n |c|", at(6, 2), :uneven_row(2, 1))
   expect_error("Feature:\nScenario:\nGiven a\n|a|\n|b|c|", at(5, 1), :uneven_row(1, 2))

@@ -1,5 +1,5 @@
 import gherkin { Case, Tag }
-import ./helpers { at, expect_error, only_case }
+import ./helpers { at, each_space, expect_error, only_case }
 
 fn tag_names(case: Case) -> Text { case.tags.map(tag => tag.name).join(" ") }
 
@@ -35,9 +35,22 @@ test "each tag has its own position" {
   ]
 }
 
+test "any whitespace ends a tag" {
+  space = each_space()
+  expect only_case("{space}@a{space}@b{space}# @c\nFeature:\nScenario:").tags
+    == [Tag { name: "@a", position: at(1, 2) }, Tag { name: "@b", position: at(1, 5) }]
+  expect_error("@a{space}b\nFeature:", at(1, 4), :invalid_tag)
+  expect_error("@{space}a\nFeature:", at(1, 1), :invalid_tag)
+}
+
 test "has_tag matches a whole name" {
   case = only_case("@smoke\nFeature:\nScenario:")
   expect case.has_tag("@smoke") and not case.has_tag("@smo")
+}
+
+test "has_tag looks at every tag, and minds case" {
+  case = only_case("@a\nFeature:\n@b @c\nScenario:")
+  expect case.has_tag(each("@a", "@b", "@c")) and not case.has_tag(each("@B", "b", ""))
 }
 
 test "a tag has a name, and no spaces" {

@@ -1,5 +1,5 @@
 import gherkin { TextBlock }
-import ./helpers { at, block_of, expect_error, only_case, steps_of }
+import ./helpers { at, block_of, each_space, expect_error, only_case, steps_of }
 
 const quotes = `"""`
 const start = "Feature:\nScenario:\nGiven a\n"
@@ -18,6 +18,19 @@ test "a line loses no more indent than the opening fence has" {
   expect text_of("  ```\n    deep  \n  level\n shallow\n\n   \n```")
     == "  deep  \nlevel\nshallow\n\n "
 }
+
+test "any whitespace is indent, and each character of it counts once" {
+  space = each_space()
+  indent = each_space().repeat(2)
+  expect text_of("{indent}```\n{space}a\n{space.repeat(2)}b\n{space.repeat(3)}c\n{space}```{space}")
+    == "a\nb\n{space}c"
+}
+
+test "only a fence at the start of a line closes a block, however deep it is" {
+  expect text_of("```\na ```\n``\n    ```") == "a ```\n``"
+}
+
+test "a block keeps its first and last blank lines" { expect text_of("```\n\na\n\n```") == "\na\n" }
 
 test "nothing in a block is a keyword, a tag, a row or a comment" {
   inside = "Scenario: b\n@ tag\n| row\n# comment\nGiven c\n```"
