@@ -10,6 +10,10 @@ table Word | text: Str {
   open     | "<"
   close    | "a>"
   accented | "é"
+  negative | "-1"
+  hash     | "#"
+  at_sign  | "@"
+  folder   | `C:\d`
 }
 
 table Opener | keyword: Str {
@@ -18,13 +22,21 @@ table Opener | keyword: Str {
   then       | "Then"
   also       | "And"
   but        | "But"
+  bullet     | "*"
 }
 
 type Phrase = [Word; 2]
 type Extra = nothing | cell(Phrase) | block(Phrase)
 data StepPlan { opener: Opener, phrase: Phrase, extra: Extra }
 data ExamplesPlan { is_tagged: Bool, rows: List<[Phrase; 2]> }
-data ScenarioPlan { is_tagged: Bool, steps: List<StepPlan>, examples: List<ExamplesPlan> }
+
+data ScenarioPlan {
+  is_tagged: Bool,
+  description: Phrase?,
+  steps: List<StepPlan>,
+  examples: List<ExamplesPlan>,
+}
+
 data GroupPlan { is_tagged: Bool, background: List<StepPlan>, scenarios: List<ScenarioPlan> }
 
 // The space keeps two words from making a placeholder between them.
@@ -48,7 +60,8 @@ fn Writer.write(edit self, line: Str) -> Position {
   if @lines.size % 5 == 0 { @lines.push("") }
   if @lines.size % 7 == 0 { @lines.push("# Given <c>") }
   indent = @lines.size % 3
-  @lines.push("{" ".repeat(indent)}{line}")
+  space = if @lines.size % 2 == 0 { " " } else { "\t" }
+  @lines.push("{space.repeat(indent)}{line}{space.repeat(@lines.size % 4)}")
   Position { line: @lines.size, column: indent + 1 }
 }
 
@@ -92,6 +105,7 @@ fn expected_steps(
       :when => :when
       :then => :then
       :also | :but => steps[steps.size - 1].kind
+      :bullet => steps.last()?.kind else :unspecified
     }
 
     below = Position { line: step.position.line + 1, column: 1 }
@@ -119,12 +133,14 @@ fn Writer.scenario(edit self, plan: ScenarioPlan, inherited: Inherited) {
   tags = inherited.tags + @tag(plan.is_tagged)
   position =
     @write(if plan.examples.is_empty() { "Scenario: <a>" } else { "Scenario Outline: <a>" })
+  description = plan.description.map(phrase => "About {spell(phrase)}") else ""
+  if not description.is_empty() { _ = @write(description) }
   written = @steps(plan.steps, inherited.steps.is_empty())
   plain = Case {
     feature: "F",
     rule: inherited.rule,
     name: "<a>",
-    description: "",
+    description,
     position,
     example: none,
     tags,
@@ -138,8 +154,8 @@ fn Writer.scenario(edit self, plan: ScenarioPlan, inherited: Inherited) {
     _ = @write("| b | a |")
     for phrases in examples.rows {
       row = phrases.map(phrase => spell(phrase))
-      values = Map<Text, Text>.of_pairs([("a", row[0]), ("b", row[1])])
-      example = Example { table_name: "E", values, position: @write("| {row[1]} | {row[0]} |") }
+      values = Map<Text, Text>.of_pairs([("b", row[1]), ("a", row[0])])
+      example = Example { table_name: "E", values, position: @write("|{row[1]}| {row[0]} |") }
       steps = expected_steps(inherited.steps, written, false, row)
       @cases.push(Case { ..plain, name: row[0], example, tags: all_tags, steps })
     }
@@ -156,6 +172,11 @@ fn Writer.group(edit self, heading: Str, plan: GroupPlan, outer: Inherited) -> I
   inherited
 }
 
+// `==` ignores the order of a Map.
+fn columns_of(cases: [Case]) -> List<List<Text>> {
+  cases.filter_map(case => case.example?.values.keys())
+}
+
 test "any file gives the cases that its writer meant" (top: GroupPlan, rules: List<GroupPlan>) {
   var writer = Writer {}
   shared = writer.group("Feature: F", top, Inherited { rule: none, tags: [], steps: [] })
@@ -163,5 +184,9 @@ test "any file gives the cases that its writer meant" (top: GroupPlan, rules: Li
     _ = writer.group("Rule: R{index}", rule, Inherited { ..shared, rule: "R{index}" })
   }
 
-  expect gherkin.parse(writer.lines.join("\n")) == writer.cases
+  for ending in ["\n", "\r\n", "\r"] {
+    cases = gherkin.parse(writer.lines.join(ending))
+    expect cases == writer.cases
+    expect columns_of(cases) == columns_of(writer.cases)
+  }
 }
