@@ -1,0 +1,79 @@
+// Tries every short run of brackets and letters in each place that may have a placeholder, and
+// compares with a model that reads one character at a time.
+
+import gherkin
+import ./helpers { at, block_of, cells_of, expect_error, only_case }
+
+type Reading = filled(Text) | unknown(name: Text, offset: Int)
+
+// The only column is é, and its value looks like its own placeholder.
+const examples = "Examples:\n|é|\n|(<é>)|"
+
+fn text_of(chars: [Char]) -> Text { chars.map(char => "{char}").join("") }
+
+fn name_at(chars: [Char], start: Int) -> [Char]? {
+  if chars[start] != '<' { return none }
+  name = chars[start + 1..start + (try chars[start..].find('>'))]
+  if name.is_empty() or name.has('<') { return none }
+  if name[0].is_space() or name[name.size - 1].is_space() { none } else { name }
+}
+
+fn reading_of(chars: [Char]) -> Reading {
+  var text = "", offset = 0
+  while offset < chars.size {
+    if name_at(chars, offset) is some(name) {
+      text.add(match name {
+        ['é'] => "(<é>)"
+        ['~', ..] => "<{text_of(name[1..])}>"
+        else => return :unknown(text_of(name), offset)
+      })
+
+      offset += name.size + 2
+    } else {
+      text.push_char(chars[offset])
+      offset += 1
+    }
+  }
+
+  :filled(text)
+}
+
+// `before` follows "Scenario:" on line 2. The line and the column are those of the text after it.
+table Place  | before: Str                     | after: Str | line: Int | column: Int {
+  name       | "\u{3000}"                      | ""         | 2         | 11
+  step       | "\n\tWhen  "                    | ""         | 3         | 8
+  cell       | "\n*\n||||\n |é|\\||\t"         | " |"       | 5         | 9
+  media_type | "\n*\n ``` "                    | "\n```"    | 4         | 6
+  block      | "\n*\n  ```\nfirst\n\u{3000}\t" | "\n```"    | 6         | 3
+}
+
+fn text_in(case: gherkin.Case, place: Place) -> Text {
+  match place {
+    :name => case.name
+    :step => case.steps[0].text
+    :cell => cells_of(case.steps[0])[1][2]
+    :media_type => block_of(case.steps[0]).media_type
+    :block => block_of(case.steps[0]).text.trim_prefix("first\n")
+  }
+}
+
+fn check_continuations(chars: [Char], place: Place, depth: Int) {
+  // The dots keep whitespace at either end from being trimmed.
+  written = ".{text_of(chars)}."
+  scenario = "Feature:\nScenario:{place.before}{written}{place.after}\n"
+  expect text_in(only_case(scenario), place) == written
+
+  outline = scenario + examples
+  match reading_of(chars) {
+    :filled(text) => expect text_in(only_case(outline), place) == ".{text}."
+    :unknown(name, offset) =>
+      expect_error(outline, at(place.line, place.column + 1 + offset), :unknown_placeholder(name))
+  }
+
+  if depth == 0 { return }
+  for char in "<>~é\u{a0}".chars { check_continuations(chars + [char], place, depth - 1) }
+}
+
+test "a placeholder is filled once, or is an error at its own position" {
+  check_continuations([], each(Place.all), 6)
+}
