@@ -61,11 +61,11 @@ spec fn is_case_of_row(
     and is_case_of(case, scope, outline, :outline(example), examples.tags)
 }
 
-// Each column's name gives the cell below it, and no other name gives anything.
+// The names are exactly those of the columns, in their order, and each gives the cell below it.
 spec fn are_values_of(values: Values, header: Row, row: Row) -> Bool {
   row.cells.size == header.cells.size
     and (every index, column in header.cells { values.get(column) == row.cells[index] })
-    and every name, _ in values { header.cells.has(name) }
+    and values.keys() == header.cells
 }
 
 spec fn is_case_of(
@@ -84,6 +84,7 @@ spec fn is_case_of(
     and case.feature == scope.feature.name
     and case.rule == scope.rule?.name
     and is_text_of(case.name, scenario.name, context)
+    and case.description == scenario.description
     and case.tags == scope.feature.tags + rule_tags + scenario.tags + example_tags
     and case.steps.size == own_start + scenario.steps.size
     and has_steps_at(case.steps, 0, scope.feature.background, :background)
