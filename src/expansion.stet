@@ -1,6 +1,6 @@
 // Turns a file's syntax tree into a flat list of cases.
 
-part expansion_rules
+part expansion_rules, proofs/expansion
 
 import ./cases { Attachment, Case, Example, Kind, Row, Step, Tag, TextBlock }
 import ./errors { Error, error_at }
@@ -24,11 +24,11 @@ type Context = background | scenario | outline(Example)
 
 pub fn expand(feature: Feature) -> List<Case> {
   claim if succeeds { are_cases_of(result, origins_in_feature(feature)) }
-  claim if fails error {
-    is_group_blamed(Scope { feature: feature.top, rule: none }, feature.top.scenarios, error)
-      or any rule in feature.rules {
-        is_group_blamed(Scope { feature: feature.top, rule }, rule.scenarios, error)
-      }
+  claim if fails error { is_feature_blamed(feature, error) }
+
+  // No mistake is let through, even under a table that has no rows.
+  claim if succeeds {
+    every error: Error { not is_feature_blamed(feature, error) }
   }
 
   var all = expand_scenarios(Scope { feature: feature.top, rule: none }, feature.top.scenarios)
@@ -48,6 +48,9 @@ pub fn expand(feature: Feature) -> List<Case> {
 fn expand_scenarios(scope: Scope, scenarios: [Scenario]) -> List<Case> {
   claim if succeeds { are_cases_of(result, origins_in_group(scope, scenarios)) }
   claim if fails error { is_group_blamed(scope, scenarios, error) }
+  claim if succeeds {
+    every error: Error { not is_group_blamed(scope, scenarios, error) }
+  }
 
   var all = List<Case>()
   for scenario in scenarios { all.append(expand_scenario(scope, scenario)) }
@@ -58,6 +61,9 @@ fn expand_scenarios(scope: Scope, scenarios: [Scenario]) -> List<Case> {
 fn expand_scenario(scope: Scope, scenario: Scenario) -> List<Case> {
   claim if succeeds { are_cases_of(result, origins_in_scenario(scope, scenario)) }
   claim if fails error { is_scenario_blamed(scope, scenario, error) }
+  claim if succeeds {
+    every error: Error { not is_scenario_blamed(scope, scenario, error) }
+  }
 
   if scenario.examples.is_empty() { return [make_case(scope, scenario, :scenario, [])] }
 
@@ -80,6 +86,8 @@ fn expand_examples(scope: Scope, outline: Scenario, examples: Examples) -> List<
     if outline.examples.has(examples) { is_scenario_blamed(scope, outline, error) }
   }
 
+  claim if succeeds { can_fill(scope, outline, examples) }
+
   // Filling the outline from the header finds an unknown placeholder even if there are no rows.
   _ = case_of_row(scope, outline, examples, examples.header)
 
@@ -89,6 +97,10 @@ fn expand_examples(scope: Scope, outline: Scenario, examples: Examples) -> List<
 fn case_of_row(scope: Scope, outline: Scenario, examples: Examples, row: Row) -> Case {
   proved require row.cells.size == examples.header.cells.size
   claim if succeeds { is_case_of_row(result, scope, outline, examples, row) }
+  claim if succeeds { can_fill(scope, outline, examples) } by {
+    one_case_shows_fillable(result, scope, outline, examples, row)
+  }
+
   claim if fails error {
     if outline.examples.has(examples) { is_scenario_blamed(scope, outline, error) }
   }

@@ -156,6 +156,13 @@ spec fn is_text_of(text: Str, written: Template, context: Context) -> Bool {
 
 // The rest says when an error is justified, so that a good file can't be refused.
 
+pub spec fn is_feature_blamed(feature: Feature, error: Error) -> Bool {
+  is_group_blamed(Scope { feature: feature.top, rule: none }, feature.top.scenarios, error)
+    or any rule in feature.rules {
+      is_group_blamed(Scope { feature: feature.top, rule }, rule.scenarios, error)
+    }
+}
+
 spec fn is_group_blamed(scope: Scope, scenarios: [Scenario], error: Error) -> Bool {
   any scenario in scenarios { is_scenario_blamed(scope, scenario, error) }
 }
@@ -166,6 +173,18 @@ spec fn is_scenario_blamed(scope: Scope, scenario: Scenario, error: Error) -> Bo
   :unknown_placeholder(name) = error.problem else return is_case_stranded(scope, scenario, error)
   is_outline_blamed(scenario, error)
     and any examples in scenario.examples { not examples.header.cells.has(name) }
+}
+
+// This table gives no reason to blame the outline.
+spec fn can_fill(scope: Scope, outline: Scenario, examples: Examples) -> Bool {
+  opaque
+
+  every error: Error {
+    not is_case_stranded(scope, outline, error)
+      and if is_outline_blamed(outline, error) and error.problem is :unknown_placeholder(name) {
+        examples.header.cells.has(name)
+      }
+  }
 }
 
 spec fn is_case_stranded(scope: Scope, scenario: Scenario, error: Error) -> Bool {
