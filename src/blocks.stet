@@ -15,6 +15,12 @@ pub data BlockLines { fence: Fence, media_type: Span, lines: List<Span>, positio
 
 // Returns none if the trimmed line `opening` isn't a fence. `below` is the rest of the file.
 pub fn read_block(opening: Span, below: [Span]) -> BlockLines? {
+  claim if succeeds {
+    (result is not none) == (opening.text.starts_with(`"""`) or opening.text.starts_with("```"))
+  }
+
+  claim if succeeds and result is some(block) { is_block_at(block, opening, below) }
+
   fence = try Fence.all.first_where(fence => opening.text.starts_with(fence.mark))
   media_type = try opening.after_prefix(fence.mark)
   var lines = List<Span>()
@@ -29,6 +35,18 @@ pub fn read_block(opening: Span, below: [Span]) -> BlockLines? {
   }
 
   fail error_at(opening.position, :unclosed_text_block)
+}
+
+// The block has every line up to the first that begins with its own fence.
+pub spec fn is_block_at(block: BlockLines, opening: Span, below: [Span]) -> Bool {
+  block.position == opening.position
+    and opening.text.starts_with(block.fence.mark)
+    and block.lines.size < below.size
+    and below[block.lines.size].trimmed().text.starts_with(block.fence.mark)
+    and every index, line in block.lines {
+      line == without_indent(below[index], opening.position.column - 1)
+        and not below[index].trimmed().text.starts_with(block.fence.mark)
+    }
 }
 
 // Removes up to `width` characters of whitespace.

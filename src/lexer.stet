@@ -1,5 +1,7 @@
 // Says what each line of a file is, without regard to whether it may stand where it does.
 
+part lexer_rules
+
 import ./blocks { BlockLines }
 import ./cases { Tag }
 import ./errors { error_at }
@@ -16,8 +18,21 @@ pub data Token { position: Position, content: Content }
 
 // Blank lines and comments have no token, and tags are part of the heading below them.
 pub fn tokenize(lines: [Span], language: Language) -> List<Token> {
+  proved require source.are_numbered(lines)
+  claim if succeeds { are_tokens_of(result, lines, language) }
+
   var tokens = List<Token>(), waiting_tags = List<Tag>(), next = 0
   while next < lines.size {
+    spec start = lines_before(tokens, tokens.size)
+
+    invariant 0 <= start <= next <= lines.size
+    invariant are_first_tokens(tokens, lines, language)
+    invariant every line in lines[start..next] { is_ignored(line) or begins_with(line, "@") }
+    invariant waiting_tags == tags_in(lines[start..next])
+    invariant if waiting_tags.size == 0 {
+      every line in lines[start..next] { is_ignored(line) }
+    }
+
     line = lines[next].trimmed()
     next += 1
     if line.is_empty_or_comment() { continue }
@@ -46,6 +61,9 @@ fn refuse_leftover(leftover: [Tag]) {
 }
 
 fn classify(line: Span, below: [Span], language: Language) -> Content {
+  claim if succeeds { is_content_of(result, line, below, language) }
+  claim if succeeds and result is :heading(heading) { heading.tags.size == 0 }
+
   if line.text.starts_with("|") {
     :row(rows.read_line(line))
   } else if blocks.read_block(line, below) is some(block) {

@@ -62,6 +62,8 @@ internal fn Span.marked_by(self, mark: Ascii) -> List<Marked> {
 
 // A line ends with LF, CR LF or CR, as it does in an editor. A byte order mark is dropped.
 pub fn split_lines(text: Str) -> List<Span> {
+  claim are_numbered(result)
+
   var lines = List<Span>()
   for long_line in text.lines() {
     for line in long_line.split('\r') {
@@ -70,4 +72,10 @@ pub fn split_lines(text: Str) -> List<Span> {
   }
 
   lines
+}
+
+pub spec fn are_numbered(lines: [Span]) -> Bool {
+  every index, line in lines {
+    line.position.line == index + 1 and line.position.column == 1
+  }
 }

@@ -7,6 +7,8 @@ import ./source { Span }
 
 // As in Gherkin, every @ begins a tag, with or without a space before it.
 pub fn read_line(line: Span) -> List<Tag> {
+  claim if succeeds and line.text.starts_with("@") { result.size > 0 }
+
   var tags = List<Tag>()
   for part in line.marked_by('@') {
     (name, tail) = unicode.split_prefix_where(part.text, char => not char.is_space())
