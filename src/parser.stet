@@ -1,13 +1,16 @@
 // Builds a file's syntax tree from its tokens.
 
+part entries, proofs/parser
+
 import ./blocks { BlockLines }
-import ./cases { Row }
+import ./cases { Row, Tag }
 import ./errors { Error, Problem, error_at }
-import ./keywords { HeadingRole }
-import ./lexer { Heading, Token }
+import ./keywords { HeadingRole, StepRole }
+import ./lexer { Content, Heading, Token }
 import ./rows { RowLine }
+import ./source { Position }
 import ./syntax { Attachment, Examples, Feature, Group, Scenario, Step, TemplateRow, TextBlock }
-import ./templates
+import ./templates { Template }
 
 // Each part of the grammar takes the tokens that belong to it, and leaves the first that doesn't.
 // So a token that belongs nowhere is still there at the end, where `parse` reports it.
@@ -15,13 +18,27 @@ type Parser { tokens: [Token], next: Size = 0 }
 
 // Returns none for a file that has only comments and blank lines.
 pub fn parse(tokens: [Token]) -> Feature? {
+  claim if succeeds {
+    if result is some(feature) { is_tree_of(feature, tokens) } else { tokens.size == 0 }
+  }
+
   first = try tokens.first()
   var parser = Parser { tokens }
   heading = parser.heading([:feature]) else fail error_at(first.position, :missing_feature)
   top = parser.group(heading)
 
   var rules = List<Group>()
-  while parser.heading([:rule]) is some(rule) { rules.push(parser.group(rule)) }
+  while parser.heading([:rule]) is some(rule) {
+    invariant identical(parser.tokens, tokens) and parser.next <= tokens.size
+    invariant if parser.is_between_sections() {
+      identical(
+        parser.entries(),
+        group_entries(:feature, top) + rules.flat_map(each => group_entries(:rule, each)),
+      )
+    }
+
+    rules.push(parser.group(rule))
+  }
 
   if parser.peek() is some(stray) { fail error_at(stray.position, why_misplaced(stray)) }
   Feature { top, rules }
@@ -55,18 +72,38 @@ fn Parser.heading(edit self, roles: [HeadingRole]) -> Heading? {
 }
 
 fn Parser.group(edit self, heading: Heading) -> Group {
-  claim @tokens.size == old @tokens.size and @next >= old @next
+  proved require @has_taken(heading) and heading.role is :feature | :rule
+  claim @continues(old self)
+  claim if succeeds and @is_between_sections() {
+    @has_read_from_heading(old self, group_entries(heading.role, result))
+  }
 
   @skip_introduction()
   background = @background()
 
+  spec before_scenarios = self
   var scenarios = List<Scenario>()
-  while @heading([:scenario, :outline]) is some(scenario) { scenarios.push(@scenario(scenario)) }
+  while @heading([:scenario, :outline]) is some(scenario) {
+    invariant @continues(before_scenarios)
+    invariant if @is_between_sections() {
+      identical(
+        @entries(),
+        before_scenarios.entries() + scenarios.flat_map(each => scenario_entries(each)),
+      )
+    }
+
+    scenarios.push(@scenario(scenario))
+  }
 
   Group { name: heading.name.text, tags: heading.tags, background, scenarios }
 }
 
 fn Parser.background(edit self) -> List<Step> {
+  claim @continues(old self)
+  claim if succeeds {
+    identical(@entries(), (old self).entries() + steps_entries(result, true))
+  }
+
   if @heading([:background]) is none { return [] }
   _ = @description()
   @steps()
@@ -76,7 +113,12 @@ fn Parser.background(edit self) -> List<Step> {
 // with And. It stops at a Given, When or Then, because accepting one would let a misspelled heading
 // turn a whole scenario into a description.
 fn Parser.skip_introduction(edit self) {
+  proved require @section() is some(:feature | :rule)
+  claim @has_read(old self, [])
+
   while @peek() is some(token) {
+    invariant @has_read(old self, [])
+
     match token.content {
       :heading(_) => return
       :step(step) if step.role is :given | :when | :then => return
@@ -86,8 +128,15 @@ fn Parser.skip_introduction(edit self) {
 }
 
 fn Parser.description(edit self) -> Text {
+  proved require @previous() is some(:heading(_))
+  claim @has_read(old self, []) and @previous() is some(:heading(_) | :prose(_))
+  claim result == prose_from(@tokens, old @next).join("\n")
+
   var lines = List<Str>()
   while @peek() is some(token) and token.content is :prose(line) {
+    invariant @has_read(old self, []) and @previous() is some(:heading(_) | :prose(_))
+    invariant identical(prose_from(@tokens, old @next), lines + prose_from(@tokens, @next))
+
     lines.push(line)
     @next += 1
   }
@@ -97,13 +146,31 @@ fn Parser.description(edit self) -> Text {
 
 // As in Gherkin, examples make any scenario an outline, whatever its keyword.
 fn Parser.scenario(edit self, heading: Heading) -> Scenario {
-  claim @tokens.size == old @tokens.size and @next >= old @next
+  proved require @has_taken(heading) and heading.role is :scenario | :outline
+  claim @continues(old self)
+  claim if succeeds and @is_between_sections() {
+    @has_read_from_heading(old self, scenario_entries(result))
+  }
 
   description = @description()
   steps = @steps()
 
+  spec before_examples = self
   var examples = List<Examples>()
-  while @heading([:examples]) is some(start) { examples.push(@examples(start)) }
+  while @heading([:examples]) is some(start) {
+    invariant @continues(before_examples)
+    invariant identical(
+      @entries(),
+      before_examples.entries() + examples.flat_map(each => examples_entries(each)),
+    )
+    invariant if examples.size == 0 {
+      @next == before_examples.next
+    } else {
+      heading_from(@tokens, before_examples.next) is some(:examples)
+    }
+
+    examples.push(@examples(start))
+  }
 
   // If the next token is out of place, it's what cut the outline short, and `parse` reports that.
   is_cut_short = @peek() is some(token) and token.content is not :heading(_)
@@ -122,15 +189,24 @@ fn Parser.scenario(edit self, heading: Heading) -> Scenario {
 }
 
 fn Parser.examples(edit self, heading: Heading) -> Examples {
+  proved require @has_taken(heading) and heading.role is :examples
+  claim @continues(old self)
+  claim if succeeds { @has_read_from_heading(old self, examples_entries(result)) }
+
   _ = @description()
   lines = @rows()
   header = lines.first() else fail error_at(heading.position, :missing_header)
-  Examples(heading.name.text, heading.tags, header_row(header), lines[1..].map(line => line.row()))
+  body = lines[1..].map(line => line.row())
+
+  proof rows_stay_in_section(lines, @tokens, @next - lines.size)
+  proof one_entry_each(@tokens, @next - body.size, body.map(row => Entry.example_row(row)))
+  Examples(heading.name.text, heading.tags, header_row(header), body)
 }
 
 // Refuses a repeated name, since a placeholder couldn't say which column it means.
 fn header_row(line: RowLine) -> Row {
   claim if succeeds { result.cells.size == line.cells.size }
+  claim if succeeds { identical(result, line.row()) }
   claim if succeeds {
     every later, name in result.cells { not result.cells[..later].has(name) }
   }
@@ -149,8 +225,16 @@ fn header_row(line: RowLine) -> Row {
 }
 
 fn Parser.steps(edit self) -> List<Step> {
+  proved require @section() is some(:background | :scenario | :outline)
+  claim @continues(old self)
+  claim if succeeds {
+    @has_read(old self, steps_entries(result, @section() is some(:background)))
+  }
+
   var steps = List<Step>()
   while @peek() is some(token) and token.content is :step(line) {
+    invariant @has_read(old self, steps_entries(steps, (old self).section() is some(:background)))
+
     @next += 1
     steps.push(Step {
       role: line.role,
@@ -165,13 +249,22 @@ fn Parser.steps(edit self) -> List<Step> {
 }
 
 fn Parser.attachment(edit self) -> Attachment? {
+  proved require @section() is some(:background | :scenario | :outline)
+  claim @continues(old self)
+  claim if succeeds { @has_read(old self, attachment_entries(result)) }
+
   if @peek() is some(token) and token.content is :block(block) {
     @next += 1
     return :text_block(text_block(block))
   }
 
   lines = @rows()
-  if lines.is_empty() { none } else { :data_table(lines.map(line => template_row(line))) }
+  if lines.is_empty() { return none }
+  table_rows = lines.map(line => template_row(line))
+
+  proof rows_stay_in_section(lines, @tokens, old @next)
+  proof one_entry_each(@tokens, old @next, table_rows.map(row => Entry.step_row(row)))
+  :data_table(table_rows)
 }
 
 fn text_block(block: BlockLines) -> TextBlock {
@@ -195,8 +288,17 @@ fn Parser.rows(edit self) -> List<RowLine> {
     every line in result { line.cells.size == result[0].cells.size }
   }
 
+  claim @continues(old self)
+  claim if succeeds {
+    @next == old @next + result.size and are_rows_at(result, @tokens, old @next)
+  }
+
   var lines = List<RowLine>()
   while @peek() is some(token) and token.content is :row(line) {
+    invariant @continues(old self)
+      and @next == old @next + lines.size
+      and are_rows_at(lines, @tokens, old @next)
+
     if lines.first() is some(first) and first.cells.size != line.cells.size {
       fail error_at(line.position, :uneven_row(first.cells.size, line.cells.size))
     }
