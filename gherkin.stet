@@ -8,6 +8,7 @@ import ./src/errors
 import ./src/expansion
 import ./src/language_header
 import ./src/lexer
+import ./src/parse_rules
 import ./src/parser
 import ./src/source
 
@@ -33,6 +34,17 @@ pub fn parse(
   language: Language = languages.english,
   others: [Language] = languages.built_in,
 ) -> List<Case> fails Error {
+  spec file_lines = source.split_lines(text)
+
+  claim if succeeds {
+    choose_language(file_lines, language, others) returns chosen
+      and parse_rules.are_cases_in(result, file_lines, chosen)
+  }
+
+  claim if fails error and choose_language(file_lines, language, others) returns chosen {
+    parse_rules.is_error_in(error, file_lines, chosen)
+  }
+
   // A column would have to pass 2^63 for that one to panic.
   claim never panics except [source.column_overflowed]
   claim terminates

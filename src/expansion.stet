@@ -23,7 +23,7 @@ fn Scope.rule_background(self) -> [syntax.Step] {
 type Context = background | scenario | outline(Example)
 
 pub fn expand(feature: Feature) -> List<Case> {
-  claim if succeeds { are_cases_of(result, origins_in_feature(feature)) }
+  claim if succeeds { is_expansion_of(result, feature) }
   claim if fails error { is_feature_blamed(feature, error) }
 
   // No mistake is let through, even under a table that has no rows.

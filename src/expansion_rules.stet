@@ -2,6 +2,10 @@
 
 part of expansion
 
+pub spec fn is_expansion_of(all: [Case], feature: Feature) -> Bool {
+  are_cases_of(all, origins_in_feature(feature))
+}
+
 // What a case is made from.
 spec type Origin = plain(Scope, Scenario) | row(Scope, Scenario, Examples, Row)
 

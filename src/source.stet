@@ -63,10 +63,16 @@ internal fn Span.marked_by(self, mark: Ascii) -> List<Marked> {
 // A line ends with LF, CR LF or CR, as it does in an editor. A byte order mark is dropped.
 pub fn split_lines(text: Str) -> List<Span> {
   claim are_numbered(result)
+  claim texts_of(result) == split_at_returns(text.lines())
 
   var lines = List<Span>()
-  for long_line in text.lines() {
+  long_lines = text.lines()
+  for index, long_line in long_lines {
+    invariant texts_of(lines) == split_at_returns(long_lines[..index])
+
     for line in long_line.split('\r') {
+      invariant texts_of(lines) + _rest.remaining() == split_at_returns(long_lines[..index + 1])
+
       lines.push(Span { text: line, position: Position { line: lines.size + 1, column: 1 } })
     }
   }
@@ -78,4 +84,10 @@ pub spec fn are_numbered(lines: [Span]) -> Bool {
   every index, line in lines {
     line.position.line == index + 1 and line.position.column == 1
   }
+}
+
+spec fn texts_of(lines: [Span]) -> [List<u8>] { lines.map(line => line.text.bytes) }
+
+spec fn split_at_returns(lines: [Str]) -> [List<u8>] {
+  lines.flat_map(line => line.bytes.parts('\r'))
 }
