@@ -45,14 +45,24 @@ pub fn parse(
     parse_rules.is_error_in(error, file_lines, chosen)
   }
 
+  // No test is lost, run twice or run out of order.
+  claim if succeeds {
+    lexer.tokenize(file_lines, choose_language(file_lines, language, others)) returns file_tokens
+      and parse_rules.has_every_test(result, file_tokens)
+      and parse_rules.are_in_order(result)
+  }
+
   // A column would have to pass 2^63 for that one to panic.
   claim never panics except [source.column_overflowed]
   claim terminates
 
   lines = source.split_lines(text)
-  tokens = lexer.tokenize(lines, choose_language(lines, language, others))
+  keywords = choose_language(lines, language, others)
+  tokens = lexer.tokenize(lines, keywords)
   feature = parser.parse(tokens) else return []
-  expansion.expand(feature)
+  all = expansion.expand(feature)
+  proof parse_rules.no_test_is_lost(all, feature, tokens, lines, keywords)
+  all
 }
 
 fn choose_language(lines: [source.Span], usual: Language, others: [Language]) -> read Language {

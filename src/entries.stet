@@ -13,7 +13,7 @@ pub spec type Entry =
   | text_block(TextBlock)
   | examples(name: List<u8>, tags: List<Tag>)
   | header(Row)
-  | example_row(Row)
+  | example_row(cells: List<Text>, position: Position)
   | stray_text  // No tree has this, so a file that has it can't be accepted.
 
 pub spec data ScenarioEntry {
@@ -64,7 +64,7 @@ spec fn entries_at(tokens: [Token], index: Int) -> [Entry] {
       }),
     ]
     :row(line) if section is some(:examples) => if previous is some(:row(_)) {
-      [:example_row(line.row())]
+      [:example_row(line.row().cells, line.position)]
     } else {
       [:header(line.row())]
     }
@@ -152,7 +152,11 @@ pub spec fn scenario_entries(scenario: Scenario) -> [Entry] {
 
 pub spec fn examples_entries(examples: Examples) -> [Entry] {
   [Entry.examples(examples.name.bytes, examples.tags), Entry.header(examples.header)]
-    + examples.rows.map(row => Entry.example_row(row))
+    + example_row_entries(examples.rows)
+}
+
+pub spec fn example_row_entries(body: [Row]) -> [Entry] {
+  body.map(row => Entry.example_row(row.cells, row.position))
 }
 
 pub spec fn steps_entries(steps: [Step], is_background: Bool) -> [Entry] {

@@ -9,7 +9,7 @@ import ./syntax { Examples, Feature, Group, Scenario }
 import ./templates { Template, Values }
 
 // What encloses a scenario.
-data Scope { feature: read Group, rule: read Group? }
+pub data Scope { feature: read Group, rule: read Group? }
 
 fn Scope.rule_tags(self) -> [Tag] {
   if @rule is some(rule) { rule.tags } else { [] }

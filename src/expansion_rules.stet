@@ -7,23 +7,23 @@ pub spec fn is_expansion_of(all: [Case], feature: Feature) -> Bool {
 }
 
 // What a case is made from.
-spec type Origin = plain(Scope, Scenario) | row(Scope, Scenario, Examples, Row)
+pub spec type Origin = plain(Scope, Scenario) | row(Scope, Scenario, Examples, Row)
 
 // One origin for each plain scenario and each row of examples, in the order of the file.
-spec fn origins_in_feature(feature: Feature) -> [Origin] {
+pub spec fn origins_in_feature(feature: Feature) -> [Origin] {
   origins_in_group(Scope { feature: feature.top, rule: none }, feature.top.scenarios)
     + origins_in_rules(feature.top, feature.rules)
 }
 
-spec fn origins_in_rules(top: Group, rules: [Group]) -> [Origin] {
+pub spec fn origins_in_rules(top: Group, rules: [Group]) -> [Origin] {
   rules.flat_map(rule => origins_in_group(Scope { feature: top, rule }, rule.scenarios))
 }
 
-spec fn origins_in_group(scope: Scope, scenarios: [Scenario]) -> [Origin] {
+pub spec fn origins_in_group(scope: Scope, scenarios: [Scenario]) -> [Origin] {
   scenarios.flat_map(scenario => origins_in_scenario(scope, scenario))
 }
 
-spec fn origins_in_scenario(scope: Scope, scenario: Scenario) -> [Origin] {
+pub spec fn origins_in_scenario(scope: Scope, scenario: Scenario) -> [Origin] {
   if scenario.examples.size == 0 {
     [:plain(scope, scenario)]
   } else {
@@ -31,11 +31,11 @@ spec fn origins_in_scenario(scope: Scope, scenario: Scenario) -> [Origin] {
   }
 }
 
-spec fn origins_in_outline(scope: Scope, outline: Scenario, tables: [Examples]) -> [Origin] {
+pub spec fn origins_in_outline(scope: Scope, outline: Scenario, tables: [Examples]) -> [Origin] {
   tables.flat_map(examples => origins_in_table(scope, outline, examples))
 }
 
-spec fn origins_in_table(scope: Scope, outline: Scenario, examples: Examples) -> [Origin] {
+pub spec fn origins_in_table(scope: Scope, outline: Scenario, examples: Examples) -> [Origin] {
   examples.rows.map(row => Origin.row(scope, outline, examples, row))
 }
 

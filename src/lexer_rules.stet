@@ -23,7 +23,7 @@ spec fn lines_before(tokens: [Token], index: Int) -> Int {
   if tokens.get(index - 1) is some(token) { last_line(token) } else { 0 }
 }
 
-pub spec fn last_line(token: Token) -> Int {
+spec fn last_line(token: Token) -> Int {
   token.position.line + if token.content is :block(block) { block.lines.size + 1 } else { 0 }
 }
 

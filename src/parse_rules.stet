@@ -1,12 +1,15 @@
 // What `gherkin.parse` has to produce, from a file's text to its cases. None of this is compiled.
 
-import ./cases { Case }
+part proofs/parse_rules
+
+import ./cases { Case, Row }
 import ./errors { Error }
-import ./expansion
-import ./keywords { Language }
+import ./expansion { Origin, Scope }
+import ./keywords { HeadingRole, Language }
 import ./lexer { Token }
-import ./parser
+import ./parser { Entry }
 import ./source { Position, Span }
+import ./syntax { Examples, Feature, Group, Scenario, Step }
 
 // The tokens account for every line, the tree for every token, and the cases for the whole tree.
 pub spec fn are_cases_in(all: [Case], lines: [Span], language: Language) -> Bool {
@@ -30,4 +33,38 @@ pub spec fn is_error_in(error: Error, lines: [Span], language: Language) -> Bool
 
   tree = parser.parse(lexer.tokenize(lines, language)) catch refusal { return error == refusal }
   tree is some(feature) and expansion.is_feature_blamed(feature, error)
+}
+
+// The rest says that no test is lost, run twice or run out of order, without the syntax tree.
+
+// What a case was written as: its row, or else its scenario.
+spec fn source_of(case: Case) -> Position { case.example?.position else case.position }
+
+pub spec fn are_in_order(all: [Case]) -> Bool {
+  are_top_to_bottom(all.map(case => source_of(case)))
+}
+
+spec fn are_top_to_bottom(positions: [Position]) -> Bool {
+  every index in 1..positions.size { positions[index - 1].line < positions[index].line }
+}
+
+pub spec fn has_every_test(all: [Case], tokens: [Token]) -> Bool {
+  all.map(case => source_of(case)) == tests_before(tokens, tokens.size)
+}
+
+spec fn tests_before(tokens: [Token], end: Int) -> [Position] {
+  if not 0 < end <= tokens.size { return [] }
+  tests_before(tokens, end - 1)
+    + if is_test(tokens, end - 1) { [tokens[end - 1].position] } else { [] }
+}
+
+// A scenario with no examples below it, or a row of examples that isn't their header.
+spec fn is_test(tokens: [Token], index: Int) -> Bool {
+  match tokens.get(index)?.content {
+    some(:heading(heading)) => heading.role is :scenario | :outline
+      and parser.heading_from(tokens, index + 1) is not some(:examples)
+    some(:row(_)) => parser.heading_above(tokens, index) is some(:examples)
+      and tokens.get(index - 1)?.content is some(:row(_))
+    else => false
+  }
 }

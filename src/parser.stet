@@ -199,7 +199,7 @@ fn Parser.examples(edit self, heading: Heading) -> Examples {
   body = lines[1..].map(line => line.row())
 
   proof rows_stay_in_section(lines, @tokens, @next - lines.size)
-  proof one_entry_each(@tokens, @next - body.size, body.map(row => Entry.example_row(row)))
+  proof one_entry_each(@tokens, @next - body.size, example_row_entries(body))
   Examples(heading.name.text, heading.tags, header_row(header), body)
 }
 
