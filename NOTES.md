@@ -22,6 +22,7 @@
 - Angle brackets are plain text in a background, a description and a scenario with no examples.
 - Each of an outline's tables needs a column for every placeholder, even if it has no rows. A column that nothing uses is allowed, and two with one name aren't.
 - Keywords and columns' names are matched exactly, including case. A language's code may be in either case.
+- If two tables have the code that a file names, the caller's `language` wins, and then the first of `others`. A keyword with two roles in one table has the first.
 - A heading's colon may have a space before it, or be the wide colon of Chinese and Japanese.
 - A line ends with LF, CR LF or CR, and a byte order mark is ignored.
 - A comment may follow tags, a table's row or a closing fence. Anywhere else within a line, `#` is plain text. A row ends at its last bar, so a comment after it can't have one.

@@ -5,6 +5,18 @@ test "a heading is a keyword and a colon" {
   expect english.match_heading(line) == HeadingMatch { role: :scenario, rest: "Paying" }
 }
 
+test "any whitespace may stand on either side of a heading's colon" {
+  space = each("\t", "\u{a0}", "\u{202f}", "\u{3000}")
+  expect english.match_heading("Scenario{space}:{space}Paying")?.rest == "Paying"
+}
+
+test "a keyword can't be blank" { expect Keyword.of(each("", " ", "\t\u{a0}")) is none }
+
+test "a keyword that is listed twice has its first role" {
+  language = Language { ..english, conjunctions: ["Then "] }
+  expect language.match_step("Then I pay")?.role == :then
+}
+
 test "a keyword isn't taken for another that it begins with" {
   expect english.match_heading("Examples:")?.role == :examples
   expect english.match_heading("Scenario Outline: a: b")

@@ -52,6 +52,11 @@ test "the caller's language wins over another with its code, in either case" {
   expect gherkin.parse("# language: {each("en", "EN")}\nAhoy:\nScenario:", own).size == 1
 }
 
+test "of two other languages with one code, the first wins" {
+  others = [Language { ..pirate, code: "fr" }, languages.french]
+  expect gherkin.parse("# language: fr\nAhoy:\nScenario:", others: others).size == 1
+}
+
 test "a file can only name a language that the caller offers" {
   expect gherkin.parse("# language: fr", others: [pirate]) fails gherkin.Error {
     problem: :unknown_language("fr"),
@@ -71,6 +76,7 @@ test "an unknown language is an error at its code" {
 test "other comments don't change the language" {
   top = each(
     "# language: ask Ann\nFeature:",
+    "# language:\nFeature:",
     "# languages: fr\nFeature:",
     "Feature:\n# language: fr",
   )

@@ -85,6 +85,22 @@ test "a placeholder in a cell has the same escapes as its column's name" {
   expect cells_of(case.steps[0]) == [["1"]]
 }
 
+test "escapes are read on both sides of a placeholder or a bracket" {
+  case = only_case(outline("Given x\n" + `|\|<a>\|<~\|>\|<\||`))
+  expect cells_of(case.steps[0]) == [["|1|<|>|<|"]]
+
+  fence = `\"\"\"`
+  step = only_case(outline("Given x\n\"\"\"\n{fence}<a>{fence}<{fence}\n\"\"\"")).steps[0]
+  expect block_of(step).text == `"""1"""<"""`
+}
+
+test "a name and a media type have no escapes" {
+  text = `a\n\|\\`
+  examples = each("", "Examples:\n|a|\n|1|")
+  case = only_case("Feature:\nScenario: {text}\nGiven x\n```{text}\n```\n{examples}")
+  expect case.name == text and block_of(case.steps[0]).media_type == text
+}
+
 test "a step's own text has no escapes" {
   case = only_case("Feature:\nScenario:\nGiven C:\\new\\\\<a|b>\nExamples:\n|a\\|b|\n|1|")
   expect case.steps[0].text == `C:\new\\1`

@@ -1,5 +1,5 @@
 import gherkin { Row }
-import ./helpers { at, cells_of, expect_error, only_case }
+import ./helpers { at, cells_of, each_space, expect_error, only_case }
 
 fn cells_in(row: Str) -> List<Text> {
   cells_of(only_case("Feature:\nScenario:\nGiven a\n{row}").steps[0])[0]
@@ -29,6 +29,11 @@ test "a table belongs to the step above it" {
 
 test "cells are trimmed, and may be empty" {
   expect cells_in("||  |\u{3000}a  b\t|#1|") == ["", "", "a  b", "#1"]
+}
+
+test "any whitespace is trimmed from both ends of a cell" {
+  space = each_space()
+  expect cells_in("{space}|{space}A{space}b{space}|{space}") == ["A{space}b"]
 }
 
 test "a cell can hold a bar, a backslash or a line break" {

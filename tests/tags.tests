@@ -35,6 +35,11 @@ test "each tag has its own position" {
   ]
 }
 
+test "a tag keeps its capitals and its punctuation" {
+  name = each("@WIP", "@Jira-12", "@a,b", "@env:prod(1.2)", "@<a>")
+  expect tag_names(only_case("Feature:\n{name}\nScenario:\nExamples:\n|a|\n|1|")) == name
+}
+
 test "any whitespace ends a tag" {
   space = each_space()
   expect only_case("{space}@a{space}@b{space}# @c\nFeature:\nScenario:").tags

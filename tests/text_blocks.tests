@@ -52,6 +52,7 @@ test "only a block's own fence has an escape" {
 test "a block that isn't closed doesn't swallow the steps below it" {
   expect_error("{start} ```\nThen b", at(4, 2), :unclosed_text_block)
   expect_error("{start}```xml\nThen b\n```json\n1\n```", at(6, 4), :text_after_fence)
+  expect_error("{start}```\nThen b\n````", at(6, 4), :text_after_fence)
 }
 
 test "a step has one attachment" {
