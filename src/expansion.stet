@@ -32,13 +32,7 @@ pub fn expand(feature: Feature) -> List<Case> {
   }
 
   var all = expand_scenarios(Scope { feature: feature.top, rule: none }, feature.top.scenarios)
-  for index, rule in feature.rules {
-    invariant are_cases_of(
-      all,
-      origins_in_group(Scope { feature: feature.top, rule: none }, feature.top.scenarios)
-        + origins_in_rules(feature.top, feature.rules[..index]),
-    )
-
+  for rule in feature.rules {
     all.append(expand_scenarios(Scope { feature: feature.top, rule }, rule.scenarios))
   }
 

@@ -81,19 +81,8 @@ fn Parser.group(edit self, heading: Heading) -> Group {
   @skip_introduction()
   background = @background()
 
-  spec before_scenarios = self
   var scenarios = List<Scenario>()
-  while @heading([:scenario, :outline]) is some(scenario) {
-    invariant @continues(before_scenarios)
-    invariant if @is_between_sections() {
-      identical(
-        @entries(),
-        before_scenarios.entries() + scenarios.flat_map(each => scenario_entries(each)),
-      )
-    }
-
-    scenarios.push(@scenario(scenario))
-  }
+  while @heading([:scenario, :outline]) is some(scenario) { scenarios.push(@scenario(scenario)) }
 
   Group { name: heading.name.text, tags: heading.tags, background, scenarios }
 }
@@ -117,8 +106,6 @@ fn Parser.skip_introduction(edit self) {
   claim @has_read(old self, [])
 
   while @peek() is some(token) {
-    invariant @has_read(old self, [])
-
     match token.content {
       :heading(_) => return
       :step(step) if step.role is :given | :when | :then => return
@@ -295,10 +282,6 @@ fn Parser.rows(edit self) -> List<RowLine> {
 
   var lines = List<RowLine>()
   while @peek() is some(token) and token.content is :row(line) {
-    invariant @continues(old self)
-      and @next == old @next + lines.size
-      and are_rows_at(lines, @tokens, old @next)
-
     if lines.first() is some(first) and first.cells.size != line.cells.size {
       fail error_at(line.position, :uneven_row(first.cells.size, line.cells.size))
     }

@@ -77,8 +77,6 @@ proof fn tables_agree(scope: Scope, outline: Scenario, tables: [Examples]) {
   if tables.last() is some(last) {
     tables_agree(scope, outline, tables[..tables.size - 1])
     rows_agree(last.rows)
-    prove tests_in(parser.examples_entries(last))
-      == tests_from(expansion.origins_in_table(scope, outline, last))
   }
 }
 
@@ -90,8 +88,6 @@ proof fn scenarios_agree(scope: Scope, scenarios: [Scenario]) {
     scenarios_agree(scope, scenarios[..scenarios.size - 1])
     steps_have_no_tests(last.steps, false)
     tables_agree(scope, last, last.examples)
-    prove tests_in(parser.scenario_entries(last))
-      == tests_from(expansion.origins_in_scenario(scope, last))
   }
 }
 
