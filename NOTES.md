@@ -6,6 +6,7 @@
 - **What is a placeholder?** Any `<name>` on one line of an outline, where the name has no angle brackets and no space at either end. So `a < b` is plain text, but the HTML tag `<b>` needs a column. SPEC.md gives no way to write such a tag, so `<~b>` stands for `<b>`. A backslash would have changed the meaning of `C:\<folder>`.
 - **What does an outline with no rows yield?** A table with only its header yields no cases. An outline with no table at all is an error, since it would never run and nobody would notice.
 - **How is a misspelled keyword told from a description?** Not always. Free text under a feature or a rule can't have a line that begins with Given, When or Then, so a misspelled heading is an error at its first such step. That refuses some honest prose, and misses a scenario whose steps all begin with And, But or `*`. As in Gherkin, a misspelled first step becomes the description of its scenario or background. So does a misspelled heading below one that has no steps yet, which then gets the steps that follow.
+- **Should there be a limit on what a file expands to?** SPEC.md gives none, so there's none, and rule 7 below only holds while memory lasts. A 16 KB outline of 2,000 steps and 2,000 rows takes about 800 MB, and one ten times as long would ask for a hundred times that. A runner that reads strangers' files would need a limit.
 
 ## Rules that must always hold
 1. An outline gives me exactly one case for each example row, in the order that I wrote them, and every other scenario gives me exactly one.

@@ -97,14 +97,28 @@ expect gherkin.parse("# language: pirate\nAhoy:", others: languages.built_in + [
 ```
 
 ## What's proved
-The package first reads the text into scenarios, steps, rows and placeholders, and then expands those into cases. For whatever was read, it's proved that:
-- There's exactly one case for each row of examples and for each plain scenario, in order.
-- Each placeholder is replaced by the cell in its column and that case's row, unchanged. So a value is never substituted again.
+These are claims on `parse` itself, for any text and any table of keywords. They take as given what each line was read to say, which is only tested. If a file is accepted:
+- There's exactly one case for each row of examples and for each plain scenario in the text, from top to bottom.
+- No heading, step, tag or row is skipped or moved, unless it's in a comment, a text block or the description of a feature or a rule. Outside a text block, such a description never swallows a heading, a Given, a When or a Then.
+- A case has the feature's background, the rule's, and then its own steps, each with its line and the table or text block below it. It has its scenario's description. It has the tags of its feature, rule, scenario and examples, and no others.
+- Each placeholder is replaced by the cell in its column and that case's row, unchanged. So a value is never substituted again. `Example.values` has that row's cells, in the order of the columns.
 - A step that begins with And has the kind of the step before it, even if that's in a background.
-- A case has the feature's background, the rule's, and then its own steps, with their positions, tables and text blocks. It has the tags of its feature, rule, scenario and examples, and no others.
-- No case is made while one of its placeholders has no column. Expansion only fails at such a placeholder, with its name and position, or at an And that would be a case's first step.
+- Every placeholder has a column in each of its outline's tables, even in one that has no rows.
 
-It's also proved that `parse` ends on any text, and doesn't panic unless a column's number overflows 64 bits. That doesn't cover running out of memory.
+Once a file has been read, it's only refused at a placeholder that has no column, with that one's name and position, or at an And that would be a case's first step.
+
+`parse` ends on any text, and doesn't panic unless a column's number overflows 64 bits. That doesn't cover running out of memory.
+
+The claims are in gherkin.stet, and src/parse_rules.stet joins the three stages that they rest on:
+
+| From | To | Rules |
+|-|-|-|
+| Lines | Tokens | src/lexer_rules.stet |
+| Tokens | The syntax tree | src/entries.stet |
+| The syntax tree | Cases | src/expansion_rules.stet |
 
 ## What's only tested
-Reading the text is only tested: keywords, tags, cells, text blocks, what counts as a placeholder, the line and column of each, and the errors for a malformed file. So is refusing an unknown placeholder when its table has no rows. The tests use examples, generated files whose cases a separate model works out, jumbled text and large files. The keyword tables haven't been compared with Cucumber's own.
+- **What's within a line or a text block.** That's trimming, matching a keyword, splitting tags and cells, escapes, a block's text, what counts as a placeholder and where it is, a tag's position, and every column's number. The claims call the same functions for these as the code does. The tests use examples, generated files whose cases a separate model works out, every short run of brackets, and jumbled text.
+- **Which files can be read,** and the problem and position that a malformed one gets. Nothing proves that a good file isn't refused while it's read. A separate model judges every order of up to five lines, as far as its first mistake, and some longer files.
+- **Languages.** That's which table a file gets, and what's in the built-in ones. The tests list every keyword again, so that none changes by accident, but neither list has been compared with Cucumber's own.
+- **Speed** on large files, the errors' messages, and `has_tag`.
