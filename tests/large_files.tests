@@ -35,3 +35,9 @@ test "a long background costs nothing in rules that have no scenarios" {
   text = "Feature:\nBackground:\n{"Given a\n".repeat(count)}{"Rule:\n".repeat(count)}"
   expect gherkin.parse(text) == []
 }
+
+test "a long outline costs nothing for each of its tables that has no rows" {
+  text =
+    "Feature:\nScenario Outline:\n{"Given <a>\n".repeat(count)}{"Examples:\n|a|\n".repeat(count)}"
+  expect gherkin.parse(text) == []
+}
