@@ -41,3 +41,22 @@ test "a long outline costs nothing for each of its tables that has no rows" {
     "Feature:\nScenario Outline:\n{"Given <a>\n".repeat(count)}{"Examples:\n|a|\n".repeat(count)}"
   expect gherkin.parse(text) == []
 }
+
+// Each part that a case is made from is long, and is followed by many things that give no case.
+test "no work is done for cases that don't exist" {
+  size = 20_000
+  tags = "@a".repeat(size)
+  name = "name".repeat(size)
+  description = "text\n".repeat(size)
+  steps = "Given <a>\n".repeat(size) + "* x\n{"|<a>|\n".repeat(size)}* y\n```\n{description}```\n"
+  groups = ["Feature", "Rule"].map(word => "{tags}\n{word}: {name}\nBackground:\n{steps}").join("")
+  outline = "{tags}\nScenario Outline: {name}\n{description}{steps}Examples:\n|a|\n"
+  no_case = each(
+    "Examples:\n|a|\n",
+    "Scenario Outline:\nAnd <a>\nExamples:\n|a|\n",
+    "Rule:\nBackground:\nAnd a\n",
+    "Rule:\nScenario:\nExamples:\n|a|\n",
+  )
+
+  expect gherkin.parse("{groups}{outline}{no_case.repeat(size)}") == []
+}
