@@ -1,6 +1,6 @@
 // Turns a file's syntax tree into a flat list of cases.
 
-part expansion_rules, proofs/expansion
+part expansion_rules
 
 import ./cases { Attachment, Case, Example, Kind, Row, Step, Tag, TextBlock }
 import ./errors { Error, error_at }
@@ -60,6 +60,7 @@ fn expand_scenario(scope: Scope, scenario: Scenario) -> List<Case> {
   }
 
   if scenario.examples.is_empty() { return [make_case(scope, scenario, :scenario, [])] }
+  check_outline(scope, scenario)
 
   var all = List<Case>()
   for index, examples in scenario.examples {
@@ -71,6 +72,39 @@ fn expand_scenario(scope: Scope, scenario: Scenario) -> List<Case> {
   all
 }
 
+// Finds an outline's mistakes even if it has no rows. It builds no case and reads the outline only
+// once, since there may be many tables and a long background.
+fn check_outline(scope: Scope, outline: Scenario) {
+  proved require outline.examples.size > 0
+  claim if fails error { is_scenario_blamed(scope, outline, error) }
+  claim if succeeds {
+    every error: Error { not is_scenario_blamed(scope, outline, error) }
+  }
+
+  first =
+    scope.feature.background.first() else scope.rule_background().first() else outline.steps.first()
+  if first is some(step) and step.role is :conjunction {
+    fail error_at(step.position, :no_step_before)
+  }
+
+  columns = shared_columns(outline.examples)
+  for template in outline.templates() { template.check_names(columns) }
+}
+
+fn shared_columns(tables: [Examples]) -> Set<Text> {
+  proved require tables.size > 0
+  claim every name: Text {
+    result.has(name) == every examples in tables { examples.header.cells.has(name) }
+  }
+
+  var columns = Set.of(tables[0].header.cells)
+  for examples in tables[1..] {
+    columns = Set.of(examples.header.cells).intersection(columns)
+  }
+
+  columns
+}
+
 fn expand_examples(scope: Scope, outline: Scenario, examples: Examples) -> List<Case> {
   claim if succeeds {
     are_cases_of(result, origins_in_table(scope, outline, examples))
@@ -80,21 +114,12 @@ fn expand_examples(scope: Scope, outline: Scenario, examples: Examples) -> List<
     if outline.examples.has(examples) { is_scenario_blamed(scope, outline, error) }
   }
 
-  claim if succeeds { can_fill(scope, outline, examples) }
-
-  // Filling the outline from the header finds an unknown placeholder even if there are no rows.
-  _ = case_of_row(scope, outline, examples, examples.header)
-
   examples.rows.map(row => case_of_row(scope, outline, examples, row))
 }
 
 fn case_of_row(scope: Scope, outline: Scenario, examples: Examples, row: Row) -> Case {
   proved require row.cells.size == examples.header.cells.size
   claim if succeeds { is_case_of_row(result, scope, outline, examples, row) }
-  claim if succeeds { can_fill(scope, outline, examples) } by {
-    one_case_shows_fillable(result, scope, outline, examples, row)
-  }
-
   claim if fails error {
     if outline.examples.has(examples) { is_scenario_blamed(scope, outline, error) }
   }

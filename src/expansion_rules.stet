@@ -179,18 +179,6 @@ spec fn is_scenario_blamed(scope: Scope, scenario: Scenario, error: Error) -> Bo
     and any examples in scenario.examples { not examples.header.cells.has(name) }
 }
 
-// This table gives no reason to blame the outline.
-spec fn can_fill(scope: Scope, outline: Scenario, examples: Examples) -> Bool {
-  opaque
-
-  every error: Error {
-    not is_case_stranded(scope, outline, error)
-      and if is_outline_blamed(outline, error) and error.problem is :unknown_placeholder(name) {
-        examples.header.cells.has(name)
-      }
-  }
-}
-
 spec fn is_case_stranded(scope: Scope, scenario: Scenario, error: Error) -> Bool {
   rule_steps = if scope.rule is some(rule) { rule.background } else { [] }
   is_stranded(scope.feature.background + rule_steps + scenario.steps, error)

@@ -20,6 +20,11 @@ pub data Scenario {
   examples: List<Examples>,
 }
 
+// All the text that a row of examples fills, from top to bottom.
+pub fn Scenario.templates(self) -> List<Template> {
+  [@name] + @steps.flat_map(step => step.templates())
+}
+
 pub type Examples {
   pub readonly name: Text,
   pub readonly tags: List<Tag>,
@@ -46,6 +51,14 @@ pub data Step {
   text: Template,
   position: Position,
   attachment: Attachment?,
+}
+
+pub fn Step.templates(self) -> List<Template> {
+  match @attachment {
+    some(:data_table(rows)) => [@text] + rows.flat_map(row => row.cells)
+    some(:text_block(block)) => [@text, block.media_type, block.text]
+    none => [@text]
+  }
 }
 
 pub type Attachment = data_table(List<TemplateRow>) | text_block(TextBlock)

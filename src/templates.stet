@@ -75,6 +75,24 @@ pub fn Template.fill(self, values: Values) -> Text fails Error {
   text
 }
 
+// Fails at the first placeholder that isn't one of these columns.
+pub fn Template.check_names(self, columns: Set<Text>) fails Error {
+  claim if fails error { @is_blamed(error) and is_missing_from(columns, error) }
+  claim if succeeds {
+    every error: Error { not (@is_blamed(error) and is_missing_from(columns, error)) }
+  }
+
+  for piece in @pieces {
+    if piece is :placeholder(name, position) and not columns.has(name) {
+      fail error_at(position, :unknown_placeholder(name))
+    }
+  }
+}
+
+pub spec fn is_missing_from(columns: Set<Text>, error: Error) -> Bool {
+  error.problem is :unknown_placeholder(name) and not columns.has(name)
+}
+
 // Every placeholder has a value, and `text` is the pieces with each value in its place, unchanged.
 pub spec fn Template.fills_to(self, values: Values, text: Str) -> Bool {
   (every piece in @pieces {
