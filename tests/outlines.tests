@@ -136,6 +136,13 @@ test "every table of examples needs the column, even one with no rows" {
   )
 }
 
+test "a placeholder isn't left unfilled because its column has an odd name" {
+  name = each("age > 18", "a < b", ">=", "~price")
+  expect gherkin.parse(
+    "Feature:\nScenario:\nGiven <{name}>\nExamples:\n|{name}|\n|yes|"
+  ) fails gherkin.Error { .. }
+}
+
 test "examples make a plain scenario an outline" {
   expect only_case("Feature:\nScenario: <a>\nExamples:\n|a|\n|1|").name == "1"
 }
