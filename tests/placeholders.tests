@@ -77,3 +77,28 @@ fn check_continuations(chars: [Char], place: Place, depth: Int) {
 test "a placeholder is filled once, or is an error at its own position" {
   check_continuations([], each(Place.all), 6)
 }
+
+// This doesn't ask what counts as a placeholder. Whoever puts a column's name in brackets means its
+// value, so no case may have anything else there.
+fn check_column_names(name: Str, place: Place, depth: Int) {
+  if not name.is_empty() and name.trim() == name { check_column_name(name, place) }
+  if depth == 0 { return }
+  for char in "<>~é ".chars { check_column_names("{name}{char}", place, depth - 1) }
+}
+
+fn check_column_name(name: Str, place: Place) {
+  start = "Feature:\nScenario:{place.before}"
+  end = "{place.after}\nExamples:\n|x|{name}|\n|1|2|"
+  expect text_in(only_case("{start}<x>{end}"), place) == "1"
+
+  cases = gherkin.parse("{start}<{name}>{end}") catch _ {
+    expect name.has('<') or name.has('>') or name.starts_with("~")
+    return
+  }
+
+  expect (name, cases.map(case => text_in(case, place))) == (name, ["2"])
+}
+
+test "a column's name in brackets gives its value or an error, and an unused one is allowed" {
+  check_column_names("", each(Place.all), 4)
+}
