@@ -25,6 +25,7 @@ pub type Problem =
   | missing_header
   | repeated_column(name: Text)
   | unknown_placeholder(name: Text)
+  | unusable_column(name: Text)
 
 Error is Shown {
   fn text(self) -> Text { "{@position}: {@problem}" }
@@ -55,6 +56,8 @@ Problem is Shown {
       :repeated_column(name) => "another column is already named \"{name}\""
       :unknown_placeholder(name) =>
         "<{name}> has no column in the examples (for plain text, write <~{name}>)"
+      :unusable_column(name) =>
+        "<{name}> can't be filled, because its column's name has a < or a >, or begins with ~"
     }
   }
 }

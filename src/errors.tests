@@ -7,6 +7,7 @@ test message {
   :uneven_row(1, 3)         => "this row has 3 cells, but the table's first has 1"
   :repeated_column("a")     => `another column is already named "a"`
   :unknown_placeholder("b") => "<b> has no column in the examples (for plain text, write <~b>)"
+  :unusable_column("~b")    => "<~b> can't be filled, because its column's name has a < or a >, or begins with ~"
 }
 
 test "no two problems have the same message" (one: Problem, other: Problem) {

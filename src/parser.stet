@@ -7,6 +7,7 @@ import ./cases { Row, Tag }
 import ./errors { Error, Problem, error_at }
 import ./keywords { HeadingRole, StepRole }
 import ./lexer { Content, Heading, Token }
+import ./odd_columns
 import ./rows { RowLine }
 import ./source { Position }
 import ./syntax { Attachment, Examples, Feature, Group, Scenario, Step, TemplateRow, TextBlock }
@@ -165,7 +166,7 @@ fn Parser.scenario(edit self, heading: Heading) -> Scenario {
     fail error_at(heading.position, :missing_examples)
   }
 
-  Scenario {
+  scenario = Scenario {
     name: templates.read_plain(heading.name),
     description,
     position: heading.position,
@@ -173,6 +174,9 @@ fn Parser.scenario(edit self, heading: Heading) -> Scenario {
     steps,
     examples,
   }
+
+  odd_columns.refuse_if_used(scenario)
+  scenario
 }
 
 fn Parser.examples(edit self, heading: Heading) -> Examples {

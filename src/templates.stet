@@ -45,6 +45,11 @@ pub fn read_plain(span: Span) -> Template { read_escaped(span, text => text) }
 // and "a <> b" as plain text.
 fn is_name(text: Str) -> Bool { not text.is_empty() and unicode.trim(text).size == text.size }
 
+// Whether "<column>" is read as something other than that column's placeholder.
+pub fn is_misread(column: Str) -> Bool {
+  column.has('<') or column.has('>') or column.starts_with("~")
+}
+
 pub fn join_lines(take lines: List<Template>) -> Template {
   plain = lines.map(line => line.plain).join("\n")
   var pieces = List<Piece>()

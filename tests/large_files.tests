@@ -60,3 +60,9 @@ test "no work is done for cases that don't exist" {
 
   expect gherkin.parse("{groups}{outline}{no_case.repeat(size)}") == []
 }
+
+test "many columns that no placeholder can name, and much text that nearly names them" {
+  names = List.filled_by(count, index => "a > {index}").join("|")
+  steps = "Given <a > 1 <a > 2\n".repeat(count)
+  expect gherkin.parse("Feature:\nScenario:\n{steps}Examples:\n|{names}|") == []
+}

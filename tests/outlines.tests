@@ -138,9 +138,14 @@ test "every table of examples needs the column, even one with no rows" {
 
 test "a placeholder isn't left unfilled because its column has an odd name" {
   name = each("age > 18", "a < b", ">=", "~price")
-  expect gherkin.parse(
-    "Feature:\nScenario:\nGiven <{name}>\nExamples:\n|{name}|\n|yes|"
-  ) fails gherkin.Error { .. }
+  text = "Feature:\nScenario:\nGiven <{name}>\nExamples:\n|>|\nExamples:\n |~|{name}|\n |no|yes|"
+  expect_error(text, at(7, 2), :unusable_column(name))
+}
+
+test "an odd name is only refused where a row would fill it" {
+  background = "Feature:\nBackground:\nGiven <a\\n>b>\n|<a\\n>b>|\n"
+  outline_text = "Scenario:\n<~c>\nGiven <a\nAnd >b> <>\nExamples:\n|a\\n>b|~c||\n|1|2|3|"
+  expect steps_of(only_case(background + outline_text))[1..] == ["given <a", "given >b> <>"]
 }
 
 test "examples make a plain scenario an outline" {

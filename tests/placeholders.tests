@@ -91,8 +91,9 @@ fn check_column_name(name: Str, place: Place) {
   end = "{place.after}\nExamples:\n|x|{name}|\n|1|2|"
   expect text_in(only_case("{start}<x>{end}"), place) == "1"
 
-  cases = gherkin.parse("{start}<{name}>{end}") catch _ {
+  cases = gherkin.parse("{start}<{name}>{end}") catch error {
     expect name.has('<') or name.has('>') or name.starts_with("~")
+    expect error.problem == :unusable_column(name)
     return
   }
 
