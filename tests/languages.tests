@@ -1,6 +1,6 @@
 import gherkin { Language }
 import gherkin/languages
-import ./helpers { at, expect_error, only_case, steps_of }
+import ./helpers { at, each_space, expect_error, only_case, steps_of }
 
 const pirate = Language {
   ..languages.english,
@@ -81,6 +81,10 @@ test "other comments don't change the language" {
     "Feature:\n# language: fr",
   )
   expect gherkin.parse("{top}\nScenario:").size == 1
+}
+
+test "a comment of several words names no language, whatever space is between them" {
+  expect gherkin.parse("# language: ask{each_space()}Ann\nFeature:\nScenario:").size == 1
 }
 
 test "no built-in keyword is hidden by another" {
