@@ -1,5 +1,6 @@
 // Reads the comment by which a file names its language, such as "# language: fr".
 
+import unicode
 import ./source { Span }
 
 // Returns the language's code. The comment only counts above the first line that isn't a comment.
@@ -17,5 +18,5 @@ pub fn find_code(lines: [Span]) -> Span? {
 fn code_in(line: Span) -> Span? {
   var code = line
   for prefix in ["#", "language", ":"] { code = try code.after_prefix(prefix) }
-  if code.text.words().count() == 1 { code } else { none }
+  if unicode.words(code.text).size == 1 { code } else { none }
 }
