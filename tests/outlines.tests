@@ -139,7 +139,12 @@ test "every table of examples needs the column, even one with no rows" {
 test "a placeholder isn't left unfilled because its column has an odd name" {
   name = each("age > 18", "a < b", ">=", "~price")
   text = "Feature:\nScenario:\nGiven <{name}>\nExamples:\n|>|\nExamples:\n |~|{name}|\n |no|yes|"
-  expect_error(text, at(7, 2), :unusable_column(name))
+  expect_error(text + each("", "\nExamples:\n|x|"), at(7, 2), :unusable_column(name))
+}
+
+test "an odd name is plain text unless it has both brackets" {
+  text = each("<a > b", "a > b>", "<a > bc>")
+  expect only_case("Feature:\nScenario: {text}\nExamples:\n|a > b|\n|1|").name == text
 }
 
 test "an odd name is only refused where a row would fill it" {
