@@ -3,26 +3,32 @@
 ## Open questions about the spec
 - **Which dialect is meant?** SPEC.md names none. The package reads Gherkin, the format of Cucumber's .feature files, and is stricter where Gherkin would silently lose a test or a value.
 - **What kind is an And with no step before it?** The last background step counts as the step before a scenario's first. If there is none, it's an error, while a leading `*` is a step of unspecified kind.
-- **What is a placeholder?** Any `<name>` on one line of an outline, where the name has no angle brackets and no space at either end. So `a < b` is plain text, but the HTML tag `<b>` needs a column. SPEC.md gives no way to write such a tag, so `<~b>` stands for `<b>`. A backslash would have changed the meaning of `C:\<folder>`.
+- **What is a placeholder?** Any `<name>` on one line of an outline, where the name has no angle brackets and no space at either end. So `a < b` is plain text, but the HTML tag `<b>` needs a column. SPEC.md gives no way to write such a tag, so `<~b>` stands for `<b>`. A backslash would have changed the meaning of `C:\<folder>`. The price is that a slip such as `<count >` stays in the step with no error, and that `<~>` loses its tilde.
+- **Should a placeholder be able to name any column?** `<age > 18>` and `<~price>` aren't placeholders by that rule. If the outline has a column of that name, they're an error at its table's header, and the column has to be renamed. The alternative is to fill them, as Gherkin does, but then what is a placeholder would depend on the table.
 - **What does an outline with no rows yield?** A table with only its header yields no cases. An outline with no table at all is an error, since it would never run and nobody would notice.
-- **How is a misspelled keyword told from a description?** Not always. Free text under a feature or a rule can't have a line that begins with Given, When or Then, so a misspelled heading is an error at its first such step. That refuses some honest prose, and misses a scenario whose steps all begin with And, But or `*`. As in Gherkin, a misspelled first step becomes the description of its scenario or background. So does a misspelled heading below one that has no steps yet, which then gets the steps that follow.
-- **Should there be a limit on what a file expands to?** SPEC.md gives none, so there's none, and rule 7 below only holds while memory lasts. A 16 KB outline of 2,000 steps and 2,000 rows takes about 800 MB, and one ten times as long would ask for a hundred times that. A runner that reads strangers' files would need a limit.
+- **How is a misspelled keyword told from a description?** Not always. Free text under a feature or a rule can't have a line that begins with Given, When or Then, so a misspelled heading is an error at its first such step. That refuses some honest prose, such as "When I shop, I want…" or a Chinese line that begins with 当前. The mistakes below get no error, as in Gherkin. The alternative is a strict option that refuses all free text, or all but a feature's prose.
+  - Directly under a feature or a rule, a scenario or background with a misspelled heading is lost if its steps all begin with And, But or `*`.
+  - Misspelled steps above the first good one become the description. So a scenario written with `given`, `when` and `then` is a case with no steps of its own, which will pass. A first step with a curly apostrophe, as in `Lorsqu’il`, is lost in the same way.
+  - A misspelled heading below one that has no steps yet becomes its description, and gives it the steps that follow.
+  - A header of examples that lacks its first bar becomes a description, and the next row the header. Only a placeholder would reveal that.
+  - In a row that lacks its last bar, a last cell that begins with `#` is a comment. Only another, wider row would reveal that.
+- **Should there be a limit on what a file expands to?** SPEC.md gives none, so there's none, and rule 7 below only holds while memory lasts. A 16 KB outline of 2,000 steps and 2,000 rows takes about 800 MB, and one ten times as long would ask for a hundred times that. A runner that reads strangers' files would need a limit. The alternative is an optional parameter of `parse` that limits the expanded size, with an error at the row that passes it.
 
 ## Rules that must always hold
 1. An outline gives me exactly one case for each example row, in the order that I wrote them, and every other scenario gives me exactly one.
-2. A value from an example row reaches my step as I wrote it. It's never substituted again, even if it looks like a placeholder.
+2. If I write a column's name in brackets, I get its value or an error. The value reaches my step as I wrote it. It's never substituted again, even if it looks like a placeholder.
 3. A step that begins with And has the kind of the step before it.
 4. A placeholder with no matching column is an error at that placeholder's own line and column.
 5. A case has the background steps above it and then its own, in order, each with its table or text block and the line that I wrote it on. It has no step of another scenario.
 6. A case has the tags of everything that encloses it, and no others.
-7. No file crashes or hangs my test runner. It gets either all of the cases, or an error that says where to look.
+7. No file crashes or hangs my test runner. It gets either all of the cases, or an error that says where to look. No time goes into cases that don't exist, but nothing limits those that do.
 
 ## Other rules
 - A file with only comments and blank lines has no cases, and isn't an error.
 - A scenario with no steps is still a case, and has its background steps.
 - Angle brackets are plain text in a background, a description and a scenario with no examples.
-- Each of an outline's tables needs a column for every placeholder, even if it has no rows. A column that nothing uses is allowed, and two with one name aren't.
-- Keywords and columns' names are matched exactly, including case. A language's code may be in either case.
+- Each of an outline's tables needs a column for every placeholder, even if it has no rows. A column that nothing uses is allowed, whatever its name, and two with one name aren't. `<>` is plain text, even if a column has no name.
+- Keywords and columns' names are matched exactly, including case. A language's code may be in either case, and a comment with several words after `language:` is only a comment.
 - If two tables have the code that a file names, the caller's `language` wins, and then the first of `others`. A keyword with two roles in one table has the first.
 - A heading's colon may have a space before it, or be the wide colon of Chinese and Japanese.
 - A line ends with LF, CR LF or CR, and a byte order mark is ignored.

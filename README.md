@@ -1,7 +1,7 @@
 # gherkin
 A Stet package that reads Given/When/Then files, in the format of Cucumber's .feature files, and gives a test runner a flat list of cases. Each case has its background steps, its inherited tags, its placeholders filled from its row of examples, and the line and column of every step.
 
-Add it to your project with `stet add PATH/TO/THIS/FOLDER local/gherkin`.
+Add it to your project with `stet add PATH/TO/THIS/FOLDER local/gherkin`. It imports unicode and extra/multi_search, which come with Stet.
 
 ```stet
 import local/gherkin
@@ -68,7 +68,7 @@ demo/main.stet also reads files, and prints tables and text blocks:
 | `Tag` | `name`, with its @, and `position` |
 | `Position` | `line` and `column`, both from 1. Columns count Unicode characters |
 
-Every case owns a copy of its steps, so time and memory grow with the expanded cases, and not just with the file. An outline with 500,000 rows and four steps takes about 2 seconds and 800 MB. There's no limit, so a small file with a long background and many rows can ask for a great deal.
+Every case owns a copy of its steps, so time and memory grow with the number of cases times the length of what each is made from, and not just with the file. An outline with 500,000 rows and four steps takes about 2 seconds and 800 MB. There's no limit, so a small file with a long background and many rows can ask for a great deal.
 
 ## The files
 - A file has one `Feature:`, with an optional `Background:`, then its scenarios, and then any number of `Rule:`s, each with its own background and scenarios. Free text may follow a heading.
@@ -77,6 +77,7 @@ Every case owns a copy of its steps, so time and memory grow with the expanded c
 - In a table's cell, `\|` is a bar, `\\` a backslash and `\n` a line break.
 - A text block is fenced by three double quotes or three backticks, and its lines lose the opening fence's indent. To put the fence inside it, write a backslash before each of its characters.
 - A scenario with one or more `Examples:` tables is an outline. Each `<column>` in its name, steps, tables and text blocks is filled from the row. For angle brackets that should stay, write `<~b>`, which gives `<b>`.
+- A column can't fill a placeholder if its name has an angle bracket or begins with `~`. So if there's a column `age > 18`, writing `<age > 18>` is an error.
 
 ## Languages
 A file can name its language at its top, as in `# language: fr`. The built-in tables are en, fr, de, es, pt, ru, ja and zh-CN. You can choose the language of files that name none, or bring a table of your own:
@@ -118,7 +119,7 @@ The claims are in gherkin.stet, and src/parse_rules.stet joins the three stages 
 | The syntax tree | Cases | src/expansion_rules.stet |
 
 ## What's only tested
-- **What's within a line or a text block.** That's trimming, matching a keyword, splitting tags and cells, escapes, a block's text, what counts as a placeholder and where it is, a tag's position, and every column's number. The claims call the same functions for these as the code does. The tests use examples, generated files whose cases a separate model works out, every short run of brackets, and jumbled text.
-- **Which files can be read,** and the problem and position that a malformed one gets. Nothing proves that a good file isn't refused while it's read. A separate model judges every order of up to five lines, as far as its first mistake, and some longer files.
+- **What's within a line or a text block.** That's trimming, matching a keyword, splitting tags and cells, escapes, a block's text, what counts as a placeholder and where it is, a tag's position, and every column's number. The claims call the same functions for these as the code does. The tests use examples, generated files whose cases a separate model works out, every short run of brackets in text and in a column's name, and jumbled text.
+- **Which files can be read,** and the problem and position that a malformed one gets, such as one that uses a column that no placeholder can name. Nothing proves that a good file isn't refused while it's read. A separate model judges every order of up to five lines, as far as its first mistake, and some longer files.
 - **Languages.** That's which table a file gets, and what's in the built-in ones. The tests list every keyword again, so that none changes by accident, but neither list has been compared with Cucumber's own.
 - **Speed** on large files, the errors' messages, and `has_tag`.
