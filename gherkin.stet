@@ -52,6 +52,12 @@ pub fn parse(
       and parse_rules.are_in_order(result)
   }
 
+  // No line of a scenario, a background or examples is taken for a description.
+  claim if succeeds {
+    lexer.tokenize(file_lines, choose_language(file_lines, language, others)) returns file_tokens
+      and parser.has_no_description(file_tokens, file_tokens.size)
+  }
+
   // A column would have to pass 2^63 for that one to panic.
   claim never panics except [source.column_overflowed]
   claim terminates

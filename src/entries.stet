@@ -36,6 +36,15 @@ pub spec fn is_tree_of(feature: Feature, tokens: [Token]) -> Bool {
   identical(feature_entries(feature), entries_before(tokens, tokens.size))
 }
 
+// Up to `end`, only a feature or a rule has free text.
+pub spec fn has_no_description(tokens: [Token], end: Int) -> Bool {
+  every index, token in tokens {
+    if index < end and token.content is :prose(_) {
+      heading_above(tokens, index) is some(:feature | :rule)
+    }
+  }
+}
+
 // From the tokens. Each is judged by its neighbors, with no grammar.
 
 pub spec fn entries_before(tokens: [Token], end: Int) -> [Entry] {

@@ -49,7 +49,7 @@ fn problem_with(line: Line, above: [Line], below: [Line]) -> Problem? {
     :wide_row if previous is :row => :uneven_row(1, 2)
     :row | :wide_row if previous == line or heading is :examples => none
     :row | :wide_row | :block if previous is not :step | :bullet => :misplaced_attachment
-    :prose if not previous.is_heading and previous is not :prose => :unexpected_text
+    :prose => :unexpected_text
     else => none
   }
 }
