@@ -6,12 +6,7 @@
 - **What is a placeholder?** Any `<name>` on one line of an outline, where the name has no angle brackets and no space at either end. So `a < b` is plain text, but the HTML tag `<b>` needs a column. SPEC.md gives no way to write such a tag, so `<~b>` stands for `<b>`. A backslash would have changed the meaning of `C:\<folder>`. The price is that a slip such as `<count >` stays in the step with no error, and that `<~>` loses its tilde.
 - **Should a placeholder be able to name any column?** `<age > 18>` and `<~price>` aren't placeholders by that rule. If the outline has a column of that name, they're an error at its table's header, and the column has to be renamed. The alternative is to fill them, as Gherkin does, but then what is a placeholder would depend on the table.
 - **What does an outline with no rows yield?** A table with only its header yields no cases. An outline with no table at all is an error, since it would never run and nobody would notice.
-- **How is a misspelled keyword told from a description?** Not always. Free text under a feature or a rule can't have a line that begins with Given, When or Then, so a misspelled heading is an error at its first such step. That refuses some honest prose, such as "When I shop, I want…" or a Chinese line that begins with 当前. The mistakes below get no error, as in Gherkin. The alternative is a strict option that refuses all free text, or all but a feature's prose.
-  - Directly under a feature or a rule, a scenario or background with a misspelled heading is lost if its steps all begin with And, But or `*`.
-  - Misspelled steps above the first good one become the description. So a scenario written with `given`, `when` and `then` is a case with no steps of its own, which will pass. A first step with a curly apostrophe, as in `Lorsqu’il`, is lost in the same way.
-  - A misspelled heading below one that has no steps yet becomes its description, and gives it the steps that follow.
-  - A header of examples that lacks its first bar becomes a description, and the next row the header. Only a placeholder would reveal that.
-  - In a row that lacks its last bar, a last cell that begins with `#` is a comment. Only another, wider row would reveal that.
+- **Should a row's last cell be lost if it begins with `#` and lacks its last bar?** It's read as a comment, with no error unless another row is wider. The alternative is to refuse comments after rows.
 - **Should there be a limit on what a file expands to?** SPEC.md gives none, so there's none, and rule 7 below only holds while memory lasts. A 16 KB outline of 2,000 steps and 2,000 rows takes about 800 MB, and one ten times as long would ask for a hundred times that. A runner that reads strangers' files would need a limit. The alternative is an optional parameter of `parse` that limits the expanded size, with an error at the row that passes it.
 
 ## Rules that must always hold
@@ -22,6 +17,7 @@
 5. A case has the background steps above it and then its own, in order, each with its table or text block and the line that I wrote it on. It has no step of another scenario.
 6. A case has the tags of everything that encloses it, and no others.
 7. No file crashes or hangs my test runner. It gets either all of the cases, or an error that says where to look. No time goes into cases that don't exist, but nothing limits those that do.
+8. Unless I switch descriptions on, no line that I write in a scenario, a background or examples is silently taken for one.
 
 ## Other rules
 - A file with only comments and blank lines has no cases, and isn't an error.
@@ -35,5 +31,5 @@
 - A comment may follow tags, a table's row or a closing fence. Anywhere else within a line, `#` is plain text. A row ends at its last bar, so a comment after it can't have one.
 - Every `@` on a line of tags begins a tag. A tag above anything that can't have one is an error.
 - It's an error if a row isn't as wide as its table's first, or has text after its last bar, or if text follows a closing fence.
-- Only a scenario's description is kept.
+- Only a scenario's description is kept. Free text below a step or a row is an error even if descriptions are allowed.
 - If a file has several mistakes, one is reported, and it may not be the earliest.

@@ -71,13 +71,22 @@ demo/main.stet also reads files, and prints tables and text blocks:
 Every case owns a copy of its steps, so time and memory grow with the number of cases times the length of what each is made from, and not just with the file. An outline with 500,000 rows and four steps takes about 2 seconds and 800 MB. There's no limit, so a small file with a long background and many rows can ask for a great deal.
 
 ## The files
-- A file has one `Feature:`, with an optional `Background:`, then its scenarios, and then any number of `Rule:`s, each with its own background and scenarios. Free text may follow a heading.
+- A file has one `Feature:`, with an optional `Background:`, then its scenarios, and then any number of `Rule:`s, each with its own background and scenarios.
 - A step begins with `Given`, `When` or `Then`, or with `And`, `But` or `*`, which continue the step before. It may have one table or one text block below it.
 - `@tags` go on the lines above a feature, a rule, a scenario or its examples. A line that begins with `#` is a comment.
 - In a table's cell, `\|` is a bar, `\\` a backslash and `\n` a line break.
 - A text block is fenced by three double quotes or three backticks, and its lines lose the opening fence's indent. To put the fence inside it, write a backslash before each of its characters.
 - A scenario with one or more `Examples:` tables is an outline. Each `<column>` in its name, steps, tables and text blocks is filled from the row. For angle brackets that should stay, write `<~b>`, which gives `<b>`.
 - A column can't fill a placeholder if its name has an angle bracket or begins with `~`. So if there's a column `age > 18`, writing `<age > 18>` is an error.
+
+## Free text
+A mistyped keyword can't be told from a description. So free text below the heading of a scenario, an outline, a background or examples is an error, `:unexpected_text`. Mend the keyword, or make the line a comment.
+
+If your files have such descriptions, call `parse(text, allow_descriptions: true)`. Free text directly below those headings is then accepted, and a scenario's is its cases' `description`. The price is that a slip there gets no error: a scenario written with `given`, `when` and `then` is a case with none of those steps, and a header that lacks its first bar costs a row.
+
+A feature or a rule may have free text either way, down to the next heading. It isn't kept.
+- **Slips that get no error there.** A scenario or a background with a mistyped heading, such as `Scenaro: a` or `Scenario a`, is lost with its steps, tables and text blocks, if none of its steps begins with a correct Given, When or Then. That's so if they begin with And, But or `*`, if they're mistyped too, or if there are none. Such steps with no heading at all are lost too. A mistyped `Rule:` there is lost, and what's below it goes to the feature or rule above. A tag above the mistyped heading, or a correct `Examples:` below it, does get an error.
+- **Prose that's refused there.** No line may begin with Given, When or Then in the file's language, as "When I shop, I want…" does, or a Chinese line that begins with 当前. A line that begins with `@`, `|`, a fence, or a heading's keyword and a colon is read as tags, a row, a text block or a heading, and is refused if it isn't a good one, as with "@ann wrote this". Reword such a line, or put it in a comment or a text block.
 
 ## Languages
 A file can name its language at its top, as in `# language: fr`. The built-in tables are en, fr, de, es, pt, ru, ja and zh-CN. You can choose the language of files that name none, or bring a table of your own:
@@ -101,6 +110,7 @@ expect gherkin.parse("# language: pirate\nAhoy:", others: languages.built_in + [
 These are claims on `parse` itself, for any text and any table of keywords. They take as given what each line was read to say, which is only tested. If a file is accepted:
 - There's exactly one case for each row of examples and for each plain scenario in the text, from top to bottom.
 - No heading, step, tag or row is skipped or moved, unless it's in a comment, a text block or the description of a feature or a rule. Outside a text block, such a description never swallows a heading, a Given, a When or a Then.
+- Unless you allow descriptions, no line below the heading of a scenario, an outline, a background or examples is free text.
 - A case has the feature's background, the rule's, and then its own steps, each with its line and the table or text block below it. It has its scenario's description. It has the tags of its feature, rule, scenario and examples, and no others.
 - Each placeholder is replaced by the cell in its column and that case's row, unchanged. So a value is never substituted again. `Example.values` has that row's cells, in the order of the columns.
 - A step that begins with And has the kind of the step before it, even if that's in a background.

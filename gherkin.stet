@@ -29,20 +29,24 @@ pub type Problem = errors.Problem
 //
 // The file is read in `language`, unless it names another in a comment at its top, as in
 // "# language: fr". That one has to be among the `others`.
+//
+// Free text below the heading of a scenario, a background or examples is an error, unless you
+// `allow_descriptions`. A mistyped step there is then taken for a description too.
 pub fn parse(
   text: Str,
   language: Language = languages.english,
   others: [Language] = languages.built_in,
+  allow_descriptions: Bool = false,
 ) -> List<Case> fails Error {
   spec file_lines = source.split_lines(text)
 
   claim if succeeds {
     choose_language(file_lines, language, others) returns chosen
-      and parse_rules.are_cases_in(result, file_lines, chosen)
+      and parse_rules.are_cases_in(result, file_lines, chosen, allow_descriptions)
   }
 
   claim if fails error and choose_language(file_lines, language, others) returns chosen {
-    parse_rules.is_error_in(error, file_lines, chosen)
+    parse_rules.is_error_in(error, file_lines, chosen, allow_descriptions)
   }
 
   // No test is lost, run twice or run out of order.
@@ -52,8 +56,8 @@ pub fn parse(
       and parse_rules.are_in_order(result)
   }
 
-  // No line of a scenario, a background or examples is taken for a description.
-  claim if succeeds {
+  // No line of a scenario, a background or examples is taken for a description unasked.
+  claim if succeeds and not allow_descriptions {
     lexer.tokenize(file_lines, choose_language(file_lines, language, others)) returns file_tokens
       and parser.has_no_description(file_tokens, file_tokens.size)
   }
@@ -65,7 +69,7 @@ pub fn parse(
   lines = source.split_lines(text)
   keywords = choose_language(lines, language, others)
   tokens = lexer.tokenize(lines, keywords)
-  feature = parser.parse(tokens) else return []
+  feature = parser.parse(tokens, allow_descriptions) else return []
   all = expansion.expand(feature)
   proof parse_rules.no_test_is_lost(all, feature, tokens, lines, keywords)
   all

@@ -7,7 +7,7 @@ pub data Case {
   feature: Text,
   rule: Text?,
   name: Text,
-  description: Text,   // The free text under the scenario's heading, with each line trimmed.
+  description: Text,   // The free text under its heading, if that's allowed. Each line is trimmed.
   position: Position,  // Of the scenario's keyword.
   example: Example?,   // It's none unless the case comes from an outline.
   tags: List<Tag>,     // The outermost first. One that was written twice is here twice.

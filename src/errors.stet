@@ -41,7 +41,8 @@ Problem is Shown {
       :misplaced_examples => "examples have to be below a scenario"
       :step_outside_scenario =>
         "this step isn't in a scenario or a background, so it would never run"
-      :unexpected_text => "this line doesn't begin with a keyword"
+      :unexpected_text =>
+        "this line doesn't begin with a keyword, so check the keyword, or make the line a comment"
       :no_step_before => "this step continues the one before it, but there isn't one"
       :invalid_tag => "a tag is an @ and then a name with no spaces"
       :misplaced_tag => "a tag has to be above a feature, a rule, a scenario or its examples"

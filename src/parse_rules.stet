@@ -12,12 +12,17 @@ import ./source { Position, Span }
 import ./syntax { Examples, Feature, Group, Scenario, Step }
 
 // The tokens account for every line, the tree for every token, and the cases for the whole tree.
-pub spec fn are_cases_in(all: [Case], lines: [Span], language: Language) -> Bool {
+pub spec fn are_cases_in(
+  all: [Case],
+  lines: [Span],
+  language: Language,
+  allow_descriptions: Bool,
+) -> Bool {
   require source.are_numbered(lines)
 
   lexer.tokenize(lines, language) returns tokens
     and lexer.are_tokens_of(tokens, lines, language)
-    and parser.parse(tokens) returns tree
+    and parser.parse(tokens, allow_descriptions) returns tree
     and if tree is some(feature) {
       parser.is_tree_of(feature, tokens)
         and expansion.is_expansion_of(all, feature)
@@ -28,10 +33,18 @@ pub spec fn are_cases_in(all: [Case], lines: [Span], language: Language) -> Bool
 }
 
 // It's the reader's own error, or else it points at a placeholder or an And that is at fault.
-pub spec fn is_error_in(error: Error, lines: [Span], language: Language) -> Bool {
+pub spec fn is_error_in(
+  error: Error,
+  lines: [Span],
+  language: Language,
+  allow_descriptions: Bool,
+) -> Bool {
   require source.are_numbered(lines)
 
-  tree = parser.parse(lexer.tokenize(lines, language)) catch refusal { return error == refusal }
+  tree = parser.parse(lexer.tokenize(lines, language), allow_descriptions) catch refusal {
+    return error == refusal
+  }
+
   tree is some(feature) and expansion.is_feature_blamed(feature, error)
 }
 

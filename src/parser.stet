@@ -15,22 +15,26 @@ import ./templates { Template }
 
 // Each part of the grammar takes the tokens that belong to it, and leaves the first that doesn't.
 // So a token that belongs nowhere is still there at the end, where `parse` reports it.
-type Parser { tokens: [Token], next: Size = 0 }
+type Parser { tokens: [Token], allow_descriptions: Bool, next: Size = 0 }
 
 // Returns none for a file that has only comments and blank lines.
-pub fn parse(tokens: [Token]) -> Feature? {
+pub fn parse(tokens: [Token], allow_descriptions: Bool) -> Feature? {
   claim if succeeds {
     if result is some(feature) { is_tree_of(feature, tokens) } else { tokens.size == 0 }
   }
 
+  claim if succeeds and not allow_descriptions { has_no_description(tokens, tokens.size) }
+
   first = try tokens.first()
-  var parser = Parser { tokens }
+  var parser = Parser { tokens, allow_descriptions }
   heading = parser.heading([:feature]) else fail error_at(first.position, :missing_feature)
   top = parser.group(heading)
 
   var rules = List<Group>()
   while parser.heading([:rule]) is some(rule) {
     invariant identical(parser.tokens, tokens) and parser.next <= tokens.size
+    invariant parser.allow_descriptions == allow_descriptions
+    invariant allow_descriptions or has_no_description(tokens, parser.next)
     invariant if parser.is_between_sections() {
       identical(
         parser.entries(),
@@ -115,16 +119,19 @@ fn Parser.skip_introduction(edit self) {
   }
 }
 
+// A mistyped step, heading or header can't be told from a description, so there's only one if the
+// caller allows it.
 fn Parser.description(edit self) -> Text {
   proved require @previous() is some(:heading(_))
   claim @has_read(old self, []) and @previous() is some(:heading(_) | :prose(_))
-  claim result == prose_from(@tokens, old @next).join("\n")
+  claim if succeeds { result == prose_from(@tokens, old @next).join("\n") }
 
   var lines = List<Str>()
   while @peek() is some(token) and token.content is :prose(line) {
     invariant @has_read(old self, []) and @previous() is some(:heading(_) | :prose(_))
     invariant identical(prose_from(@tokens, old @next), lines + prose_from(@tokens, @next))
 
+    if not @allow_descriptions { fail error_at(token.position, :unexpected_text) }
     lines.push(line)
     @next += 1
   }

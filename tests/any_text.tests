@@ -39,7 +39,7 @@ fn text_at(text: Str, position: Position) -> Text {
 }
 
 fn check_positions(text: Str) {
-  cases = gherkin.parse(text) catch error {
+  cases = gherkin.parse(text, allow_descriptions: each(false, true)) catch error {
     found = text_at(text, error.position)
     expect not found.is_empty()
     if error.problem is :unknown_placeholder(name) {
@@ -71,7 +71,8 @@ test "a jumble inside an outline" (picks: List<Fragment>) {
 }
 
 test "any text at all" (text: Text) {
-  _ = gherkin.parse("{each("", "Feature:\nScenario:\nGiven ")}{text}") catch error {
+  start = each("", "Feature:\nScenario:\nGiven ")
+  _ = gherkin.parse("{start}{text}", allow_descriptions: each(false, true)) catch error {
     expect error.position.line >= 1 and error.position.column >= 1
     return
   }

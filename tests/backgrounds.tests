@@ -23,8 +23,10 @@ const shop = """
         When I pay in full
   """
 
+fn shop_cases() -> List<gherkin.Case> { gherkin.parse(shop, allow_descriptions: true) }
+
 test "a case begins with the feature's background and then its own rule's" {
-  expect gherkin.parse(shop).map(case => steps_of(case)) == [
+  expect shop_cases().map(case => steps_of(case)) == [
     ["given a shop", "when I look"],
     ["given a shop", "given a member", "when I buy"],
     ["given a shop", "given a member"],
@@ -33,12 +35,11 @@ test "a case begins with the feature's background and then its own rule's" {
 }
 
 test "a case names its rule" {
-  expect gherkin.parse(shop).map(case => case.rule else "-")
-    == ["-", "Members", "Members", "Guests"]
+  expect shop_cases().map(case => case.rule else "-") == ["-", "Members", "Members", "Guests"]
 }
 
 test "a background's steps point back to the background" {
-  expect gherkin.parse(shop)[1].steps.map(step => (step.position, step.is_background))
+  expect shop_cases()[1].steps.map(step => (step.position, step.is_background))
     == [(at(4, 5), true), (at(12, 7), true), (at(14, 7), false)]
 }
 

@@ -7,8 +7,8 @@ pub fn each_space() -> Str { each(" ", "\t", "\u{a0}", "\u{3000}") }
 // Each step's kind and text, as in "given a cart".
 pub fn steps_of(case: Case) -> List<Text> { case.steps.map(step => "{step.kind.name} {step.text}") }
 
-pub fn only_case(text: Str) -> Case {
-  cases = gherkin.parse(text)
+pub fn only_case(text: Str, allow_descriptions: Bool = false) -> Case {
+  cases = gherkin.parse(text, allow_descriptions: allow_descriptions)
   expect cases.size == 1
   cases[0]
 }

@@ -65,7 +65,8 @@ test "a file can only name a language that the caller offers" {
 }
 
 test "the first comment that names a language counts, and English is then plain text" {
-  case = only_case("\u{feff}\t# language: de \n# language: fr\nFunktion:\nSzenario:\nGiven a\n* b")
+  text = "\u{feff}\t# language: de \n# language: fr\nFunktion:\nSzenario:\nGiven a\n* b"
+  case = only_case(text, allow_descriptions: true)
   expect case.description == "Given a" and steps_of(case) == ["unspecified b"]
 }
 

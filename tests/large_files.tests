@@ -58,7 +58,7 @@ test "no work is done for cases that don't exist" {
     "Rule:\nScenario:\nExamples:\n|a|\n",
   )
 
-  expect gherkin.parse("{groups}{outline}{no_case.repeat(size)}") == []
+  expect gherkin.parse("{groups}{outline}{no_case.repeat(size)}", allow_descriptions: true) == []
 }
 
 test "many columns that no placeholder can name, and much text that nearly names them" {

@@ -23,7 +23,7 @@ table Line   | text: Str             | is_heading: Bool {
 
 fn line_number(index: Int) -> Int { 2 * index + 1 }
 
-fn problem_with(line: Line, above: [Line], below: [Line]) -> Problem? {
+fn problem_with(line: Line, above: [Line], below: [Line], allow_descriptions: Bool) -> Problem? {
   if line is :tag {
     owner = below.first_where(other => other is not :tag) else return :misplaced_tag
     return if owner.is_heading and owner is not :background { none } else { :misplaced_tag }
@@ -49,15 +49,17 @@ fn problem_with(line: Line, above: [Line], below: [Line]) -> Problem? {
     :wide_row if previous is :row => :uneven_row(1, 2)
     :row | :wide_row if previous == line or heading is :examples => none
     :row | :wide_row | :block if previous is not :step | :bullet => :misplaced_attachment
-    :prose => :unexpected_text
+    :prose if not allow_descriptions => :unexpected_text
+    :prose if not previous.is_heading and previous is not :prose => :unexpected_text
     else => none
   }
 }
 
-fn mistakes(lines: [Line]) -> List<Error> {
+fn mistakes(lines: [Line], allow_descriptions: Bool) -> List<Error> {
   var found = List<Error>()
   for index, line in lines {
-    problem = problem_with(line, lines[..index], lines[index + 1..]) else continue
+    problem =
+      problem_with(line, lines[..index], lines[index + 1..], allow_descriptions) else continue
     found.push(Error { position: at(line_number(index), 1), problem })
   }
 
@@ -130,13 +132,18 @@ fn sources_of(case: Case) -> Sources {
 }
 
 fn check_file(lines: [Line]) {
+  for allow_descriptions in [false, true] { check_reading(lines, allow_descriptions) }
+}
+
+fn check_reading(lines: [Line], allow_descriptions: Bool) {
+  found = mistakes(lines, allow_descriptions)
   text = lines.map(line => line.text).join("\n")
-  cases = gherkin.parse(text) catch error {
-    if not mistakes(lines).has(error) { panic("{lines} was wrongly refused with {error}") }
+  cases = gherkin.parse(text, allow_descriptions: allow_descriptions) catch error {
+    if not found.has(error) { panic("{lines} was wrongly refused with {error}") }
     return
   }
 
-  expect (lines, mistakes(lines)) == (lines, List<Error>())
+  expect (lines, found) == (lines, List<Error>())
   expect (lines, cases.map(case => sources_of(case))) == (lines, expected_cases(lines))
 }
 
@@ -144,7 +151,7 @@ fn check_file(lines: [Line]) {
 // next.
 fn can_end_well(lines: [Line]) -> Bool {
   endings: List<List<Line>> = [[], [:feature], [:scenario], [:row], [:examples, :row]]
-  endings.any(ending => mistakes(lines + ending).is_empty())
+  endings.any(ending => mistakes(lines + ending, allow_descriptions: true).is_empty())
 }
 
 fn check_continuations(lines: [Line], depth: Int) {

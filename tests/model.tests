@@ -2,6 +2,7 @@
 // compares those with the package's. The model never parses anything.
 
 import gherkin { Attachment, Case, Example, Kind, Position, Row, Step, Tag, TextBlock }
+import ./helpers { expect_error }
 
 // Values are made of the same words as steps, so they often look like placeholders.
 table Word | text: Str {
@@ -53,7 +54,7 @@ fn spell(phrase: Phrase, row: [Text] = []) -> Text {
 data WrittenStep { plan: StepPlan, position: Position }
 data Inherited { rule: Text?, tags: List<Tag>, steps: List<Step> }
 
-type Writer { lines: List<Text> = [], cases: List<Case> = [] }
+type Writer { lines: List<Text> = [], cases: List<Case> = [], descriptions: List<Position> = [] }
 
 // Varies the indent and the lines between, so that no two positions are related by accident.
 fn Writer.write(edit self, line: Str) -> Position {
@@ -134,7 +135,7 @@ fn Writer.scenario(edit self, plan: ScenarioPlan, inherited: Inherited) {
   position =
     @write(if plan.examples.is_empty() { "Scenario: <a>" } else { "Scenario Outline: <a>" })
   description = plan.description.map(phrase => "About {spell(phrase)}") else ""
-  if not description.is_empty() { _ = @write(description) }
+  if not description.is_empty() { @descriptions.push(@write(description)) }
   written = @steps(plan.steps, inherited.steps.is_empty())
   plain = Case {
     feature: "F",
@@ -185,8 +186,15 @@ test "any file gives the cases that its writer meant" (top: GroupPlan, rules: Li
   }
 
   for ending in ["\n", "\r\n", "\r"] {
-    cases = gherkin.parse(writer.lines.join(ending))
+    cases = gherkin.parse(writer.lines.join(ending), allow_descriptions: true)
     expect cases == writer.cases
     expect columns_of(cases) == columns_of(writer.cases)
+  }
+
+  text = writer.lines.join("\n")
+  if writer.descriptions.first() is some(position) {
+    expect_error(text, position, :unexpected_text)
+  } else {
+    expect gherkin.parse(text) == writer.cases
   }
 }

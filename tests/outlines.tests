@@ -30,18 +30,20 @@ const eating = """
     Scenario: Resting <now>
   """
 
+fn eating_cases() -> List<gherkin.Case> { gherkin.parse(eating, allow_descriptions: true) }
+
 // An outline whose steps start on line 3, and whose only column is `a`.
 fn outline(steps: Str, value: Str = "1") -> Text {
   "Feature:\nScenario Outline:\n{steps}\nExamples:\n|a|\n|{value}|"
 }
 
 test "an outline has one case for each row, in order" {
-  expect gherkin.parse(eating).map(case => (case.name, case.example?.position.line else 0))
+  expect eating_cases().map(case => (case.name, case.example?.position.line else 0))
     == [("Eating 1 of 5", 15), ("Eating 1 of 5", 16), ("Eating 9 of 12", 24), ("Resting <now>", 0)]
 }
 
 test "a case points to its outline, its row and its steps" {
-  case = gherkin.parse(eating)[2]
+  case = eating_cases()[2]
   values = Map<Text, Text>.of_pairs([("eat", "9"), ("note", ""), ("start", "12")])
   expect case.position == at(7, 3)
   expect case.example == Example { table_name: "Meals", values, position: at(24, 7) }
@@ -54,22 +56,22 @@ test "a row is a case whatever it holds, even if it looks like a ruler or the he
 }
 
 test "a row's values are in the order of the columns" {
-  expect gherkin.parse(eating).filter_map(case => case.example?.values.keys())
+  expect eating_cases().filter_map(case => case.example?.values.keys())
     == [["start", "eat"], ["start", "eat"], ["eat", "note", "start"]]
 }
 
 test "each case has its outline's description, which isn't filled" {
   text = "Feature:\nScenario Outline:\n<a> or\n<b> <~c>\nExamples:\nNot this.\n|a|\n|1|\n|2|"
-  expect gherkin.parse(text).map(case => case.description)
+  expect gherkin.parse(text, allow_descriptions: true).map(case => case.description)
     == ["<a> or\n<b> <~c>", "<a> or\n<b> <~c>"]
 }
 
 test "the outline's steps are filled, and the background's aren't" {
-  expect steps_of(gherkin.parse(eating)[2]) == ["given a <bowl>", "given 12 plums", "when I eat 9"]
+  expect steps_of(eating_cases()[2]) == ["given a <bowl>", "given 12 plums", "when I eat 9"]
 }
 
 test "a case has the tags of its own examples only" {
-  expect gherkin.parse(eating).map(case => case.tags.map(tag => tag.name).join(""))
+  expect eating_cases().map(case => case.tags.map(tag => tag.name).join(""))
     == ["@food@eating@few", "@food@eating@few", "@food@eating@many", "@food"]
 }
 
@@ -150,7 +152,8 @@ test "an odd name is plain text unless it has both brackets" {
 test "an odd name is only refused where a row would fill it" {
   background = "Feature:\nBackground:\nGiven <a\\n>b>\n|<a\\n>b>|\n"
   outline_text = "Scenario:\n<~c>\nGiven <a\nAnd >b> <>\nExamples:\n|a\\n>b|~c||\n|1|2|3|"
-  expect steps_of(only_case(background + outline_text))[1..] == ["given <a", "given >b> <>"]
+  expect steps_of(only_case(background + outline_text, allow_descriptions: true))[1..]
+    == ["given <a", "given >b> <>"]
 }
 
 test "examples make a plain scenario an outline" {

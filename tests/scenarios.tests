@@ -14,7 +14,7 @@ test "a scenario is one case that points back to its lines" {
         And a card #2
     """
 
-  expect only_case(text) == Case {
+  expect only_case(text, allow_descriptions: true) == Case {
     feature: "Checkout",
     rule: none,
     name: "Paying",
@@ -102,7 +102,8 @@ test "a text block in a feature's or a rule's description may quote a scenario" 
 
 test "a scenario's description has no comments, and no text from other headings" {
   text = "Feature:\na\nRule:\nb\nBackground:\nc\nScenario:\nd #1\n\n# e\nGivn f\nScenario:"
-  expect gherkin.parse(text).map(case => case.description) == ["d #1\nGivn f", ""]
+  expect gherkin.parse(text, allow_descriptions: true).map(case => case.description)
+    == ["d #1\nGivn f", ""]
 }
 
 test "a name or a step may hold the marks that begin other lines" {

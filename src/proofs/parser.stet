@@ -24,7 +24,12 @@ spec fn Parser.is_between_sections(self) -> Bool {
 }
 
 spec fn Parser.continues(self, before: Parser) -> Bool {
-  identical(@tokens, before.tokens) and before.next <= @next <= max(before.next, @tokens.size)
+  identical(@tokens, before.tokens)
+    and @allow_descriptions == before.allow_descriptions
+    and before.next <= @next <= max(before.next, @tokens.size)
+    and if not @allow_descriptions and has_no_description(@tokens, before.next) {
+      has_no_description(@tokens, @next)
+    }
 }
 
 // It has passed exactly these entries, and no heading.
