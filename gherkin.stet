@@ -10,6 +10,7 @@ import ./src/language_header
 import ./src/lexer
 import ./src/parse_rules
 import ./src/parser
+import ./src/size_rules
 import ./src/source
 
 pub type Case = cases.Case
@@ -24,6 +25,8 @@ pub type Position = source.Position
 pub type Language = languages.Language
 pub type Error = errors.Error
 pub type Problem = errors.Problem
+
+pub const default_max_size = 100_000_000
 
 // Returns the cases in a file's text, in the order that they were written.
 //
@@ -42,7 +45,7 @@ pub fn parse(
 
   claim if succeeds {
     choose_language(file_lines, language, others) returns chosen
-      and parse_rules.are_cases_in(result, file_lines, chosen, allow_descriptions)
+      and parse_rules.are_cases_in(result, file_lines, chosen, allow_descriptions, default_max_size)
   }
 
   claim if fails error and choose_language(file_lines, language, others) returns chosen {
@@ -60,6 +63,11 @@ pub fn parse(
   claim if succeeds and not allow_descriptions {
     lexer.tokenize(file_lines, choose_language(file_lines, language, others)) returns file_tokens
       and parser.has_no_description(file_tokens, file_tokens.size)
+  }
+
+  // However they were made, the cases never hold more than the limit.
+  claim if succeeds {
+    result.sum(case => size_rules.held_size(case)) <= default_max_size
   }
 
   // A column would have to pass 2^63 for that one to panic.

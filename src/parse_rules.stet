@@ -8,6 +8,7 @@ import ./expansion { Origin, Scope }
 import ./keywords { HeadingRole, Language }
 import ./lexer { Token }
 import ./parser { Entry }
+import ./size_rules
 import ./source { Position, Span }
 import ./syntax { Examples, Feature, Group, Scenario, Step }
 
@@ -17,6 +18,7 @@ pub spec fn are_cases_in(
   lines: [Span],
   language: Language,
   allow_descriptions: Bool,
+  max_size: Int,
 ) -> Bool {
   require source.are_numbered(lines)
 
@@ -26,6 +28,7 @@ pub spec fn are_cases_in(
     and if tree is some(feature) {
       parser.is_tree_of(feature, tokens)
         and expansion.is_expansion_of(all, feature)
+        and size_rules.is_within(all, feature, max_size)
         and every error: Error { not expansion.is_feature_blamed(feature, error) }
     } else {
       tokens.size == 0 and all.size == 0
