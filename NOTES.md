@@ -7,7 +7,6 @@
 - **Should a placeholder be able to name any column?** `<age > 18>` and `<~price>` aren't placeholders by that rule. If the outline has a column of that name, they're an error at its table's header, and the column has to be renamed. The alternative is to fill them, as Gherkin does, but then what is a placeholder would depend on the table.
 - **What does an outline with no rows yield?** A table with only its header yields no cases. An outline with no table at all is an error, since it would never run and nobody would notice.
 - **Should a row's last cell be lost if it begins with `#` and lacks its last bar?** It's read as a comment, with no error unless another row is wider. The alternative is to refuse comments after rows.
-- **Should there be a limit on what a file expands to?** SPEC.md gives none, so there's none, and rule 7 below only holds while memory lasts. A 16 KB outline of 2,000 steps and 2,000 rows takes about 800 MB, and one ten times as long would ask for a hundred times that. A runner that reads strangers' files would need a limit. The alternative is an optional parameter of `parse` that limits the expanded size, with an error at the row that passes it.
 
 ## Rules that must always hold
 1. An outline gives me exactly one case for each example row, in the order that I wrote them, and every other scenario gives me exactly one.
@@ -16,8 +15,10 @@
 4. A placeholder with no matching column is an error at that placeholder's own line and column.
 5. A case has the background steps above it and then its own, in order, each with its table or text block and the line that I wrote it on. It has no step of another scenario.
 6. A case has the tags of everything that encloses it, and no others.
-7. No file crashes or hangs my test runner. It gets either all of the cases, or an error that says where to look. No time goes into cases that don't exist, but nothing limits those that do.
+7. No file crashes or hangs my test runner. It gets either all of the cases, or an error that says where to look. No time goes into cases that don't exist, and refusing a file for its size takes time and memory in proportion to its length plus my limit.
 8. Unless I switch descriptions on, no line that I write in a scenario, a background or examples is silently taken for one.
+9. I get all of my cases or an error, never some of them, and what I get is never over my limit.
+10. A file is refused for its size only if it's really over. Raising the limit never changes the cases of a file that was accepted.
 
 ## Other rules
 - A file with only comments and blank lines has no cases, and isn't an error.

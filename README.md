@@ -68,7 +68,15 @@ demo/main.stet also reads files, and prints tables and text blocks:
 | `Tag` | `name`, with its @, and `position` |
 | `Position` | `line` and `column`, both from 1. Columns count Unicode characters |
 
-Every case owns a copy of its steps, so time and memory grow with the number of cases times the length of what each is made from, and not just with the file. An outline with 500,000 rows and four steps takes about 2 seconds and 800 MB. There's no limit, so a small file with a long background and many rows can ask for a great deal.
+## The limit on size
+Every case owns a copy of its steps, so a small file with a long background or many rows could ask for gigabytes. `parse` therefore limits the total size of a file's cases. The default is 100,000,000, and you can choose any limit from 0 up, as in `parse(text, max_size: 1_000_000)`. A case's size is:
+- 1 for each UTF-8 byte of each text that it holds, once filled. Those are the feature's, the rule's and its own name, its description, its tags, its example's table name, column names and values, and its steps' keywords, texts, cells, blocks and media types.
+- 100 for itself, and 100 for each of its tags, example values, steps, table rows and table cells, including the backgrounds'.
+- 100 each time that a placeholder is filled in it.
+
+The cases are added up in order, and a total equal to the limit is fine. The first case that takes it over is an error, `:too_large`, at its row of examples, or at its heading if it has no row. No case is built before that's decided, so refusing takes time and memory in proportion to the file's length alone.
+
+The default allows roughly 200 MB for cases that are mostly short steps, 100 MB for long texts, and about 550 MB for a million empty cases. Each takes less than half a second. The limit doesn't cover reading the file, which takes up to about 300 bytes for each of its own, or looking up very long names of placeholders in each row. So limit the length of a stranger's file too.
 
 ## The files
 - A file has one `Feature:`, with an optional `Background:`, then its scenarios, and then any number of `Rule:`s, each with its own background and scenarios.
@@ -115,21 +123,23 @@ These are claims on `parse` itself, for any text and any table of keywords. They
 - Each placeholder is replaced by the cell in its column and that case's row, unchanged. So a value is never substituted again. `Example.values` has that row's cells, in the order of the columns.
 - A step that begins with And has the kind of the step before it, even if that's in a background.
 - Every placeholder has a column in each of its outline's tables, even in one that has no rows.
+- The cases' total size isn't over your limit, and any higher limit gives the same cases.
 
-Once a file has been read, it's only refused at a placeholder that has no column, with that one's name and position, or at an And that would be a case's first step.
+Once a file has been read, it's only refused at a placeholder that has no column, with that one's name and position, at an And that would be a case's first step, or for its size. If it has neither of those mistakes and is refused for its size, it really is over the limit, and the error is at the first case that takes it over.
 
 `parse` ends on any text, and doesn't panic unless a column's number overflows 64 bits. That doesn't cover running out of memory.
 
-The claims are in gherkin.stet, and src/parse_rules.stet joins the three stages that they rest on:
+The claims are in gherkin.stet and proved.stet, and src/parse_rules.stet joins the stages that they rest on:
 
 | From | To | Rules |
 |-|-|-|
 | Lines | Tokens | src/lexer_rules.stet |
 | Tokens | The syntax tree | src/entries.stet |
 | The syntax tree | Cases | src/expansion_rules.stet |
+| The syntax tree | The cases' sizes | src/size_rules.stet |
 
 ## What's only tested
 - **What's within a line or a text block.** That's trimming, matching a keyword, splitting tags and cells, escapes, a block's text, what counts as a placeholder and where it is, a tag's position, and every column's number. The claims call the same functions for these as the code does. The tests use examples, generated files whose cases a separate model works out, every short run of brackets in text and in a column's name, and jumbled text.
-- **Which files can be read,** and the problem and position that a malformed one gets, such as one that uses a column that no placeholder can name. Nothing proves that a good file isn't refused while it's read. A separate model judges every order of up to five lines, as far as its first mistake, and some longer files.
+- **Which files can be read,** and the problem and position that a malformed one gets, such as one that has free text in a scenario, or uses a column that no placeholder can name. Nothing proves that a good file isn't refused while it's read. A separate model judges every order of up to five lines, as far as its first mistake, and some longer files.
 - **Languages.** That's which table a file gets, and what's in the built-in ones. The tests list every keyword again, so that none changes by accident, but neither list has been compared with Cucumber's own.
-- **Speed** on large files, the errors' messages, and `has_tag`.
+- **Speed** on large files, including that refusing one is cheap, the errors' messages, and `has_tag`. The figures for memory were measured by hand.

@@ -11,6 +11,7 @@ import ./src/lexer
 import ./src/parse_rules
 import ./src/parser
 import ./src/size_rules
+import ./src/sizes
 import ./src/source
 
 pub type Case = cases.Case
@@ -25,8 +26,9 @@ pub type Position = source.Position
 pub type Language = languages.Language
 pub type Error = errors.Error
 pub type Problem = errors.Problem
+pub type SizeLimit = sizes.Limit
 
-pub const default_max_size = 100_000_000
+pub const default_max_size: SizeLimit = 100_000_000
 
 // Returns the cases in a file's text, in the order that they were written.
 //
@@ -35,21 +37,25 @@ pub const default_max_size = 100_000_000
 //
 // Free text below the heading of a scenario, a background or examples is an error, unless you
 // `allow_descriptions`. A mistyped step there is then taken for a description too.
+//
+// A file is refused if the sizes of its cases add up to more than `max_size`. A size is the bytes
+// of a case's texts, and 100 for each of its parts, as README.md says.
 pub fn parse(
   text: Str,
   language: Language = languages.english,
   others: [Language] = languages.built_in,
   allow_descriptions: Bool = false,
+  max_size: SizeLimit = default_max_size,
 ) -> List<Case> fails Error {
   spec file_lines = source.split_lines(text)
 
   claim if succeeds {
     choose_language(file_lines, language, others) returns chosen
-      and parse_rules.are_cases_in(result, file_lines, chosen, allow_descriptions, default_max_size)
+      and parse_rules.are_cases_in(result, file_lines, chosen, allow_descriptions, max_size)
   }
 
   claim if fails error and choose_language(file_lines, language, others) returns chosen {
-    parse_rules.is_error_in(error, file_lines, chosen, allow_descriptions)
+    parse_rules.is_error_in(error, file_lines, chosen, allow_descriptions, max_size)
   }
 
   // No test is lost, run twice or run out of order.
@@ -66,9 +72,7 @@ pub fn parse(
   }
 
   // However they were made, the cases never hold more than the limit.
-  claim if succeeds {
-    result.sum(case => size_rules.held_size(case)) <= default_max_size
-  }
+  claim if succeeds { result.sum(case => size_rules.held_size(case)) <= max_size }
 
   // A column would have to pass 2^63 for that one to panic.
   claim never panics except [source.column_overflowed]
@@ -78,6 +82,7 @@ pub fn parse(
   keywords = choose_language(lines, language, others)
   tokens = lexer.tokenize(lines, keywords)
   feature = parser.parse(tokens, allow_descriptions) else return []
+  sizes.refuse_if_over(feature, max_size)
   all = expansion.expand(feature)
   proof parse_rules.no_test_is_lost(all, feature, tokens, lines, keywords)
   all

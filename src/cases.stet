@@ -17,6 +17,9 @@ pub data Case {
 // The name includes its @, as in `case.has_tag("@smoke")`.
 pub fn Case.has_tag(self, name: Str) -> Bool { @tags.any(tag => tag.name == name) }
 
+// What a case was written as: its row, or else its scenario.
+internal spec fn source_of(case: Case) -> Position { case.example?.position else case.position }
+
 // The row that an outline was filled from.
 pub data Example {
   table_name: Text,         // What follows "Examples:".

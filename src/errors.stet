@@ -26,6 +26,7 @@ pub type Problem =
   | repeated_column(name: Text)
   | unknown_placeholder(name: Text)
   | unusable_column(name: Text)
+  | too_large(limit: Int)
 
 Error is Shown {
   fn text(self) -> Text { "{@position}: {@problem}" }
@@ -59,6 +60,8 @@ Problem is Shown {
         "<{name}> has no column in the examples (for plain text, write <~{name}>)"
       :unusable_column(name) =>
         "<{name}> can't be filled, because its column's name has a < or a >, or begins with ~"
+      :too_large(limit) =>
+        "this case takes the size of the file's cases over the limit of {limit} (max_size)"
     }
   }
 }

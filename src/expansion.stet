@@ -20,7 +20,7 @@ fn Scope.rule_background(self) -> [syntax.Step] {
 }
 
 // Where some text was written. Only in an outline are its placeholders filled.
-type Context = background | scenario | outline(Example)
+pub type Context = background | scenario | outline(Example)
 
 pub fn expand(feature: Feature) -> List<Case> {
   claim if succeeds { is_expansion_of(result, feature) }

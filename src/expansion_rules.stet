@@ -39,11 +39,11 @@ pub spec fn origins_in_table(scope: Scope, outline: Scenario, examples: Examples
   examples.rows.map(row => Origin.row(scope, outline, examples, row))
 }
 
-spec fn are_cases_of(all: [Case], origins: [Origin]) -> Bool {
+pub spec fn are_cases_of(all: [Case], origins: [Origin]) -> Bool {
   all.size == origins.size and every index, case in all { comes_from(case, origins[index]) }
 }
 
-spec fn comes_from(case: Case, origin: Origin) -> Bool {
+pub spec fn comes_from(case: Case, origin: Origin) -> Bool {
   match origin {
     :plain(scope, scenario) =>
       case.example is none and is_case_of(case, scope, scenario, :scenario, [])
@@ -66,13 +66,13 @@ spec fn is_case_of_row(
 }
 
 // The names are exactly those of the columns, in their order, and each gives the cell below it.
-spec fn are_values_of(values: Values, header: Row, row: Row) -> Bool {
+pub spec fn are_values_of(values: Values, header: Row, row: Row) -> Bool {
   row.cells.size == header.cells.size
     and (every index, column in header.cells { values.get(column) == row.cells[index] })
     and values.keys() == header.cells
 }
 
-spec fn is_case_of(
+pub spec fn is_case_of(
   case: Case,
   scope: Scope,
   scenario: Scenario,
@@ -97,7 +97,12 @@ spec fn is_case_of(
 }
 
 // From `start` on, there's a step for each one that was written.
-spec fn has_steps_at(steps: [Step], start: Int, written: [syntax.Step], context: Context) -> Bool {
+pub spec fn has_steps_at(
+  steps: [Step],
+  start: Int,
+  written: [syntax.Step],
+  context: Context,
+) -> Bool {
   0 <= start <= steps.size - written.size and every index, step in written {
     is_step_of(steps[start + index], step, context)
       and has_right_kind(steps, start + index, step.role)
@@ -117,7 +122,7 @@ spec fn has_right_kind(steps: [Step], index: Int, role: StepRole) -> Bool {
   }
 }
 
-spec fn is_step_of(step: Step, written: syntax.Step, context: Context) -> Bool {
+pub spec fn is_step_of(step: Step, written: syntax.Step, context: Context) -> Bool {
   step.position == written.position
     and step.keyword == written.keyword
     and step.is_background == (context is :background)
@@ -144,13 +149,13 @@ spec fn is_attachment_of(
   }
 }
 
-spec fn is_row_of(row: Row, written: syntax.TemplateRow, context: Context) -> Bool {
+pub spec fn is_row_of(row: Row, written: syntax.TemplateRow, context: Context) -> Bool {
   row.position == written.position
     and row.cells.size == written.cells.size
     and every index, cell in row.cells { is_text_of(cell, written.cells[index], context) }
 }
 
-spec fn is_text_of(text: Str, written: Template, context: Context) -> Bool {
+pub spec fn is_text_of(text: Str, written: Template, context: Context) -> Bool {
   if context is :outline(example) {
     written.fills_to(example.values, text)
   } else {

@@ -2,7 +2,7 @@
 
 part proofs/parse_rules
 
-import ./cases { Case, Row }
+import ./cases { Case, Row, source_of }
 import ./errors { Error }
 import ./expansion { Origin, Scope }
 import ./keywords { HeadingRole, Language }
@@ -35,12 +35,14 @@ pub spec fn are_cases_in(
     }
 }
 
-// It's the reader's own error, or else it points at a placeholder or an And that is at fault.
+// It's the reader's own error, or else it points at a placeholder, an And or a case that is at
+// fault.
 pub spec fn is_error_in(
   error: Error,
   lines: [Span],
   language: Language,
   allow_descriptions: Bool,
+  max_size: Int,
 ) -> Bool {
   require source.are_numbered(lines)
 
@@ -48,13 +50,12 @@ pub spec fn is_error_in(
     return error == refusal
   }
 
-  tree is some(feature) and expansion.is_feature_blamed(feature, error)
+  tree is some(feature)
+    and (expansion.is_feature_blamed(feature, error)
+      or size_rules.is_size_blamed(feature, max_size, error))
 }
 
 // The rest says that no test is lost, run twice or run out of order, without the syntax tree.
-
-// What a case was written as: its row, or else its scenario.
-spec fn source_of(case: Case) -> Position { case.example?.position else case.position }
 
 pub spec fn are_in_order(all: [Case]) -> Bool {
   are_top_to_bottom(all.map(case => source_of(case)))

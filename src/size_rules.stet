@@ -1,16 +1,49 @@
 // The size of a file's cases, as README.md defines it. None of this is compiled.
 
 import ./cases { Attachment, Case, Example, Row, Step }
+import ./errors { Error }
 import ./expansion { Origin }
+import ./source { Position }
 import ./syntax { Feature, Scenario }
-import ./templates { Template }
+import ./templates { Piece, Template }
+
+// However the cases are built, they're within the limit.
+pub spec fn would_fit(feature: Feature, limit: Int) -> Bool {
+  every all: List<Case> {
+    if expansion.is_expansion_of(all, feature) { is_within(all, feature, limit) }
+  }
+}
+
+// The error gives the limit, the cases really are over it, and it points at the first that is.
+pub spec fn is_size_blamed(feature: Feature, limit: Int, error: Error) -> Bool {
+  error.problem is :too_large(given)
+    and given == limit
+    and would_go_over_at(error.position, feature, limit)
+}
+
+pub spec fn would_go_over_at(position: Position, feature: Feature, limit: Int) -> Bool {
+  every all: List<Case> {
+    if expansion.is_expansion_of(all, feature) {
+      not is_within(all, feature, limit) and any index in 0..all.size {
+        is_first_over(index, all, feature, limit) and cases.source_of(all[index]) == position
+      }
+    }
+  }
+}
+
+pub spec fn is_first_over(index: Int, all: [Case], feature: Feature, limit: Int) -> Bool {
+  origins = expansion.origins_in_feature(feature)
+  0 <= index < min(all.size, origins.size)
+    and total_size(all[..index], origins[..index]) <= limit
+    and total_size(all[..index + 1], origins[..index + 1]) > limit
+}
 
 pub spec fn is_within(all: [Case], feature: Feature, limit: Int) -> Bool {
   total_size(all, expansion.origins_in_feature(feature)) <= limit
 }
 
 // A case doesn't show how many placeholders were filled in it, so those are counted in its origin.
-spec fn total_size(all: [Case], origins: [Origin]) -> Int {
+pub spec fn total_size(all: [Case], origins: [Origin]) -> Int {
   all.sum(case => held_size(case)) + 100 * origins.sum(origin => fill_count(origin))
 }
 
@@ -25,16 +58,16 @@ pub spec fn held_size(case: Case) -> Int {
     + case.steps.sum(step => held_by_step(step))
 }
 
-spec fn held_by_example(example: Example) -> Int {
+pub spec fn held_by_example(example: Example) -> Int {
   example.table_name.size
     + example.values.entry_list().sum(entry => 100 + entry.key.size + entry.value.size)
 }
 
-spec fn held_by_step(step: Step) -> Int {
+pub spec fn held_by_step(step: Step) -> Int {
   100 + step.keyword.size + step.text.size + held_by_attachment(step.attachment)
 }
 
-spec fn held_by_attachment(attachment: Attachment?) -> Int {
+pub spec fn held_by_attachment(attachment: Attachment?) -> Int {
   match attachment {
     some(:data_table(rows)) => rows.sum(row => held_by_row(row))
     some(:text_block(block)) => block.text.size + block.media_type.size
@@ -42,25 +75,33 @@ spec fn held_by_attachment(attachment: Attachment?) -> Int {
   }
 }
 
-spec fn held_by_row(row: Row) -> Int { 100 + row.cells.sum(cell => 100 + cell.size) }
+pub spec fn held_by_row(row: Row) -> Int { 100 + row.cells.sum(cell => 100 + cell.size) }
 
-spec fn fill_count(origin: Origin) -> Int {
+pub spec fn fill_count(origin: Origin) -> Int {
   if origin is :row(_, outline, _, _) { names_in_outline(outline).size } else { 0 }
 }
 
 // The name of each placeholder, as many times as it's written.
-spec fn names_in_outline(outline: Scenario) -> [Text] {
+pub spec fn names_in_outline(outline: Scenario) -> [Text] {
   names_in(outline.name) + outline.steps.flat_map(step => names_in_step(step))
 }
 
-spec fn names_in_step(step: syntax.Step) -> [Text] {
+pub spec fn names_in_step(step: syntax.Step) -> [Text] {
   names_in(step.text) + match step.attachment {
-    some(:data_table(rows)) => rows.flat_map(row => row.cells.flat_map(cell => names_in(cell)))
+    some(:data_table(rows)) => rows.flat_map(row => names_in_row(row))
     some(:text_block(block)) => names_in(block.media_type) + names_in(block.text)
     none => []
   }
 }
 
-spec fn names_in(template: Template) -> [Text] {
-  template.pieces.flat_map(piece => if piece is :placeholder(name, _) { [name] } else { [] })
+pub spec fn names_in_row(row: syntax.TemplateRow) -> [Text] {
+  row.cells.flat_map(cell => names_in(cell))
+}
+
+pub spec fn names_in(template: Template) -> [Text] {
+  template.pieces.flat_map(piece => name_in(piece))
+}
+
+pub spec fn name_in(piece: Piece) -> [Text] {
+  if piece is :placeholder(name, _) { [name] } else { [] }
 }

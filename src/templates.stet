@@ -105,7 +105,7 @@ pub spec fn Template.fills_to(self, values: Values, text: Str) -> Bool {
   }) and text.bytes == @pieces.flat_map(piece => meaning(piece, values))
 }
 
-spec fn meaning(piece: Piece, values: Values) -> [u8] {
+pub spec fn meaning(piece: Piece, values: Values) -> [u8] {
   match piece {
     :literal(text) => text.bytes
     :placeholder(name, _) => if values.get(name) is some(value) { value.bytes } else { [] }

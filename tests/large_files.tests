@@ -66,3 +66,22 @@ test "many columns that no placeholder can name, and much text that nearly names
   steps = "Given <a > 1 <a > 2\n".repeat(count)
   expect gherkin.parse("Feature:\nScenario:\n{steps}Examples:\n|{names}|") == []
 }
+
+// Each part that a case is made from is long, and there are many cases. Thousands of them fit
+// in the limit, so it would take far too long to build those, or even to visit their parts.
+test "a file is refused for its size in time that depends only on its length" {
+  size = 20_000
+  long = "name".repeat(size)
+  steps = "Given <a>\n".repeat(size) + "* {"<{long}>".repeat(20)}\n{"|<a>|\n".repeat(size)}"
+  groups = "{"@a".repeat(size)}\nFeature: {long}\nBackground:\n{steps}"
+  outline = "Scenario Outline: {long}\n{steps}Examples:\n|a|{long}|\n"
+  text = groups + each(
+    "Scenario:\n".repeat(size),
+    "Rule:\nScenario:\n".repeat(size),
+    outline + "|1||\n".repeat(size),
+    "Scenario Outline:\n{steps.replace(long, "a")}{"Examples:\n|a|\n|1|\n".repeat(size)}",
+  )
+
+  limit = 100_000_000_000
+  expect gherkin.parse(text, max_size: limit) fails gherkin.Error { problem: :too_large(_), .. }
+}

@@ -2,7 +2,7 @@
 // compares those with the package's. The model never parses anything.
 
 import gherkin { Attachment, Case, Example, Kind, Position, Row, Step, Tag, TextBlock }
-import ./helpers { expect_error }
+import ./helpers { expect_error, expect_sizes, held_size }
 
 // Values are made of the same words as steps, so they often look like placeholders.
 table Word | text: Str {
@@ -54,7 +54,12 @@ fn spell(phrase: Phrase, row: [Text] = []) -> Text {
 data WrittenStep { plan: StepPlan, position: Position }
 data Inherited { rule: Text?, tags: List<Tag>, steps: List<Step> }
 
-type Writer { lines: List<Text> = [], cases: List<Case> = [], descriptions: List<Position> = [] }
+type Writer {
+  lines: List<Text> = [],
+  cases: List<Case> = [],
+  sizes: List<Int> = [],
+  descriptions: List<Position> = [],
+}
 
 // Varies the indent and the lines between, so that no two positions are related by accident.
 fn Writer.write(edit self, line: Str) -> Position {
@@ -130,6 +135,17 @@ fn expected_steps(
   steps
 }
 
+fn placeholders_in(step: StepPlan) -> Int {
+  var words = copy step.phrase[..]
+  if step.extra is :cell(phrase) | :block(phrase) { words.extend(phrase) }
+  words.count(word => word is :first | :second)
+}
+
+fn Writer.add_case(edit self, take case: Case, fills: Int) {
+  @sizes.push(held_size(case) + 100 * fills)
+  @cases.push(case)
+}
+
 fn Writer.scenario(edit self, plan: ScenarioPlan, inherited: Inherited) {
   tags = inherited.tags + @tag(plan.is_tagged)
   position =
@@ -148,7 +164,9 @@ fn Writer.scenario(edit self, plan: ScenarioPlan, inherited: Inherited) {
     steps: expected_steps(inherited.steps, written, false),
   }
 
-  if plan.examples.is_empty() { @cases.push(plain) }
+  if plan.examples.is_empty() { @add_case(plain, 0) }
+
+  fills = 1 + plan.steps.sum(step => placeholders_in(step))  // The name has one.
   for examples in plan.examples {
     all_tags = tags + @tag(examples.is_tagged)
     _ = @write("Examples: E")
@@ -158,7 +176,7 @@ fn Writer.scenario(edit self, plan: ScenarioPlan, inherited: Inherited) {
       values = Map<Text, Text>.of_pairs([("b", row[1]), ("a", row[0])])
       example = Example { table_name: "E", values, position: @write("|{row[1]}| {row[0]} |") }
       steps = expected_steps(inherited.steps, written, false, row)
-      @cases.push(Case { ..plain, name: row[0], example, tags: all_tags, steps })
+      @add_case(Case { ..plain, name: row[0], example, tags: all_tags, steps }, fills)
     }
   }
 }
@@ -192,6 +210,7 @@ test "any file gives the cases that its writer meant" (top: GroupPlan, rules: Li
   }
 
   text = writer.lines.join("\n")
+  expect_sizes(text, writer.sizes)
   if writer.descriptions.first() is some(position) {
     expect_error(text, position, :unexpected_text)
   } else {

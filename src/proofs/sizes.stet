@@ -1,0 +1,339 @@
+// Shows that each part of a file is measured as what it adds to a case.
+
+part of sizes
+
+// A size is exact until it's over any limit.
+spec fn is_measured(size: Int, exact: Int) -> Bool {
+  exact >= 0 and size >= 0 and min(size, over_any_limit) == min(exact, over_any_limit)
+}
+
+spec fn value_size(name: Text, values: Values) -> Int { values.get(name)?.size else 0 }
+
+// What a part's measure lacks, compared with the part once it's filled: it has 100 for each
+// placeholder, in place of the value.
+spec fn filling(names: [Text], context: Context) -> Int {
+  :outline(example) = context else return 0
+  names.sum(name => value_size(name, example.values)) - 100 * names.size
+}
+
+proof fn text_agrees(text: Str, written: Template, context: Context) {
+  require expansion.is_text_of(text, written, context)
+  claim is_measured(
+    text_size(written, context is :outline(_)),
+    text.size - filling(size_rules.names_in(written), context),
+  )
+
+  if context is :outline(example) { pieces_agree(written.pieces, example.values) }
+}
+
+proof fn pieces_agree(pieces: [Piece], values: Values) {
+  spec names = pieces.flat_map(piece => size_rules.name_in(piece))
+  claim pieces.sum(piece => piece_size(piece))
+    == pieces.flat_map(piece => templates.meaning(piece, values)).size
+      - names.sum(name => value_size(name, values))
+      + 100 * names.size
+
+  if pieces.size > 0 { pieces_agree(pieces[..pieces.size - 1], values) }
+}
+
+proof fn cells_agree(cells: [Text], written: [Template], context: Context) {
+  require cells.size == written.size
+  require every index, cell in cells { expansion.is_text_of(cell, written[index], context) }
+  claim is_measured(
+    written.sum(cell => cell_size(cell, context is :outline(_))),
+    cells.sum(cell => 100 + cell.size)
+      - filling(written.flat_map(cell => size_rules.names_in(cell)), context),
+  )
+
+  if cells.size > 0 {
+    last = cells.size - 1
+    cells_agree(cells[..last], written[..last], context)
+    text_agrees(cells[last], written[last], context)
+  }
+}
+
+proof fn row_agrees(row: Row, written: TemplateRow, context: Context) {
+  require expansion.is_row_of(row, written, context)
+  claim is_measured(
+    row_size(written, context is :outline(_)),
+    size_rules.held_by_row(row) - filling(size_rules.names_in_row(written), context),
+  )
+
+  cells_agree(row.cells, written.cells, context)
+}
+
+proof fn rows_agree(rows: [Row], written: [TemplateRow], context: Context) {
+  require rows.size == written.size
+  require every index, row in rows { expansion.is_row_of(row, written[index], context) }
+  claim is_measured(
+    written.sum(row => row_size(row, context is :outline(_))),
+    rows.sum(row => size_rules.held_by_row(row))
+      - filling(written.flat_map(row => size_rules.names_in_row(row)), context),
+  )
+
+  if rows.size > 0 {
+    last = rows.size - 1
+    rows_agree(rows[..last], written[..last], context)
+    row_agrees(rows[last], written[last], context)
+  }
+}
+
+proof fn step_agrees(step: cases.Step, written: Step, context: Context) {
+  require expansion.is_step_of(step, written, context)
+  claim is_measured(
+    step_size(written, context is :outline(_)),
+    size_rules.held_by_step(step) - filling(size_rules.names_in_step(written), context),
+  )
+
+  text_agrees(step.text, written.text, context)
+  match (step.attachment, written.attachment) {
+    (some(:data_table(rows)), some(:data_table(originals))) => rows_agree(rows, originals, context)
+    (some(:text_block(block)), some(:text_block(original))) => {
+      text_agrees(block.text, original.text, context)
+      text_agrees(block.media_type, original.media_type, context)
+    }
+    else => {}
+  }
+}
+
+proof fn steps_agree(steps: [cases.Step], start: Int, written: [Step], context: Context) {
+  require expansion.has_steps_at(steps, start, written, context)
+  claim is_measured(
+    written.sum(step => step_size(step, context is :outline(_))),
+    steps[start..start + written.size].sum(step => size_rules.held_by_step(step))
+      - filling(written.flat_map(step => size_rules.names_in_step(step)), context),
+  )
+
+  if written.size > 0 {
+    last = written.size - 1
+    steps_agree(steps, start, written[..last], context)
+    step_agrees(steps[start + last], written[last], context)
+  }
+}
+
+spec fn scope_size(scope: Scope) -> Int {
+  group_size(scope.feature) + if scope.rule is some(rule) { group_size(rule) } else { 0 }
+}
+
+proof fn case_agrees(
+  case: Case,
+  scope: Scope,
+  scenario: Scenario,
+  context: Context,
+  example_tags: [Tag],
+) {
+  require expansion.is_case_of(case, scope, scenario, context, example_tags)
+  require (context is :outline(_)) == (scenario.examples.size > 0)
+  claim is_measured(
+    scope_size(scope) + scenario_size(scenario) + tags_size(example_tags),
+    size_rules.held_size(case)
+      - (if case.example is some(example) { size_rules.held_by_example(example) } else { 0 })
+      - filling(size_rules.names_in_outline(scenario), context),
+  )
+
+  rule_steps = if scope.rule is some(rule) { rule.background } else { [] }
+  rule_start = scope.feature.background.size
+  own_start = rule_start + rule_steps.size
+  text_agrees(case.name, scenario.name, context)
+  steps_agree(case.steps, 0, scope.feature.background, :background)
+  steps_agree(case.steps, rule_start, rule_steps, :background)
+  steps_agree(case.steps, own_start, scenario.steps, context)
+  prove identical(
+    case.steps,
+    case.steps[..rule_start] + case.steps[rule_start..own_start] + case.steps[own_start..],
+  )
+}
+
+// The bytes of a row's values, once for each time that a column is among the names.
+spec fn filled_bytes(names: [Text], columns: [Text], cells: [Text], end: Int) -> Int {
+  require end <= columns.size and end <= cells.size
+  claim result >= 0
+
+  if end <= 0 { return 0 }
+  filled_bytes(names, columns, cells, end - 1)
+    + names.count_of(columns[end - 1]) * cells[end - 1].size
+}
+
+// Adding up by columns gives the same as adding up by placeholders.
+proof fn columns_agree(names: [Text], values: Values, header: Row, row: Row) {
+  require expansion.are_values_of(values, header, row)
+  require every later, name in header.cells { not header.cells[..later].has(name) }
+  claim filled_bytes(names, header.cells, row.cells, row.cells.size)
+    == names.sum(name => value_size(name, values))
+
+  if names.last() is some(name) {
+    columns_agree(names[..names.size - 1], values, header, row)
+    one_more_name(names[..names.size - 1], name, values, header, row, row.cells.size)
+    prove names == names[..names.size - 1] + [name]
+  } else {
+    no_names(header, row, row.cells.size)
+  }
+}
+
+proof fn no_names(header: Row, row: Row, end: Int) {
+  require end <= header.cells.size, end <= row.cells.size
+  claim filled_bytes([], header.cells, row.cells, end) == 0
+
+  if end > 0 { no_names(header, row, end - 1) }
+}
+
+proof fn one_more_name(names: [Text], name: Text, values: Values, header: Row, row: Row, end: Int) {
+  require expansion.are_values_of(values, header, row), 0 <= end <= row.cells.size
+  require every later, column in header.cells { not header.cells[..later].has(column) }
+  claim filled_bytes(names + [name], header.cells, row.cells, end)
+    == filled_bytes(names, header.cells, row.cells, end)
+      + if header.cells[..end].has(name) { value_size(name, values) } else { 0 }
+
+  if end > 0 { one_more_name(names, name, values, header, row, end - 1) }
+}
+
+proof fn entries_agree(values: Values, header: Row, row: Row, end: Int) {
+  require expansion.are_values_of(values, header, row), 0 <= end <= row.cells.size
+  claim values.entry_list()[..end].sum(entry => 100 + entry.key.size + entry.value.size)
+    == header.cells[..end].sum(name => 100 + name.size) + row.cells[..end].sum(cell => cell.size)
+
+  if end > 0 { entries_agree(values, header, row, end - 1) }
+}
+
+spec fn is_measure_of(measure: Measure, origin: Origin) -> Bool {
+  opaque
+
+  every case: Case {
+    if expansion.comes_from(case, origin) {
+      measure.position == cases.source_of(case)
+        and is_measured(
+          measure.size,
+          size_rules.held_size(case) + 100 * size_rules.fill_count(origin),
+        )
+    }
+  }
+}
+
+spec fn are_measures_of(all: [Measure], origins: [Origin]) -> Bool {
+  all.size == origins.size
+    and every index, measure in all { is_measure_of(measure, origins[index]) }
+}
+
+proof fn plain_is_measured(measure: Measure, scope: Scope, scenario: Scenario) {
+  require scenario.examples.size == 0, measure.position == scenario.position
+  require is_measured(measure.size, scope_size(scope) + scenario_size(scenario))
+  claim is_measure_of(measure, :plain(scope, scenario))
+
+  prove every case: Case {
+    if expansion.comes_from(case, :plain(scope, scenario)) {
+      is_measured(measure.size, size_rules.held_size(case))
+    }
+  } by {
+    case_agrees(case, scope, scenario, :scenario, [])
+  }
+}
+
+spec fn weighted_size(cells: [Text], copies: [Amount], end: Int) -> Int {
+  claim result >= 0
+
+  if not 0 < end <= min(cells.size, copies.size) { return 0 }
+  weighted_size(cells, copies, end - 1) + copies[end - 1] * cells[end - 1].size
+}
+
+proof fn copies_agree(names: [Text], columns: [Text], cells: [Text], copies: [Amount], end: Int) {
+  require columns.size == cells.size, copies.size == cells.size, 0 <= end <= cells.size
+  require every index, column in columns { copies[index] == 1 + names.count_of(column) }
+  claim weighted_size(cells, copies, end)
+    == cells[..end].sum(cell => cell.size) + filled_bytes(names, columns, cells, end)
+
+  if end > 0 { copies_agree(names, columns, cells, copies, end - 1) }
+}
+
+proof fn row_is_measured(
+  measure: Measure,
+  scope: Scope,
+  outline: Scenario,
+  examples: Examples,
+  row: Row,
+  copies: [Amount],
+) {
+  require copies.size == row.cells.size
+  require every index, column in examples.header.cells {
+    copies.get(index) == 1 + size_rules.names_in_outline(outline).count_of(column)
+  }
+
+  require outline.examples.size > 0,
+    measure.position == row.position,
+    row.cells.size == examples.header.cells.size
+  require is_measured(
+    measure.size,
+    scope_size(scope)
+      + scenario_size(outline)
+      + examples_size(examples)
+      + weighted_size(row.cells, copies, row.cells.size),
+  )
+  claim is_measure_of(measure, :row(scope, outline, examples, row))
+
+  spec names = size_rules.names_in_outline(outline)
+  copies_agree(names, examples.header.cells, row.cells, copies, row.cells.size)
+  prove every case: Case {
+    if expansion.comes_from(case, :row(scope, outline, examples, row)) {
+      is_measured(measure.size, size_rules.held_size(case) + 100 * names.size)
+    }
+  } by {
+    if case.example is some(example) {
+      case_agrees(case, scope, outline, :outline(example), examples.tags)
+      columns_agree(names, example.values, examples.header, row)
+      entries_agree(example.values, examples.header, row, row.cells.size)
+    }
+  }
+}
+
+proof fn totals_agree(measures: [Measure], all: [Case], origins: [Origin], end: Int) {
+  require are_measures_of(measures, origins),
+    expansion.are_cases_of(all, origins),
+    0 <= end <= all.size
+  claim is_measured(
+    measures[..end].sum(measure => measure.size),
+    size_rules.total_size(all[..end], origins[..end]),
+  )
+
+  if end > 0 {
+    totals_agree(measures, all, origins, end - 1)
+    prove is_measure_of(measures[end - 1], origins[end - 1])
+      and expansion.comes_from(all[end - 1], origins[end - 1])
+  }
+}
+
+proof fn all_fit(measures: [Measure], feature: Feature, limit: Limit) {
+  require are_measures_of(measures, expansion.origins_in_feature(feature))
+  require measures.sum(measure => measure.size) <= limit
+  claim size_rules.would_fit(feature, limit)
+
+  prove every all: List<Case> {
+    if expansion.is_expansion_of(all, feature) { size_rules.is_within(all, feature, limit) }
+  } by {
+    totals_agree(measures, all, expansion.origins_in_feature(feature), all.size)
+  }
+}
+
+proof fn first_goes_over(measures: [Measure], index: Int, feature: Feature, limit: Limit) {
+  require are_measures_of(measures, expansion.origins_in_feature(feature)),
+    0 <= index < measures.size
+  require measures[..index].sum(measure => measure.size)
+    <= limit
+    < measures[..index + 1].sum(measure => measure.size)
+  claim size_rules.would_go_over_at(measures[index].position, feature, limit)
+
+  spec origins = expansion.origins_in_feature(feature)
+  prove every all: List<Case> {
+    if expansion.is_expansion_of(all, feature) {
+      size_rules.is_first_over(index, all, feature, limit)
+        and cases.source_of(all[index]) == measures[index].position
+        and not size_rules.is_within(all, feature, limit)
+    }
+  } by {
+    totals_agree(measures, all, origins, index)
+    totals_agree(measures, all, origins, index + 1)
+    totals_agree(measures, all, origins, all.size)
+    prove is_measure_of(measures[index], origins[index])
+      and expansion.comes_from(all[index], origins[index])
+    prove measures[..index + 1].sum(measure => measure.size)
+      <= measures.sum(measure => measure.size)
+  }
+}
