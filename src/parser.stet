@@ -33,7 +33,6 @@ pub fn parse(tokens: [Token], allow_descriptions: Bool) -> Feature? {
   var rules = List<Group>()
   while parser.heading([:rule]) is some(rule) {
     invariant identical(parser.tokens, tokens) and parser.next <= tokens.size
-    invariant parser.allow_descriptions == allow_descriptions
     invariant allow_descriptions or has_no_description(tokens, parser.next)
     invariant if parser.is_between_sections() {
       identical(

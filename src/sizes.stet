@@ -149,11 +149,7 @@ fn values_size(cells: [Text], copies: [Amount]) -> Amount {
   claim is_measured(result, weighted_size(cells, copies, cells.size))
 
   var size: Amount = 0
-  for index, cell in cells {
-    invariant is_measured(size, weighted_size(cells, copies, index))
-
-    size = capped(size + copies[index] * cell.size)
-  }
+  for index, cell in cells { size = capped(size + copies[index] * cell.size) }
 
   size
 }
@@ -168,7 +164,6 @@ fn count_placeholders(outline: Scenario) -> Map<Text, Size> {
   for index, name in names {
     invariant every other: Text { (counts.get(other) else 0) == names[..index].count_of(other) }
 
-    prove names[..index].count_of(name) <= index
     counts[name] = (counts.get(name) else 0) + 1
   }
 

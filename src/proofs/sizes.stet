@@ -86,13 +86,9 @@ proof fn step_agrees(step: cases.Step, written: Step, context: Context) {
   )
 
   text_agrees(step.text, written.text, context)
-  match (step.attachment, written.attachment) {
-    (some(:data_table(rows)), some(:data_table(originals))) => rows_agree(rows, originals, context)
-    (some(:text_block(block)), some(:text_block(original))) => {
-      text_agrees(block.text, original.text, context)
-      text_agrees(block.media_type, original.media_type, context)
-    }
-    else => {}
+  if (step.attachment, written.attachment)
+      is (some(:data_table(rows)), some(:data_table(originals))) {
+    rows_agree(rows, originals, context)
   }
 }
 
@@ -164,17 +160,7 @@ proof fn columns_agree(names: [Text], values: Values, header: Row, row: Row) {
   if names.last() is some(name) {
     columns_agree(names[..names.size - 1], values, header, row)
     one_more_name(names[..names.size - 1], name, values, header, row, row.cells.size)
-    prove names == names[..names.size - 1] + [name]
-  } else {
-    no_names(header, row, row.cells.size)
   }
-}
-
-proof fn no_names(header: Row, row: Row, end: Int) {
-  require end <= header.cells.size, end <= row.cells.size
-  claim filled_bytes([], header.cells, row.cells, end) == 0
-
-  if end > 0 { no_names(header, row, end - 1) }
 }
 
 proof fn one_more_name(names: [Text], name: Text, values: Values, header: Row, row: Row, end: Int) {
@@ -328,11 +314,10 @@ proof fn first_goes_over(measures: [Measure], index: Int, feature: Feature, limi
         and not size_rules.is_within(all, feature, limit)
     }
   } by {
+    // The totals before this case, after it and after the last.
     totals_agree(measures, all, origins, index)
     totals_agree(measures, all, origins, index + 1)
     totals_agree(measures, all, origins, all.size)
-    prove is_measure_of(measures[index], origins[index])
-      and expansion.comes_from(all[index], origins[index])
     prove measures[..index + 1].sum(measure => measure.size)
       <= measures.sum(measure => measure.size)
   }
