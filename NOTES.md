@@ -1,11 +1,6 @@
 # Notes
 
 ## Open questions about the spec
-- **Which dialect is meant?** SPEC.md names none. The package reads Gherkin, the format of Cucumber's .feature files, and is stricter where Gherkin would silently lose a test or a value.
-- **What kind is an And with no step before it?** The last background step counts as the step before a scenario's first. If there is none, it's an error, while a leading `*` is a step of unspecified kind.
-- **What is a placeholder?** Any `<name>` on one line of an outline, where the name has no angle brackets and no space at either end. So `a < b` is plain text, but the HTML tag `<b>` needs a column. SPEC.md gives no way to write such a tag, so `<~b>` stands for `<b>`. A backslash would have changed the meaning of `C:\<folder>`. The price is that a slip such as `<count >` stays in the step with no error, and that `<~>` loses its tilde.
-- **Should a placeholder be able to name any column?** `<age > 18>` and `<~price>` aren't placeholders by that rule. If the outline has a column of that name, they're an error at its table's header, and the column has to be renamed. The alternative is to fill them, as Gherkin does, but then what is a placeholder would depend on the table.
-- **What does an outline with no rows yield?** A table with only its header yields no cases. An outline with no table at all is an error, since it would never run and nobody would notice.
 - **Should a row's last cell be lost if it begins with `#` and lacks its last bar?** It's read as a comment, with no error unless another row is wider. The alternative is to refuse comments after rows.
 
 ## Rules that must always hold
@@ -21,6 +16,11 @@
 10. A file is refused for its size only if it's really over. Raising the limit never changes the cases of a file that was accepted.
 
 ## Other rules
+- The dialect is Gherkin, the format of Cucumber's .feature files. The package is stricter where Gherkin would silently lose a test or a value.
+- The last background step counts as the step before a scenario's first. A leading And or But with no step before it is an error, while a leading `*` is a step of unspecified kind.
+- A placeholder is any `<name>` on one line of an outline, where the name has no angle brackets, no `~` at its start and no space at either end. So `a < b` is plain text, and so is `<count >`, with no error. The HTML tag `<b>` needs a column, and `<~b>` stands for a plain `<b>`. `<~>` gives `<>`.
+- No placeholder can name a column such as `age > 18` or `~price`. If the outline writes such a column's name in brackets, it's an error at that table's header.
+- A table of examples with only its header yields no cases. An outline with no table at all is an error.
 - A file with only comments and blank lines has no cases, and isn't an error.
 - A scenario with no steps is still a case, and has its background steps.
 - Angle brackets are plain text in a background, a description and a scenario with no examples.
@@ -33,4 +33,4 @@
 - Every `@` on a line of tags begins a tag. A tag above anything that can't have one is an error.
 - It's an error if a row isn't as wide as its table's first, or has text after its last bar, or if text follows a closing fence.
 - Only a scenario's description is kept. Free text below a step or a row is an error even if descriptions are allowed.
-- If a file has several mistakes, one is reported, and it may not be the earliest.
+- If a file has several mistakes, one is reported, and it may not be the earliest. Being over the limit on size is one of them.
