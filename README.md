@@ -118,7 +118,7 @@ expect gherkin.parse("# language: pirate\nAhoy:", others: languages.built_in + [
 These are claims on `parse` itself, for any text and any table of keywords. They take as given what each line was read to say, which is only tested. If a file is accepted:
 - There's exactly one case for each row of examples and for each plain scenario in the text, from top to bottom.
 - No heading, step, tag or row is skipped or moved, unless it's in a comment, a text block or the description of a feature or a rule. Outside a text block, such a description never swallows a heading, a Given, a When or a Then.
-- Unless you allow descriptions, no line below the heading of a scenario, an outline, a background or examples is free text.
+- Unless you allow descriptions, no line of a scenario, an outline, a background or examples is taken for one.
 - A case has the feature's background, the rule's, and then its own steps, each with its line and the table or text block below it. It has its scenario's description. It has the tags of its feature, rule, scenario and examples, and no others.
 - Each placeholder is replaced by the cell in its column and that case's row, unchanged. So a value is never substituted again. `Example.values` has that row's cells, in the order of the columns.
 - A step that begins with And has the kind of the step before it, even if that's in a background.
