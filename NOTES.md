@@ -1,9 +1,11 @@
 # Notes
 
 ## Open questions about the spec
-- **Should a row's last cell be lost if it begins with `#` and lacks its last bar?** It's read as a comment, with no error unless another row is wider. The alternative is to refuse comments after rows.
+- **What should choosing line 0, or a negative line, do?** Lines count from 1, so it's an error, as a line past the end is. No position can name it, so the error is at 1:1. The alternative is to count it as above the feature, which would run every case.
 
 ## Rules that must always hold
+If I choose cases, the rules that speak of all of a file's cases speak of the chosen ones.
+
 1. An outline gives me exactly one case for each example row, in the order that I wrote them, and every other scenario gives me exactly one.
 2. If I write a column's name in brackets, I get its value or an error. The value reaches my step as I wrote it. It's never substituted again, even if it looks like a placeholder.
 3. A step that begins with And has the kind of the step before it.
@@ -14,6 +16,9 @@
 8. Unless I switch descriptions on, no line that I write in a scenario, a background or examples is silently taken for one.
 9. I get all of my cases or an error, never some of them, and what I get is never over my limit.
 10. A file is refused for its size only if it's really over. Raising the limit never changes the cases of a file that was accepted.
+11. I get exactly the cases that meet my choice, once each, in the file's order, and each is just as it would be without choosing.
+12. Choosing never hides a mistake in a file.
+13. No tag expression or list of lines, however long or deep, crashes or hangs my runner. The time to choose may grow with the file's length times the expression's, and with the list's length, but never with the size of the cases left out.
 
 ## Other rules
 - The dialect is Gherkin, the format of Cucumber's .feature files. The package is stricter where Gherkin would silently lose a test or a value.
@@ -30,7 +35,10 @@
 - A heading's colon may have a space before it, or be the wide colon of Chinese and Japanese.
 - A line ends with LF, CR LF or CR, and a byte order mark is ignored.
 - A comment may follow tags, a table's row or a closing fence. Anywhere else within a line, `#` is plain text. A row ends at its last bar, so a comment after it can't have one.
+- Text that begins with `#` after a row's last bar is a comment, even in `| red | #f00`.
 - Every `@` on a line of tags begins a tag. A tag above anything that can't have one is an error.
 - It's an error if a row isn't as wide as its table's first, or has text after its last bar, or if text follows a closing fence.
 - Only a scenario's description is kept. Free text below a step or a row is an error even if descriptions are allowed.
 - If a file has several mistakes, one is reported, and it may not be the earliest. Being over the limit on size is one of them.
+- Whitespace in a tag expression is any that Unicode has, as in a file, and `#` begins no comment there.
+- An empty file has no lines, so choosing its line 1 is an error. Choosing a line of a file that has only comments gives no cases.
