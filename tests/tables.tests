@@ -54,6 +54,11 @@ test "a cell with no bar after it is refused" {
   expect_error("Feature:\nScenario:\nGiven a\n| b \\|", at(4, 3), :unclosed_row)
 }
 
+test "text that begins with # after the last bar is a comment, even if it looks like a cell" {
+  expect cells_in("| red | #f00") == ["red"]
+  expect cells_in("| red | #f00 |") == ["red", "#f00"]
+}
+
 test "a comment after a row can't have a bar, since a cell may begin with #" {
   expect cells_in("| a | # b |") == ["a", "# b"]
   expect_error("Feature:\nScenario:\nGiven a\n| a | # b | c", at(4, 13), :unclosed_row)
