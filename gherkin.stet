@@ -13,6 +13,7 @@ import ./src/parser
 import ./src/size_rules
 import ./src/sizes
 import ./src/source
+import ./src/tag_expressions
 
 pub type Case = cases.Case
 pub type Example = cases.Example
@@ -27,6 +28,9 @@ pub type Language = languages.Language
 pub type Error = errors.Error
 pub type Problem = errors.Problem
 pub type SizeLimit = sizes.Limit
+pub type TagExpression = tag_expressions.TagExpression
+pub type ExpressionError = tag_expressions.ExpressionError
+pub type ExpressionProblem = tag_expressions.ExpressionProblem
 
 pub const default_max_size: SizeLimit = 100_000_000
 
