@@ -87,6 +87,7 @@ pub fn parse(
   tokens = lexer.tokenize(lines, keywords)
   feature = parser.parse(tokens, allow_descriptions) else return []
   sizes.refuse_if_over(feature, max_size)
+  expansion.refuse_mistakes(feature)
   all = expansion.expand(feature)
   proof parse_rules.no_test_is_lost(all, feature, tokens, lines, keywords)
   all

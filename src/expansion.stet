@@ -22,8 +22,9 @@ fn Scope.rule_background(self) -> [syntax.Step] {
 // Where some text was written. Only in an outline are its placeholders filled.
 pub type Context = background | scenario | outline(Example)
 
-pub fn expand(feature: Feature) -> List<Case> {
-  claim if succeeds { is_expansion_of(result, feature) }
+// Finds the mistakes that would keep a case from being built. It builds no case and reads each
+// outline only once, since there may be many tables and a long background.
+pub fn refuse_mistakes(feature: Feature) {
   claim if fails error { is_feature_blamed(feature, error) }
 
   // No mistake is let through, even under a table that has no rows.
@@ -31,64 +32,37 @@ pub fn expand(feature: Feature) -> List<Case> {
     every error: Error { not is_feature_blamed(feature, error) }
   }
 
-  var all = expand_scenarios(Scope { feature: feature.top, rule: none }, feature.top.scenarios)
+  check_scenarios(Scope { feature: feature.top, rule: none }, feature.top.scenarios)
   for rule in feature.rules {
-    all.append(expand_scenarios(Scope { feature: feature.top, rule }, rule.scenarios))
+    check_scenarios(Scope { feature: feature.top, rule }, rule.scenarios)
   }
-
-  all
 }
 
-fn expand_scenarios(scope: Scope, scenarios: [Scenario]) -> List<Case> {
-  claim if succeeds { are_cases_of(result, origins_in_group(scope, scenarios)) }
+fn check_scenarios(scope: Scope, scenarios: [Scenario]) {
   claim if fails error { is_group_blamed(scope, scenarios, error) }
   claim if succeeds {
     every error: Error { not is_group_blamed(scope, scenarios, error) }
   }
 
-  var all = List<Case>()
-  for scenario in scenarios { all.append(expand_scenario(scope, scenario)) }
-
-  all
+  for scenario in scenarios { check_scenario(scope, scenario) }
 }
 
-fn expand_scenario(scope: Scope, scenario: Scenario) -> List<Case> {
-  claim if succeeds { are_cases_of(result, origins_in_scenario(scope, scenario)) }
+fn check_scenario(scope: Scope, scenario: Scenario) {
   claim if fails error { is_scenario_blamed(scope, scenario, error) }
   claim if succeeds {
     every error: Error { not is_scenario_blamed(scope, scenario, error) }
   }
 
-  if scenario.examples.is_empty() { return [make_case(scope, scenario, :scenario, [])] }
-  check_outline(scope, scenario)
-
-  var all = List<Case>()
-  for index, examples in scenario.examples {
-    invariant are_cases_of(all, origins_in_outline(scope, scenario, scenario.examples[..index]))
-
-    all.append(expand_examples(scope, scenario, examples))
-  }
-
-  all
-}
-
-// Finds an outline's mistakes even if it has no rows. It builds no case and reads the outline only
-// once, since there may be many tables and a long background.
-fn check_outline(scope: Scope, outline: Scenario) {
-  proved require outline.examples.size > 0
-  claim if fails error { is_scenario_blamed(scope, outline, error) }
-  claim if succeeds {
-    every error: Error { not is_scenario_blamed(scope, outline, error) }
-  }
-
-  first =
-    scope.feature.background.first() else scope.rule_background().first() else outline.steps.first()
+  first = scope.feature.background.first()
+    else scope.rule_background().first()
+    else scenario.steps.first()
   if first is some(step) and step.role is :conjunction {
     fail error_at(step.position, :no_step_before)
   }
 
-  columns = shared_columns(outline.examples)
-  for template in outline.templates() { template.check_names(columns) }
+  if scenario.examples.is_empty() { return }
+  columns = shared_columns(scenario.examples)
+  for template in scenario.templates() { template.check_names(columns) }
 }
 
 fn shared_columns(tables: [Examples]) -> Set<Text> {
@@ -103,6 +77,44 @@ fn shared_columns(tables: [Examples]) -> Set<Text> {
   }
 
   columns
+}
+
+pub fn expand(feature: Feature) -> List<Case> {
+  claim if succeeds { is_expansion_of(result, feature) }
+  claim if fails error { is_feature_blamed(feature, error) }
+
+  var all = expand_scenarios(Scope { feature: feature.top, rule: none }, feature.top.scenarios)
+  for rule in feature.rules {
+    all.append(expand_scenarios(Scope { feature: feature.top, rule }, rule.scenarios))
+  }
+
+  all
+}
+
+fn expand_scenarios(scope: Scope, scenarios: [Scenario]) -> List<Case> {
+  claim if succeeds { are_cases_of(result, origins_in_group(scope, scenarios)) }
+  claim if fails error { is_group_blamed(scope, scenarios, error) }
+
+  var all = List<Case>()
+  for scenario in scenarios { all.append(expand_scenario(scope, scenario)) }
+
+  all
+}
+
+fn expand_scenario(scope: Scope, scenario: Scenario) -> List<Case> {
+  claim if succeeds { are_cases_of(result, origins_in_scenario(scope, scenario)) }
+  claim if fails error { is_scenario_blamed(scope, scenario, error) }
+
+  if scenario.examples.is_empty() { return [make_case(scope, scenario, :scenario, [])] }
+
+  var all = List<Case>()
+  for index, examples in scenario.examples {
+    invariant are_cases_of(all, origins_in_outline(scope, scenario, scenario.examples[..index]))
+
+    all.append(expand_examples(scope, scenario, examples))
+  }
+
+  all
 }
 
 fn expand_examples(scope: Scope, outline: Scenario, examples: Examples) -> List<Case> {
