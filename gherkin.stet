@@ -4,6 +4,7 @@ pub module
 
 import ./languages
 import ./src/cases
+import ./src/choosing
 import ./src/errors
 import ./src/expansion
 import ./src/language_header
@@ -15,6 +16,7 @@ import ./src/sizes
 import ./src/source
 import ./src/tag_expressions
 
+pub type Choice = cases.Choice
 pub type Case = cases.Case
 pub type Example = cases.Example
 pub type Step = cases.Step
@@ -91,6 +93,29 @@ pub fn parse(
   all = expansion.expand(feature)
   proof parse_rules.no_test_is_lost(all, feature, tokens, lines, keywords)
   all
+}
+
+// Returns the cases that meet `tags`, each just as `parse` would give it. The other parameters are
+// the same as that one's.
+//
+// A mistake anywhere in the file is an error, but only the chosen cases count toward `max_size`.
+pub fn choose(
+  text: Str,
+  tags: TagExpression = tag_expressions.blank,
+  language: Language = languages.english,
+  others: [Language] = languages.built_in,
+  allow_descriptions: Bool = false,
+  max_size: SizeLimit = default_max_size,
+) -> Choice fails Error {
+  file_lines = source.split_lines(text)
+  tokens = lexer.tokenize(file_lines, choose_language(file_lines, language, others))
+  feature = parser.parse(tokens, allow_descriptions) else return Choice { cases: [], left_out: 0 }
+  expansion.refuse_mistakes(feature)
+
+  kept = choosing.keep_chosen(feature, choosing.Criteria { expression: tags })
+  sizes.refuse_if_over(kept, max_size)
+  chosen = expansion.expand(kept)
+  Choice { left_out: feature.case_count() - chosen.size, cases: chosen }
 }
 
 fn choose_language(lines: [source.Span], usual: Language, others: [Language]) -> read Language {

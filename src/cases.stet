@@ -2,6 +2,12 @@
 
 import ./source { Position }
 
+// The cases that a caller chose from one file.
+pub data Choice {
+  cases: List<Case>,
+  left_out: Int,  // How many of the file's cases weren't chosen.
+}
+
 // One test to run.
 pub data Case {
   feature: Text,

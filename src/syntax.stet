@@ -7,8 +7,12 @@ import ./templates { Template }
 
 pub data Feature { top: Group, rules: List<Group> }
 
+pub fn Feature.case_count(self) -> Int { @top.case_count() + @rules.sum(rule => rule.case_count()) }
+
 // Scenarios with what they share: a rule, or the part of a feature above its first rule.
 pub data Group { name: Text, tags: List<Tag>, background: List<Step>, scenarios: List<Scenario> }
+
+pub fn Group.case_count(self) -> Int { @scenarios.sum(scenario => scenario.case_count()) }
 
 // It's an outline if it has examples.
 pub data Scenario {
@@ -18,6 +22,10 @@ pub data Scenario {
   tags: List<Tag>,
   steps: List<Step>,
   examples: List<Examples>,
+}
+
+pub fn Scenario.case_count(self) -> Int {
+  if @examples.is_empty() { 1 } else { @examples.sum(examples => examples.rows.size) }
 }
 
 // All the text that a row of examples fills, from top to bottom.

@@ -38,7 +38,12 @@ ExpressionProblem is Shown {
 type Word = tag(name: Text) | not_word | and_word | or_word | open | close
 
 // An expression that has been checked.
-pub type TagExpression { words: List<Word> }
+pub type TagExpression {
+  words: List<Word>,
+  internal readonly tags: Set<Text>,  // Those that it names, in the order that they first appear.
+}
+
+pub const blank = TagExpression { words: [], tags: Set() }
 
 // Fails at the first word or bracket that can't be where it is. Blank text is true of every case.
 pub fn TagExpression.new(text: Str) -> TagExpression fails ExpressionError {
@@ -69,7 +74,7 @@ pub fn TagExpression.new(text: Str) -> TagExpression fails ExpressionError {
   }
 
   if depth > 0 { fail ExpressionError { column, problem: :unclosed_bracket } }
-  TagExpression { words }
+  TagExpression { words, tags: tags_in(words) }
 }
 
 // A bracket is a word by itself, unless it's escaped.
@@ -127,6 +132,15 @@ fn why_misplaced(word: Word, before: [Word], depth: Int) -> ExpressionProblem? {
 }
 
 fn needs_operand(before: [Word]) -> Bool { before.last() is not some(:tag(_) | :close) }
+
+fn tags_in(words: [Word]) -> Set<Text> {
+  var tags = Set<Text>()
+  for word in words {
+    if word is :tag(name) { tags.add(name) }
+  }
+
+  tags
+}
 
 // Whether the case meets the expression, by its own tags and those that it inherits.
 pub fn TagExpression.matches(self, case: Case) -> Bool {
