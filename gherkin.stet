@@ -9,12 +9,14 @@ import ./src/errors
 import ./src/expansion
 import ./src/language_header
 import ./src/lexer
+import ./src/line_owners
 import ./src/parse_rules
 import ./src/parser
 import ./src/size_rules
 import ./src/sizes
 import ./src/source
 import ./src/tag_expressions
+import ./src/unknown_tags
 
 pub type Choice = cases.Choice
 pub type Case = cases.Case
@@ -95,13 +97,17 @@ pub fn parse(
   all
 }
 
-// Returns the cases that meet `tags`, each just as `parse` would give it. The other parameters are
-// the same as that one's.
+// Returns the cases that meet both `tags` and `lines`, each just as `parse` would give it. The
+// other parameters are the same as that one's.
+//
+// A row of examples chooses its own case, and any other line chooses every case of the heading that
+// it belongs to. An empty list chooses them all, and a line that the file doesn't have is an error.
 //
 // A mistake anywhere in the file is an error, but only the chosen cases count toward `max_size`.
 pub fn choose(
   text: Str,
   tags: TagExpression = tag_expressions.blank,
+  lines: [Int] = [],
   language: Language = languages.english,
   others: [Language] = languages.built_in,
   allow_descriptions: Bool = false,
@@ -109,13 +115,21 @@ pub fn choose(
 ) -> Choice fails Error {
   file_lines = source.split_lines(text)
   tokens = lexer.tokenize(file_lines, choose_language(file_lines, language, others))
-  feature = parser.parse(tokens, allow_descriptions) else return Choice { cases: [], left_out: 0 }
+  line_count = source.count_lines(text)
+  line_owners.refuse_missing(lines, line_count)
+  feature = parser.parse(tokens, allow_descriptions)
+    else return Choice { cases: [], left_out: 0, unknown_tags: tags.tags.keys() }
   expansion.refuse_mistakes(feature)
 
-  kept = choosing.keep_chosen(feature, choosing.Criteria { expression: tags })
+  owners = line_owners.find(lines, tokens, feature.top.position.line, line_count)
+  kept = choosing.keep_chosen(feature, choosing.Criteria { expression: tags, owners })
   sizes.refuse_if_over(kept, max_size)
   chosen = expansion.expand(kept)
-  Choice { left_out: feature.case_count() - chosen.size, cases: chosen }
+  Choice {
+    left_out: feature.case_count() - chosen.size,
+    cases: chosen,
+    unknown_tags: unknown_tags.find(tags, feature),
+  }
 }
 
 fn choose_language(lines: [source.Span], usual: Language, others: [Language]) -> read Language {

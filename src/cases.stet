@@ -6,6 +6,9 @@ import ./source { Position }
 pub data Choice {
   cases: List<Case>,
   left_out: Int,  // How many of the file's cases weren't chosen.
+
+  // The expression's tags that no case of the file has, chosen or not, once each and in its order.
+  unknown_tags: List<Text>,
 }
 
 // One test to run.

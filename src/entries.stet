@@ -6,12 +6,12 @@ part of parser
 
 // A step belongs to the heading before it, and a step's row or a text block to the step before it.
 pub spec type Entry =
-  | group(role: HeadingRole, name: List<u8>, tags: List<Tag>)
+  | group(role: HeadingRole, name: List<u8>, position: Position, tags: List<Tag>)
   | scenario(ScenarioEntry)
   | step(StepEntry)
   | step_row(TemplateRow)
   | text_block(TextBlock)
-  | examples(name: List<u8>, tags: List<Tag>)
+  | examples(name: List<u8>, position: Position, tags: List<Tag>)
   | header(Row)
   | example_row(cells: List<Text>, position: Position)
   | stray_text  // No tree has this, so a file that has it can't be accepted.
@@ -95,9 +95,11 @@ spec fn is_free_text(token: Token) -> Bool {
 
 spec fn heading_entries(heading: Heading, tokens: [Token], below: Int) -> [Entry] {
   match heading.role {
-    :feature | :rule => [:group(heading.role, heading.name.text.bytes, heading.tags)]
+    :feature | :rule => [
+      :group(heading.role, heading.name.text.bytes, heading.position, heading.tags),
+    ]
     :background => []
-    :examples => [:examples(heading.name.text.bytes, heading.tags)]
+    :examples => [:examples(heading.name.text.bytes, heading.position, heading.tags)]
     :scenario | :outline => [
       :scenario(ScenarioEntry {
         name: templates.read_plain(heading.name),
@@ -140,7 +142,7 @@ pub spec fn feature_entries(feature: Feature) -> [Entry] {
 }
 
 pub spec fn group_entries(role: HeadingRole, group: Group) -> [Entry] {
-  [Entry.group(role, group.name.bytes, group.tags)]
+  [Entry.group(role, group.name.bytes, group.position, group.tags)]
     + steps_entries(group.background, true)
     + group.scenarios.flat_map(scenario => scenario_entries(scenario))
 }
@@ -160,8 +162,10 @@ pub spec fn scenario_entries(scenario: Scenario) -> [Entry] {
 }
 
 pub spec fn examples_entries(examples: Examples) -> [Entry] {
-  [Entry.examples(examples.name.bytes, examples.tags), Entry.header(examples.header)]
-    + example_row_entries(examples.rows)
+  [
+    Entry.examples(examples.name.bytes, examples.position, examples.tags),
+    Entry.header(examples.header),
+  ] + example_row_entries(examples.rows)
 }
 
 pub spec fn example_row_entries(body: [Row]) -> [Entry] {

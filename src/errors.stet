@@ -27,6 +27,7 @@ pub type Problem =
   | unknown_placeholder(name: Text)
   | unusable_column(name: Text)
   | too_large(limit: Int)
+  | no_such_line(line: Int, line_count: Int)
 
 Error is Shown {
   fn text(self) -> Text { "{@position}: {@problem}" }
@@ -62,6 +63,7 @@ Problem is Shown {
         "<{name}> can't be filled, because its column's name has a < or a >, or begins with ~"
       :too_large(limit) =>
         "this case takes the size of the file's cases over the limit of {limit} (max_size)"
+      :no_such_line(line, line_count) => "line {line} can't be chosen, because the file has {line_count.with_noun("line", "lines")}, counted from 1"
     }
   }
 }

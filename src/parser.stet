@@ -88,7 +88,13 @@ fn Parser.group(edit self, heading: Heading) -> Group {
   var scenarios = List<Scenario>()
   while @heading([:scenario, :outline]) is some(scenario) { scenarios.push(@scenario(scenario)) }
 
-  Group { name: heading.name.text, tags: heading.tags, background, scenarios }
+  Group {
+    name: heading.name.text,
+    position: heading.position,
+    tags: heading.tags,
+    background,
+    scenarios,
+  }
 }
 
 fn Parser.background(edit self) -> List<Step> {
@@ -197,7 +203,7 @@ fn Parser.examples(edit self, heading: Heading) -> Examples {
 
   proof rows_stay_in_section(lines, @tokens, @next - lines.size)
   proof one_entry_each(@tokens, @next - body.size, example_row_entries(body))
-  Examples(heading.name.text, heading.tags, header_row(header), body)
+  Examples(heading.name.text, heading.position, heading.tags, header_row(header), body)
 }
 
 // Refuses a repeated name, since a placeholder couldn't say which column it means.

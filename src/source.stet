@@ -80,6 +80,11 @@ pub fn split_lines(text: Str) -> List<Span> {
   lines
 }
 
+// A final line break begins no new line, though `split_lines` gives an empty one after a lone CR.
+pub fn count_lines(text: Str) -> Size {
+  text.lines().sum(line => 1 + line.count("\r")) - if text.ends_with("\r") { 1 } else { 0 }
+}
+
 pub spec fn are_numbered(lines: [Span]) -> Bool {
   every index, line in lines {
     line.position.line == index + 1 and line.position.column == 1

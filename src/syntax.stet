@@ -10,7 +10,13 @@ pub data Feature { top: Group, rules: List<Group> }
 pub fn Feature.case_count(self) -> Int { @top.case_count() + @rules.sum(rule => rule.case_count()) }
 
 // Scenarios with what they share: a rule, or the part of a feature above its first rule.
-pub data Group { name: Text, tags: List<Tag>, background: List<Step>, scenarios: List<Scenario> }
+pub data Group {
+  name: Text,
+  position: Position,
+  tags: List<Tag>,
+  background: List<Step>,
+  scenarios: List<Scenario>,
+}
 
 pub fn Group.case_count(self) -> Int { @scenarios.sum(scenario => scenario.case_count()) }
 
@@ -35,16 +41,28 @@ pub fn Scenario.templates(self) -> List<Template> {
 
 pub type Examples {
   pub readonly name: Text,
+  pub readonly position: Position,
   pub readonly tags: List<Tag>,
   pub readonly header: Row,
   pub readonly rows: List<Row>,
 }
   claim is_table_of_values(@header, @rows)
 
-pub fn Examples.new(name: Str, tags: [Tag], take header: Row, take rows: List<Row>) -> Examples {
+pub fn Examples.new(
+  name: Str,
+  position: Position,
+  tags: [Tag],
+  take header: Row,
+  take rows: List<Row>,
+) -> Examples {
   proved require is_table_of_values(header, rows)
 
-  Examples { name, tags, header, rows }
+  Examples { name, position, tags, header, rows }
+}
+
+// The same examples, with only the rows that are on these lines.
+pub fn Examples.with_rows_on(self, lines: Set<Int>) -> Examples {
+  Examples { ..self, rows: @rows.filter(row => lines.has(row.position.line)) }
 }
 
 // Each row has exactly one value for each column's name.

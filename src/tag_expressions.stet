@@ -40,7 +40,7 @@ type Word = tag(name: Text) | not_word | and_word | or_word | open | close
 // An expression that has been checked.
 pub type TagExpression {
   words: List<Word>,
-  internal readonly tags: Set<Text>,  // Those that it names, in the order that they first appear.
+  pub readonly tags: Set<Text>,  // Those that it names, in the order that they first appear.
 }
 
 pub const blank = TagExpression { words: [], tags: Set() }
