@@ -70,6 +70,27 @@ test "a jumble inside an outline" (picks: List<Fragment>) {
   check_positions("Feature:\nScenario Outline:\nGiven {jumble}\nExamples:\n|a|\n|<b>|")
 }
 
+test "a jumble has the same mistake whatever is chosen" (picks: List<Fragment>) {
+  text = "Feature:\nScenario:{picks.map(pick => fragments[pick]).join("")}\nScenario:"
+  (expression, line) = each(("", 1), ("@t", 1), ("@none", 1), ("", text.lines().size))
+  tags = gherkin.TagExpression(expression)
+  mistake: gherkin.Error? = {
+    _ = gherkin.parse(text)
+    none
+  } catch error {
+    error
+  }
+
+  found: gherkin.Error? = {
+    _ = gherkin.choose(text, tags, [line])
+    none
+  } catch error {
+    error
+  }
+
+  expect found == mistake
+}
+
 test "any text at all" (text: Text) {
   start = each("", "Feature:\nScenario:\nGiven ")
   _ = gherkin.parse("{start}{text}", allow_descriptions: each(false, true)) catch error {

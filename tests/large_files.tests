@@ -85,3 +85,34 @@ test "a file is refused for its size in time that depends only on its length" {
   limit = 100_000_000_000
   expect gherkin.parse(text, max_size: limit) fails gherkin.Error { problem: :too_large(_), .. }
 }
+
+test "one row of a huge outline is chosen without building the others" {
+  text = "Feature: F\nScenario Outline: S\n{"* a\n".repeat(20_000)}Examples:\n|a|\n{"|1|\n".repeat(20_000)}"
+  choice = gherkin.choose(text, lines: [40_004])
+  expect choice.cases.map(case => case.steps.size) == [20_000] and choice.left_out == 19_999
+}
+
+test "many inherited tags cost nothing for each case that's left out" {
+  tags = List.filled_by(20_000, index => "@t{index + 1}").join(" ")
+  text = "{tags}\n" + each(
+    "Feature: F\n{"Scenario: S\n".repeat(20_000)}",
+    "Feature:\n{"Rule:\nScenario:\n".repeat(20_000)}",
+    "Feature:\n{tags}\nRule:\n{tags}\nScenario:\n{"Examples:\n|a|\n|1|\n".repeat(20_000)}",
+  )
+
+  expect gherkin.choose(text, gherkin.TagExpression("not @t20000"))
+    == gherkin.Choice { cases: [], left_out: 20_000, unknown_tags: [] }
+}
+
+test "a long list of lines costs nothing for each case that they choose" {
+  text = "Feature:\n{"\n".repeat(count)}{"Scenario:\n".repeat(count)}"
+  lines = List.filled_by(2 * count, index => 2 * count - index) + List.filled(count, 1)
+  expect gherkin.choose(text, lines: lines).cases.size == count
+}
+
+test "an expression with many different tags" {
+  names = List.filled_by(count, index => "@t{index}")
+  text = "{names[..count / 2].join(" ")}\nFeature:\nScenario:"
+  choice = gherkin.choose(text, gherkin.TagExpression(names.join(" or ")))
+  expect choice.cases.size == 1 and choice.unknown_tags == names[count / 2..]
+}

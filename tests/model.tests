@@ -54,7 +54,12 @@ fn spell(phrase: Phrase, row: [Text] = []) -> Text {
 data WrittenStep { plan: StepPlan, position: Position }
 data Inherited { rule: Text?, tags: List<Tag>, steps: List<Step> }
 
+// A heading, with the line that its first tag is on, and the indexes of the cases below it.
+data Section { first_line: Int, first_case: Int, end_case: Int }
+
 type Writer {
+  sections: List<Section> = [],
+  tag_names: List<Text> = [],
   lines: List<Text> = [],
   cases: List<Case> = [],
   sizes: List<Int> = [],
@@ -74,7 +79,14 @@ fn Writer.write(edit self, line: Str) -> Position {
 fn Writer.tag(edit self, is_tagged: Bool) -> List<Tag> {
   if not is_tagged { return [] }
   name = "@tag{@lines.size}"
+  @tag_names.push(name)
   [Tag { name, position: @write(name) }]
+}
+
+// Call this when all of a heading's cases have been added.
+fn Writer.end_section(edit self, own_tags: [Tag], heading: Position, first_case: Int) {
+  first_line = (own_tags.first()?.position else heading).line
+  @sections.push(Section { first_line, first_case, end_case: @cases.size })
 }
 
 fn Writer.steps(edit self, plans: [StepPlan], is_first: Bool) -> List<WrittenStep> {
@@ -147,7 +159,9 @@ fn Writer.add_case(edit self, take case: Case, fills: Int) {
 }
 
 fn Writer.scenario(edit self, plan: ScenarioPlan, inherited: Inherited) {
-  tags = inherited.tags + @tag(plan.is_tagged)
+  first_case = @cases.size
+  own_tags = @tag(plan.is_tagged)
+  tags = inherited.tags + own_tags
   position =
     @write(if plan.examples.is_empty() { "Scenario: <a>" } else { "Scenario Outline: <a>" })
   description = plan.description.map(phrase => "About {spell(phrase)}") else ""
@@ -168,8 +182,9 @@ fn Writer.scenario(edit self, plan: ScenarioPlan, inherited: Inherited) {
 
   fills = 1 + plan.steps.sum(step => placeholders_in(step))  // The name has one.
   for examples in plan.examples {
-    all_tags = tags + @tag(examples.is_tagged)
-    _ = @write("Examples: E")
+    table_tags = @tag(examples.is_tagged)
+    all_tags = tags + table_tags
+    heading = @write("Examples: E")
     _ = @write("| b | a |")
     for phrases in examples.rows {
       row = phrases.map(phrase => spell(phrase))
@@ -178,17 +193,35 @@ fn Writer.scenario(edit self, plan: ScenarioPlan, inherited: Inherited) {
       steps = expected_steps(inherited.steps, written, false, row)
       @add_case(Case { ..plain, name: row[0], example, tags: all_tags, steps }, fills)
     }
+
+    @end_section(table_tags, heading, @cases.size - examples.rows.size)
   }
+
+  @end_section(own_tags, position, first_case)
 }
 
 fn Writer.group(edit self, heading: Str, plan: GroupPlan, outer: Inherited) -> Inherited {
-  tags = outer.tags + @tag(plan.is_tagged)
-  _ = @write(heading)
+  first_case = @cases.size
+  own_tags = @tag(plan.is_tagged)
+  tags = outer.tags + own_tags
+  position = @write(heading)
   if not plan.background.is_empty() { _ = @write("Background:") }
   steps = expected_steps(outer.steps, @steps(plan.background, outer.steps.is_empty()), true)
   inherited = Inherited { rule: outer.rule, tags, steps }
   for scenario in plan.scenarios { @scenario(scenario, inherited) }
+  if outer.rule is not none { @end_section(own_tags, position, first_case) }
   inherited
+}
+
+fn write_file(top: GroupPlan, rules: [GroupPlan]) -> Writer {
+  var writer = Writer {}
+  shared = writer.group("Feature: F", top, Inherited { rule: none, tags: [], steps: [] })
+  for index, rule in rules {
+    _ = writer.group("Rule: R{index}", rule, Inherited { ..shared, rule: "R{index}" })
+  }
+
+  writer.sections.push(Section { first_line: 1, first_case: 0, end_case: writer.cases.size })
+  writer
 }
 
 // `==` ignores the order of a Map.
@@ -197,12 +230,7 @@ fn columns_of(cases: [Case]) -> List<List<Text>> {
 }
 
 test "any file gives the cases that its writer meant" (top: GroupPlan, rules: List<GroupPlan>) {
-  var writer = Writer {}
-  shared = writer.group("Feature: F", top, Inherited { rule: none, tags: [], steps: [] })
-  for index, rule in rules {
-    _ = writer.group("Rule: R{index}", rule, Inherited { ..shared, rule: "R{index}" })
-  }
-
+  writer = write_file(top, rules)
   for ending in ["\n", "\r\n", "\r"] {
     cases = gherkin.parse(writer.lines.join(ending), allow_descriptions: true)
     expect cases == writer.cases
@@ -216,4 +244,76 @@ test "any file gives the cases that its writer meant" (top: GroupPlan, rules: Li
   } else {
     expect gherkin.parse(text) == writer.cases
   }
+}
+
+// Whether a line chooses the case at this index.
+fn Writer.chooses(self, line: Int, index: Int) -> Bool {
+  if @cases.find_where(case => case.example?.position.line == line) is some(row) {
+    return row == index
+  }
+
+  nearest = @sections.filter(each => each.first_line <= line).max_by(each => each.first_line)
+    else panic("the feature is above every line")
+  nearest.first_case <= index < nearest.end_case
+}
+
+// An expression is its terms joined by `or`, and a term is its factors joined by `and`.
+data Factor { is_negated: Bool, pick: u16 }
+type Term = [Factor; 2]
+
+fn Writer.tag_of(self, factor: Factor) -> Text {
+  @tag_names.get(factor.pick % (@tag_names.size + 1)) else "@other"
+}
+
+fn Writer.expression(self, terms: [Term]) -> Text {
+  terms
+    .map(term => term.map(each => "{if each.is_negated { "not" } else { "" }} {@tag_of(each)}"))
+    .map(factors => factors.join(" and "))
+    .join(" or ")
+}
+
+fn Writer.expect_choice(self, terms: [Term], lines: [Int]) {
+  var chosen = List<Case>(), sizes = List<Int>(), unknown_tags = List<Text>()
+  for index, case in @cases {
+    is_true = terms.any(term => term.all(each => case.has_tag(@tag_of(each)) != each.is_negated))
+    is_listed = lines.any(line => @chooses(line, index))
+    if (is_true or terms.is_empty()) and (is_listed or lines.is_empty()) {
+      chosen.push(case)
+      sizes.push(@sizes[index])
+    }
+  }
+
+  for name in terms.flat_map(term => term.map(factor => @tag_of(factor))) {
+    if not @cases.any(case => case.has_tag(name)) { unknown_tags.push_unique(name) }
+  }
+
+  text = @lines.join("\n")
+  tags = gherkin.TagExpression(@expression(terms))
+  total = sizes.sum()
+  expect gherkin.choose(text, tags, lines, allow_descriptions: true, max_size: total)
+    == gherkin.Choice { cases: chosen, left_out: @cases.size - chosen.size, unknown_tags }
+
+  if chosen.is_empty() { return }
+  blamed = chosen[chosen.size / 2]
+  limit = sizes[..chosen.size / 2 + 1].sum() - 1
+  _ = gherkin.choose(text, tags, lines, allow_descriptions: true, max_size: limit) catch error {
+    expect error.position == (blamed.example?.position else blamed.position)
+    expect error.problem == :too_large(limit)
+    return
+  }
+
+  panic("the chosen cases are over the limit")
+}
+
+test "any choice gives the cases that meet it" (
+  top: GroupPlan,
+  rules: List<GroupPlan>,
+  terms: List<Term>,
+  picks: List<u16>,
+) {
+  writer = write_file(top, rules)
+  lines = picks.map(pick => 1 + pick % writer.lines.size)
+  writer.expect_choice(terms, lines)
+  writer.expect_choice(terms.first_items(1), [])
+  for line in lines.first_items(4) { writer.expect_choice([], [line]) }
 }
