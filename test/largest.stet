@@ -1,4 +1,5 @@
-// Builds as many cases as a limit allows, which is too much for an ordinary test.
+// Builds as many cases as a limit allows, and makes very long choices, which is too much for an
+// ordinary test.
 
 import gherkin
 
@@ -12,8 +13,20 @@ fn check(text: Str, max_size: gherkin.SizeLimit, expected: Int) {
   if found != expected { panic("expected {expected} cases, but there are {found}") }
 }
 
+fn check_choice(text: Str, tags: Str, lines: [Int], expected: Int) {
+  found = gherkin.choose(text, gherkin.TagExpression(tags), lines).cases.size
+  if found != expected {
+    panic("expected {expected} chosen cases, but there are {found}")
+  }
+}
+
 fn main() {
   check(outline(489), gherkin.default_max_size, 489)
   check("Feature:\n{"Scenario:\n".repeat(1_000_000)}", gherkin.default_max_size, 1_000_000)
   check(outline(2000), 408_408_000, 2000)
+
+  million = 1_000_000
+  check_choice("Feature:\n{"Scenario:\n".repeat(million)}", "not @a", [], million)
+  check_choice(outline(million), "", List.filled_by(10 * million, index => 2005 + index % 489), 489)
+  check_choice(outline(1), "{"not(".repeat(million + 1)}@a{")".repeat(million + 1)}", [], 1)
 }
