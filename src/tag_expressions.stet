@@ -3,7 +3,9 @@
 // An expression is kept as a flat list of words, and nothing here recurses, so no depth of brackets
 // can overflow the stack.
 
-import ./cases { Case }
+part tag_expression_rules, proofs/tag_expressions
+
+import ./cases { Case, Tag }
 
 // It prints as "column 4: what is wrong". Columns count Unicode characters from 1.
 pub data ExpressionError { column: Int, problem: ExpressionProblem }
@@ -42,14 +44,23 @@ pub type TagExpression {
   words: List<Word>,
   pub readonly tags: Set<Text>,  // Those that it names, in the order that they first appear.
 }
+  claim never_closes_too_many(@words)
+  claim every name: Text { @tags.has(name) == @words.has(:tag(name)) }
 
 pub const blank = TagExpression { words: [], tags: Set() }
 
 // Fails at the first word or bracket that can't be where it is. Blank text is true of every case.
 pub fn TagExpression.new(text: Str) -> TagExpression fails ExpressionError {
+  claim if fails error { 1 <= error.column <= text.char_list().size + 1 }
+  claim never panics
+  claim terminates
+
   chars = text.char_list()
   var words = List<Word>(), depth = 0, next = 0
   while next < chars.size {
+    invariant 0 <= depth <= next <= chars.size
+    invariant depth == depth_after(words) and never_closes_too_many(words)
+
     if chars[next].is_space() {
       next += 1
       continue
@@ -80,6 +91,7 @@ pub fn TagExpression.new(text: Str) -> TagExpression fails ExpressionError {
 // A bracket is a word by itself, unless it's escaped.
 fn end_of_word(chars: [Char], start: Size) -> Size {
   require start < chars.size
+  claim start < result <= chars.size
 
   if chars[start] is '(' | ')' { return start + 1 }
   var is_escaped = chars[start] == '\\'
@@ -134,6 +146,8 @@ fn why_misplaced(word: Word, before: [Word], depth: Int) -> ExpressionProblem? {
 fn needs_operand(before: [Word]) -> Bool { before.last() is not some(:tag(_) | :close) }
 
 fn tags_in(words: [Word]) -> Set<Text> {
+  claim every name: Text { result.has(name) == words.has(:tag(name)) }
+
   var tags = Set<Text>()
   for word in words {
     if word is :tag(name) { tags.add(name) }
@@ -144,13 +158,24 @@ fn tags_in(words: [Word]) -> Set<Text> {
 
 // Whether the case meets the expression, by its own tags and those that it inherits.
 pub fn TagExpression.matches(self, case: Case) -> Bool {
-  @is_true_of(Set.of(case.tags.map(tag => tag.name)))
+  claim result == @holds_for(case.tags)
+  claim never panics
+  claim terminates
+
+  present = Set.of(case.tags.map(tag => tag.name))
+  proof other_tags_are_ignored(self, present, case.tags)
+  @is_true_of(present)
 }
 
 // Whether it's true of a case that has these tags.
 internal fn TagExpression.is_true_of(self, present: Set<Text>) -> Bool {
+  claim result == is_true_with(@words, present.keys())
+
   var level = Level {}, outer = List<Level>()
-  for word in @words {
+  for index, word in @words {
+    invariant identical(Progress { level, outer }, progress_after(@words[..index], present.keys()))
+    invariant outer.size == depth_after(@words[..index])
+
     match word {
       :tag(name) => level = level.with_operand(present.has(name))
       :not_word => level.is_negated = not level.is_negated
