@@ -28,7 +28,7 @@ pub spec fn are_cases_in(
     and if tree is some(feature) {
       parser.is_tree_of(feature, tokens)
         and expansion.is_expansion_of(all, feature)
-        and size_rules.is_within(all, feature, max_size)
+        and size_rules.is_within(all, expansion.origins_in_feature(feature), max_size)
         and every error: Error { not expansion.is_feature_blamed(feature, error) }
     } else {
       tokens.size == 0 and all.size == 0
@@ -52,7 +52,7 @@ pub spec fn is_error_in(
 
   tree is some(feature)
     and (expansion.is_feature_blamed(feature, error)
-      or size_rules.is_size_blamed(feature, max_size, error))
+      or size_rules.is_size_blamed(expansion.origins_in_feature(feature), max_size, error))
 }
 
 // The rest says that no test is lost, run twice or run out of order, without the syntax tree.

@@ -4,42 +4,41 @@ import ./cases { Attachment, Case, Example, Row, Step }
 import ./errors { Error }
 import ./expansion { Origin }
 import ./source { Position }
-import ./syntax { Feature, Scenario }
+import ./syntax { Scenario }
 import ./templates { Piece, Template }
 
 // However the cases are built, they're within the limit.
-pub spec fn would_fit(feature: Feature, limit: Int) -> Bool {
+pub spec fn would_fit(origins: [Origin], limit: Int) -> Bool {
   every all: List<Case> {
-    if expansion.is_expansion_of(all, feature) { is_within(all, feature, limit) }
+    if expansion.are_cases_of(all, origins) { is_within(all, origins, limit) }
   }
 }
 
 // The error gives the limit, the cases really are over it, and it points at the first that is.
-pub spec fn is_size_blamed(feature: Feature, limit: Int, error: Error) -> Bool {
+pub spec fn is_size_blamed(origins: [Origin], limit: Int, error: Error) -> Bool {
   error.problem is :too_large(given)
     and given == limit
-    and would_go_over_at(error.position, feature, limit)
+    and would_go_over_at(error.position, origins, limit)
 }
 
-pub spec fn would_go_over_at(position: Position, feature: Feature, limit: Int) -> Bool {
+pub spec fn would_go_over_at(position: Position, origins: [Origin], limit: Int) -> Bool {
   every all: List<Case> {
-    if expansion.is_expansion_of(all, feature) {
-      not is_within(all, feature, limit) and any index in 0..all.size {
-        is_first_over(index, all, feature, limit) and cases.source_of(all[index]) == position
+    if expansion.are_cases_of(all, origins) {
+      not is_within(all, origins, limit) and any index in 0..all.size {
+        is_first_over(index, all, origins, limit) and cases.source_of(all[index]) == position
       }
     }
   }
 }
 
-pub spec fn is_first_over(index: Int, all: [Case], feature: Feature, limit: Int) -> Bool {
-  origins = expansion.origins_in_feature(feature)
+pub spec fn is_first_over(index: Int, all: [Case], origins: [Origin], limit: Int) -> Bool {
   0 <= index < min(all.size, origins.size)
     and total_size(all[..index], origins[..index]) <= limit
     and total_size(all[..index + 1], origins[..index + 1]) > limit
 }
 
-pub spec fn is_within(all: [Case], feature: Feature, limit: Int) -> Bool {
-  total_size(all, expansion.origins_in_feature(feature)) <= limit
+pub spec fn is_within(all: [Case], origins: [Origin], limit: Int) -> Bool {
+  total_size(all, origins) <= limit
 }
 
 // A case doesn't show how many placeholders were filled in it, so those are counted in its origin.

@@ -34,8 +34,10 @@ fn capped(size: i128) -> Amount {
 data Measure { size: Amount, position: Position }
 
 pub fn refuse_if_over(feature: Feature, limit: Limit) {
-  claim if succeeds { size_rules.would_fit(feature, limit) }
-  claim if fails error { size_rules.is_size_blamed(feature, limit, error) }
+  spec origins = expansion.origins_in_feature(feature)
+
+  claim if succeeds { size_rules.would_fit(origins, limit) }
+  claim if fails error { size_rules.is_size_blamed(origins, limit, error) }
 
   // The measures don't depend on the limit, so a higher one can't refuse what a lower one accepted.
   claim fails == (measure_feature(feature).sum(measure => measure.size) > limit)
@@ -46,14 +48,14 @@ pub fn refuse_if_over(feature: Feature, limit: Limit) {
     invariant left == limit - measures[..index].sum(measure => measure.size)
 
     if case.size > left {
-      proof first_goes_over(measures, index, feature, limit)
+      proof first_goes_over(measures, index, origins, limit)
       fail error_at(case.position, :too_large(limit))
     }
 
     left -= Int(case.size)
   }
 
-  proof all_fit(measures, feature, limit)
+  proof all_fit(measures, origins, limit)
 }
 
 fn measure_feature(feature: Feature) -> List<Measure> {

@@ -286,32 +286,30 @@ proof fn totals_agree(measures: [Measure], all: [Case], origins: [Origin], end: 
   }
 }
 
-proof fn all_fit(measures: [Measure], feature: Feature, limit: Limit) {
-  require are_measures_of(measures, expansion.origins_in_feature(feature))
+proof fn all_fit(measures: [Measure], origins: [Origin], limit: Limit) {
+  require are_measures_of(measures, origins)
   require measures.sum(measure => measure.size) <= limit
-  claim size_rules.would_fit(feature, limit)
+  claim size_rules.would_fit(origins, limit)
 
   prove every all: List<Case> {
-    if expansion.is_expansion_of(all, feature) { size_rules.is_within(all, feature, limit) }
+    if expansion.are_cases_of(all, origins) { size_rules.is_within(all, origins, limit) }
   } by {
-    totals_agree(measures, all, expansion.origins_in_feature(feature), all.size)
+    totals_agree(measures, all, origins, all.size)
   }
 }
 
-proof fn first_goes_over(measures: [Measure], index: Int, feature: Feature, limit: Limit) {
-  require are_measures_of(measures, expansion.origins_in_feature(feature)),
-    0 <= index < measures.size
+proof fn first_goes_over(measures: [Measure], index: Int, origins: [Origin], limit: Limit) {
+  require are_measures_of(measures, origins), 0 <= index < measures.size
   require measures[..index].sum(measure => measure.size)
     <= limit
     < measures[..index + 1].sum(measure => measure.size)
-  claim size_rules.would_go_over_at(measures[index].position, feature, limit)
+  claim size_rules.would_go_over_at(measures[index].position, origins, limit)
 
-  spec origins = expansion.origins_in_feature(feature)
   prove every all: List<Case> {
-    if expansion.is_expansion_of(all, feature) {
-      size_rules.is_first_over(index, all, feature, limit)
+    if expansion.are_cases_of(all, origins) {
+      size_rules.is_first_over(index, all, origins, limit)
         and cases.source_of(all[index]) == measures[index].position
-        and not size_rules.is_within(all, feature, limit)
+        and not size_rules.is_within(all, origins, limit)
     }
   } by {
     // The totals before this case, after it and after the last.
