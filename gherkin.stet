@@ -115,7 +115,7 @@ pub fn choose(
 ) -> Choice fails Error {
   file_lines = source.split_lines(text)
   tokens = lexer.tokenize(file_lines, choose_language(file_lines, language, others))
-  line_count = source.count_lines(text)
+  line_count = source.count_lines(text, file_lines)
   line_owners.refuse_missing(lines, line_count)
   feature = parser.parse(tokens, allow_descriptions)
     else return Choice { cases: [], left_out: 0, unknown_tags: tags.tags.keys() }

@@ -11,7 +11,7 @@ import ./tag_expressions { TagExpression }
 // What the caller asked for.
 pub data Criteria {
   expression: read TagExpression,
-  owners: Set<Int>,  // The lines of the headings and rows that the list of lines chooses.
+  owners: Set<Int>,  // The lines of the headings and rows that the list of lines chooses, if any.
 }
 
 // What a heading and those that enclose it give to every case below.
@@ -22,7 +22,8 @@ data Inherited {
 
 pub fn keep_chosen(feature: Feature, criteria: Criteria) -> Feature {
   top = feature.top
-  inherited = criteria.inherit(Inherited {}, top.tags, top.position)
+  inherited =
+    criteria.inherit(Inherited { is_listed: criteria.owners.is_empty() }, top.tags, top.position)
   rules = feature.rules.map(
     rule => criteria.keep_in_group(rule, criteria.inherit(inherited, rule.tags, rule.position))
   )

@@ -81,8 +81,8 @@ pub fn split_lines(text: Str) -> List<Span> {
 }
 
 // A final line break begins no new line, though `split_lines` gives an empty one after a lone CR.
-pub fn count_lines(text: Str) -> Size {
-  text.lines().sum(line => 1 + line.count("\r")) - if text.ends_with("\r") { 1 } else { 0 }
+pub fn count_lines(text: Str, lines: [Span]) -> Size {
+  if text.ends_with("\r") and not lines.is_empty() { lines.size - 1 } else { lines.size }
 }
 
 pub spec fn are_numbered(lines: [Span]) -> Bool {
