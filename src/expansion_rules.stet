@@ -9,6 +9,18 @@ pub spec fn is_expansion_of(all: [Case], feature: Feature) -> Bool {
 // What a case is made from.
 pub spec type Origin = plain(Scope, Scenario) | row(Scope, Scenario, Examples, Row)
 
+// The tags of the headings that enclose it.
+pub spec fn tags_of(origin: Origin) -> [Tag] {
+  match origin {
+    :plain(scope, scenario) => tags_of_scope(scope) + scenario.tags
+    :row(scope, outline, examples, _) => tags_of_scope(scope) + outline.tags + examples.tags
+  }
+}
+
+pub spec fn tags_of_scope(scope: Scope) -> [Tag] {
+  scope.feature.tags + if scope.rule is some(rule) { rule.tags } else { [] }
+}
+
 // One origin for each plain scenario and each row of examples, in the order of the file.
 pub spec fn origins_in_feature(feature: Feature) -> [Origin] {
   origins_in_group(Scope { feature: feature.top, rule: none }, feature.top.scenarios)
@@ -172,13 +184,13 @@ pub spec fn is_feature_blamed(feature: Feature, error: Error) -> Bool {
     }
 }
 
-spec fn is_group_blamed(scope: Scope, scenarios: [Scenario], error: Error) -> Bool {
+pub spec fn is_group_blamed(scope: Scope, scenarios: [Scenario], error: Error) -> Bool {
   any scenario in scenarios { is_scenario_blamed(scope, scenario, error) }
 }
 
 // The error points at an And that would be a case's first step, or at a placeholder that one of the
 // outline's tables has no column for.
-spec fn is_scenario_blamed(scope: Scope, scenario: Scenario, error: Error) -> Bool {
+pub spec fn is_scenario_blamed(scope: Scope, scenario: Scenario, error: Error) -> Bool {
   :unknown_placeholder(name) = error.problem else return is_case_stranded(scope, scenario, error)
   is_outline_blamed(scenario, error)
     and any examples in scenario.examples { not examples.header.cells.has(name) }
