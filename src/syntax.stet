@@ -7,6 +7,8 @@ import ./templates { Template }
 
 pub data Feature { top: Group, rules: List<Group> }
 
+pub fn Feature.has_cases(self) -> Bool { @top.has_cases() or @rules.any(rule => rule.has_cases()) }
+
 pub fn Feature.case_count(self) -> Int { @top.case_count() + @rules.sum(rule => rule.case_count()) }
 
 // Scenarios with what they share: a rule, or the part of a feature above its first rule.
@@ -18,6 +20,8 @@ pub data Group {
   scenarios: List<Scenario>,
 }
 
+pub fn Group.has_cases(self) -> Bool { @scenarios.any(scenario => scenario.has_cases()) }
+
 pub fn Group.case_count(self) -> Int { @scenarios.sum(scenario => scenario.case_count()) }
 
 // It's an outline if it has examples.
@@ -28,6 +32,10 @@ pub data Scenario {
   tags: List<Tag>,
   steps: List<Step>,
   examples: List<Examples>,
+}
+
+pub fn Scenario.has_cases(self) -> Bool {
+  @examples.is_empty() or @examples.any(examples => not examples.rows.is_empty())
 }
 
 pub fn Scenario.case_count(self) -> Int {
