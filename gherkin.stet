@@ -4,6 +4,7 @@ pub module
 
 import ./languages
 import ./src/cases
+import ./src/choice_rules
 import ./src/choosing
 import ./src/errors
 import ./src/expansion
@@ -15,6 +16,7 @@ import ./src/parser
 import ./src/size_rules
 import ./src/sizes
 import ./src/source
+import ./src/syntax
 import ./src/tag_expressions
 import ./src/unknown_tags
 
@@ -113,20 +115,62 @@ pub fn choose(
   allow_descriptions: Bool = false,
   max_size: SizeLimit = default_max_size,
 ) -> Choice fails Error {
+  spec split = source.split_lines(text)
+  spec last_line = source.count_lines(text, split)
+
+  claim if succeeds {
+    choose_language(split, language, others) returns used
+      and choice_rules.is_choice_in(result, split, used, allow_descriptions, tags, lines, max_size)
+      and line_owners.are_in_file(lines, last_line)
+  }
+
+  claim if fails error and choose_language(split, language, others) returns used {
+    line_owners.is_line_blamed(lines, last_line, error)
+      or choice_rules.is_error_in(error, split, used, allow_descriptions, tags, lines, max_size)
+  }
+
+  claim never panics except [source.column_overflowed]
+  claim terminates
+
   file_lines = source.split_lines(text)
-  tokens = lexer.tokenize(file_lines, choose_language(file_lines, language, others))
+  keywords = choose_language(file_lines, language, others)
+  tokens = lexer.tokenize(file_lines, keywords)
   line_count = source.count_lines(text, file_lines)
   line_owners.refuse_missing(lines, line_count)
   feature = parser.parse(tokens, allow_descriptions)
     else return Choice { cases: [], left_out: 0, unknown_tags: tags.tags.keys() }
-  expansion.refuse_mistakes(feature)
 
+  proof parse_rules.origins_are_the_tests(feature, tokens, file_lines, keywords)
+  choose_from(feature, tokens, line_count, tags, lines, max_size)
+}
+
+fn choose_from(
+  feature: syntax.Feature,
+  tokens: [lexer.Token],
+  line_count: Size,
+  tags: TagExpression,
+  lines: [Int],
+  max_size: SizeLimit,
+) -> Choice {
+  proved require line_owners.are_in_file(lines, line_count)
+  proved require expansion.origins_in_feature(feature).size <= tokens.size
+  claim if succeeds {
+    choice_rules.is_choice_from(result, feature, tokens, tags, lines, max_size)
+  }
+
+  claim if fails error {
+    choice_rules.is_error_from(error, feature, tokens, tags, lines, max_size)
+  }
+
+  expansion.refuse_mistakes(feature)
   owners = line_owners.find(lines, tokens, feature.top.position.line, line_count)
-  kept = choosing.keep_chosen(feature, choosing.Criteria { expression: tags, owners })
+  criteria = choosing.Criteria { expression: tags, owners }
+  kept = choosing.keep_chosen(feature, criteria)
+  proof choice_rules.kept_are_chosen(kept, feature, tokens, criteria, lines)
   sizes.refuse_if_over(kept, max_size)
   chosen = expansion.expand(kept)
   Choice {
-    left_out: feature.case_count() - chosen.size,
+    left_out: expansion.count_cases(feature) - chosen.size,
     cases: chosen,
     unknown_tags: unknown_tags.find(tags, feature),
   }

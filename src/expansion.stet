@@ -79,6 +79,46 @@ fn shared_columns(tables: [Examples]) -> Set<Text> {
   columns
 }
 
+// How many cases `expand` would give.
+pub fn count_cases(feature: Feature) -> Size {
+  proved require origins_in_feature(feature).size <= Size.max_items()
+  claim result == origins_in_feature(feature).size
+
+  top = feature.top
+  var count = count_in_group(proof_only(Scope { feature: top, rule: none }), top.scenarios)
+  for rule in feature.rules {
+    count += count_in_group(proof_only(Scope { feature: top, rule }), rule.scenarios)
+  }
+
+  count
+}
+
+fn count_in_group(scope: ProofOnly<Scope>, scenarios: [Scenario]) -> Size {
+  proved require origins_in_group(scope, scenarios).size <= Size.max_items()
+  claim result == origins_in_group(scope, scenarios).size
+
+  var count: Size = 0
+  for scenario in scenarios { count += count_in_scenario(scope, scenario) }
+  count
+}
+
+fn count_in_scenario(scope: ProofOnly<Scope>, scenario: Scenario) -> Size {
+  proved require origins_in_scenario(scope, scenario).size <= Size.max_items()
+  claim result == origins_in_scenario(scope, scenario).size
+
+  if scenario.examples.is_empty() { return 1 }
+  var count: Size = 0
+  for index, examples in scenario.examples {
+    invariant count == origins_in_outline(scope, scenario, scenario.examples[..index]).size
+
+    prove origins_in_outline(scope, scenario, scenario.examples[..index + 1]).size
+      <= origins_in_outline(scope, scenario, scenario.examples).size
+    count += examples.rows.size
+  }
+
+  count
+}
+
 pub fn expand(feature: Feature) -> List<Case> {
   claim if succeeds { is_expansion_of(result, feature) }
   claim if fails error { is_feature_blamed(feature, error) }

@@ -21,10 +21,7 @@ pub fn refuse_missing(lines: [Int], line_count: Size) {
 
 pub fn find(lines: [Int], tokens: [Token], feature_line: Int, line_count: Size) -> Set<Int> {
   proved require are_in_file(lines, line_count)
-  claim result.is_empty() == lines.is_empty()
-  claim every owner: Int {
-    result.has(owner) == any line in lines { owner_of(line, tokens, feature_line) == owner }
-  }
+  claim are_owners_of(result, lines, tokens, feature_line)
 
   rows = example_rows(tokens)
   headings = heading_of_each_line(tokens, feature_line, line_count)

@@ -17,6 +17,17 @@ pub spec fn is_line_blamed(lines: [Int], line_count: Int, error: Error) -> Bool 
     and error.position.column == 1
 }
 
+pub spec fn are_owners_of(
+  owners: Set<Int>,
+  lines: [Int],
+  tokens: [Token],
+  feature_line: Int,
+) -> Bool {
+  owners.is_empty() == (lines.size == 0) and every owner: Int {
+    owners.has(owner) == any line in lines { owner_of(line, tokens, feature_line) == owner }
+  }
+}
+
 pub spec fn owner_of(line: Int, tokens: [Token], feature_line: Int) -> Int {
   if has_example_row(line, tokens, tokens.size) {
     line

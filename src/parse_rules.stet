@@ -70,6 +70,8 @@ pub spec fn has_every_test(all: [Case], tokens: [Token]) -> Bool {
 }
 
 spec fn tests_before(tokens: [Token], end: Int) -> [Position] {
+  claim result.size <= max(end, 0)
+
   if not 0 < end <= tokens.size { return [] }
   tests_before(tokens, end - 1)
     + if is_test(tokens, end - 1) { [tokens[end - 1].position] } else { [] }

@@ -9,8 +9,6 @@ pub data Feature { top: Group, rules: List<Group> }
 
 pub fn Feature.has_cases(self) -> Bool { @top.has_cases() or @rules.any(rule => rule.has_cases()) }
 
-pub fn Feature.case_count(self) -> Int { @top.case_count() + @rules.sum(rule => rule.case_count()) }
-
 // Scenarios with what they share: a rule, or the part of a feature above its first rule.
 pub data Group {
   name: Text,
@@ -21,8 +19,6 @@ pub data Group {
 }
 
 pub fn Group.has_cases(self) -> Bool { @scenarios.any(scenario => scenario.has_cases()) }
-
-pub fn Group.case_count(self) -> Int { @scenarios.sum(scenario => scenario.case_count()) }
 
 // It's an outline if it has examples.
 pub data Scenario {
@@ -36,10 +32,6 @@ pub data Scenario {
 
 pub fn Scenario.has_cases(self) -> Bool {
   @examples.is_empty() or @examples.any(examples => not examples.rows.is_empty())
-}
-
-pub fn Scenario.case_count(self) -> Int {
-  if @examples.is_empty() { 1 } else { @examples.sum(examples => examples.rows.size) }
 }
 
 // All the text that a row of examples fills, from top to bottom.

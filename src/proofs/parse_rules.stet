@@ -15,11 +15,28 @@ pub proof fn no_test_is_lost(
   require expansion.is_expansion_of(all, feature)
   claim has_every_test(all, tokens) and are_in_order(all)
 
+  origins_are_the_tests(feature, tokens, lines, language)
+  prove all.map(case => source_of(case)) == tests_from(expansion.origins_in_feature(feature))
+}
+
+pub proof fn origins_are_the_tests(
+  feature: Feature,
+  tokens: [Token],
+  lines: [Span],
+  language: Language,
+) {
+  spec tests = tests_from(expansion.origins_in_feature(feature))
+
+  require lexer.are_tokens_of(tokens, lines, language)
+  require parser.is_tree_of(feature, tokens)
+
+  claim tests == tests_before(tokens, tokens.size) and are_top_to_bottom(tests)
+  claim expansion.origins_in_feature(feature).size <= tokens.size
+
   tokens_agree(tokens, tokens.size, lines, language)
   tests_go_down(tokens, tokens.size, lines, language)
   group_agrees(:feature, Scope { feature: feature.top, rule: none }, feature.top)
   rules_agree(feature.top, feature.rules)
-  prove all.map(case => source_of(case)) == tests_from(expansion.origins_in_feature(feature))
 }
 
 spec fn tests_in(entries: [Entry]) -> [Position] { entries.flat_map(entry => test_in(entry)) }
