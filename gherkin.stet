@@ -129,6 +129,17 @@ pub fn choose(
       or choice_rules.is_error_in(error, split, used, allow_descriptions, tags, lines, max_size)
   }
 
+  // No test is run twice or out of order, or runs though its own tags rule it out.
+  claim if succeeds { parse_rules.are_in_order(result.cases) }
+  claim if succeeds {
+    every case in result.cases { tags.holds_for(case.tags) }
+  }
+
+  // However they were made, the cases never hold more than the limit.
+  claim if succeeds {
+    result.cases.sum(case => size_rules.held_size(case)) <= max_size
+  }
+
   claim never panics except [source.column_overflowed]
   claim terminates
 
@@ -141,7 +152,9 @@ pub fn choose(
     else return Choice { cases: [], left_out: 0, unknown_tags: tags.tags.keys() }
 
   proof parse_rules.origins_are_the_tests(feature, tokens, file_lines, keywords)
-  choose_from(feature, tokens, line_count, tags, lines, max_size)
+  choice = choose_from(feature, tokens, line_count, tags, lines, max_size)
+  proof choice_rules.no_harm_is_done(choice, feature, tokens, tags, lines, max_size)
+  choice
 }
 
 fn choose_from(

@@ -1,6 +1,6 @@
-// What is proved about two calls of `parse`.
+// What is proved about two calls of `parse` or `choose`.
 
-import ./gherkin { Case, Language, SizeLimit }
+import ./gherkin { Case, Choice, Error, Language, SizeLimit, TagExpression }
 
 // Raising the limit never changes the cases of a file that was accepted.
 pub proof fn higher_limit_changes_nothing(
@@ -27,4 +27,74 @@ fn cases_if_accepted(
   max_size: SizeLimit,
 ) -> List<Case>? {
   gherkin.parse(text, language, others, allow_descriptions, max_size) catch _ { return none }
+}
+
+// The same goes for a choice.
+pub proof fn higher_limit_changes_no_choice(
+  text: Str,
+  tags: TagExpression,
+  lines: [Int],
+  language: Language,
+  others: [Language],
+  allow_descriptions: Bool,
+  low: SizeLimit,
+  high: SizeLimit,
+) {
+  require low <= high
+  claim if choice_if_accepted(
+    text, tags, lines, language, others, allow_descriptions, low,
+  ) returns some(choice)
+      and choice_if_accepted(
+        text, tags, lines, language, others, allow_descriptions, high,
+      ) returns again {
+    again is some(same) and identical(same, choice)
+  }
+}
+
+// If `choose` accepts a file, then the only thing that `parse` could refuse it for is its size.
+pub proof fn choosing_hides_no_mistake(
+  text: Str,
+  tags: TagExpression,
+  lines: [Int],
+  language: Language,
+  others: [Language],
+  allow_descriptions: Bool,
+  max_size: SizeLimit,
+) {
+  claim if gherkin.choose(
+    text, tags, lines, language, others, allow_descriptions, max_size,
+  ) returns _
+      and error_if_refused(text, language, others, allow_descriptions, max_size) returns some(
+        error
+      ) {
+    error.problem is :too_large(_)
+  }
+}
+
+fn choice_if_accepted(
+  text: Str,
+  tags: TagExpression,
+  lines: [Int],
+  language: Language,
+  others: [Language],
+  allow_descriptions: Bool,
+  max_size: SizeLimit,
+) -> Choice? {
+  gherkin.choose(text, tags, lines, language, others, allow_descriptions, max_size) catch _ {
+    return none
+  }
+}
+
+fn error_if_refused(
+  text: Str,
+  language: Language,
+  others: [Language],
+  allow_descriptions: Bool,
+  max_size: SizeLimit,
+) -> Error? {
+  _ = gherkin.parse(text, language, others, allow_descriptions, max_size) catch error {
+    return error
+  }
+
+  none
 }

@@ -61,7 +61,7 @@ pub spec fn are_in_order(all: [Case]) -> Bool {
   are_top_to_bottom(all.map(case => source_of(case)))
 }
 
-spec fn are_top_to_bottom(positions: [Position]) -> Bool {
+pub spec fn are_top_to_bottom(positions: [Position]) -> Bool {
   every index in 1..positions.size { positions[index - 1].line < positions[index].line }
 }
 

@@ -60,3 +60,48 @@ proof fn alike_are_interchangeable(one: [Origin], other: [Origin]) {
   prove one.sum(origin => size_rules.fill_count(origin))
     == other.sum(origin => size_rules.fill_count(origin))
 }
+
+pub proof fn no_harm_is_done(
+  choice: Choice,
+  feature: Feature,
+  tokens: [Token],
+  tags: TagExpression,
+  lines: [Int],
+  max_size: Int,
+) {
+  spec all = expansion.origins_in_feature(feature)
+  spec chosen = chosen_origins(feature, tokens, tags, lines)
+
+  require is_choice_from(choice, feature, tokens, tags, lines, max_size)
+  require parse_rules.are_top_to_bottom(parse_rules.tests_from(all))
+
+  claim parse_rules.are_in_order(choice.cases)
+  claim every case in choice.cases { tags.holds_for(case.tags) }
+  claim choice.cases.sum(case => size_rules.held_size(case)) <= max_size
+
+  prove expansion.are_cases_of(choice.cases, chosen)
+  stay_in_order(all, origin => is_chosen(origin, tokens, feature.top.position.line, tags, lines))
+  prove choice.cases.map(case => source_of(case)) == parse_rules.tests_from(chosen)
+  prove every index, case in choice.cases { tags.holds_for(case.tags) } by {
+    prove is_chosen(chosen[index], tokens, feature.top.position.line, tags, lines)
+    has_its_tags(case, chosen[index])
+  }
+}
+
+proof fn has_its_tags(case: Case, origin: Origin) {
+  require expansion.comes_from(case, origin)
+  claim identical(case.tags, expansion.tags_of(origin))
+}
+
+proof fn stay_in_order(origins: [Origin], is_kept: fn(Origin) -> Bool) {
+  spec kept = origins.filter(is_kept)
+
+  require parse_rules.are_top_to_bottom(parse_rules.tests_from(origins))
+
+  claim parse_rules.are_top_to_bottom(parse_rules.tests_from(kept))
+  claim if kept.last() is some(one) and origins.last() is some(last) {
+    parse_rules.test_from(one).line <= parse_rules.test_from(last).line
+  }
+
+  if origins.size > 0 { stay_in_order(origins[..origins.size - 1], is_kept) }
+}

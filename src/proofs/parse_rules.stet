@@ -49,9 +49,9 @@ spec fn test_in(entry: Entry) -> [Position] {
   }
 }
 
-spec fn tests_from(origins: [Origin]) -> [Position] { origins.map(origin => test_from(origin)) }
+pub spec fn tests_from(origins: [Origin]) -> [Position] { origins.map(origin => test_from(origin)) }
 
-spec fn test_from(origin: Origin) -> Position {
+pub spec fn test_from(origin: Origin) -> Position {
   match origin {
     :plain(_, scenario) => scenario.position
     :row(_, _, _, row) => row.position
