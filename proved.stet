@@ -51,6 +51,25 @@ pub proof fn higher_limit_changes_no_choice(
   }
 }
 
+// Each chosen case is just as it would be without choosing, and the rest are counted as left out.
+pub proof fn choosing_changes_no_case(
+  text: Str,
+  tags: TagExpression,
+  lines: [Int],
+  language: Language,
+  others: [Language],
+  allow_descriptions: Bool,
+  max_size: SizeLimit,
+  any_size: SizeLimit,
+) {
+  claim if gherkin.choose(
+    text, tags, lines, language, others, allow_descriptions, max_size,
+  ) returns choice
+      and gherkin.parse(text, language, others, allow_descriptions, any_size) returns all {
+    choice.cases.size + choice.left_out == all.size and every case in choice.cases { all.has(case) }
+  }
+}
+
 // If `choose` accepts a file, then the only thing that `parse` could refuse it for is its size.
 pub proof fn choosing_hides_no_mistake(
   text: Str,

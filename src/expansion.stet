@@ -1,6 +1,6 @@
 // Turns a file's syntax tree into a flat list of cases.
 
-part expansion_rules
+part expansion_rules, proofs/expansion
 
 import ./cases { Attachment, Case, Example, Kind, Row, Step, Tag, TextBlock }
 import ./errors { Error, error_at }

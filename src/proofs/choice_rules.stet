@@ -105,3 +105,33 @@ proof fn stay_in_order(origins: [Origin], is_kept: fn(Origin) -> Bool) {
 
   if origins.size > 0 { stay_in_order(origins[..origins.size - 1], is_kept) }
 }
+
+pub proof fn are_among_all(
+  choice: Choice,
+  all: [Case],
+  feature: Feature,
+  tokens: [Token],
+  tags: TagExpression,
+  lines: [Int],
+  max_size: Int,
+) {
+  about is_choice_from(choice, feature, tokens, tags, lines, max_size),
+    expansion.is_expansion_of(all, feature)
+
+  spec origins = expansion.origins_in_feature(feature)
+  spec chosen = chosen_origins(feature, tokens, tags, lines)
+
+  require is_choice_from(choice, feature, tokens, tags, lines, max_size)
+  require expansion.is_expansion_of(all, feature)
+
+  claim choice.cases.size + choice.left_out == all.size
+  claim every case in choice.cases { all.has(case) }
+
+  prove expansion.are_cases_of(choice.cases, chosen)
+  prove every index, case in choice.cases { all.has(case) } by {
+    prove any origin in origins { identical(origin, chosen[index]) }
+    if origins.find_where(origin => identical(origin, chosen[index])) is some(at) {
+      expansion.same_origin_same_case(case, all[at], chosen[index])
+    }
+  }
+}

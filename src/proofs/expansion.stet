@@ -1,0 +1,91 @@
+// Shows that the rules leave nothing about a case open, so two with the same origin are equal.
+
+part of expansion
+
+pub proof fn same_origin_same_case(one: Case, other: Case, origin: Origin) {
+  require comes_from(one, origin), comes_from(other, origin)
+  claim one == other
+
+  match origin {
+    :plain(scope, scenario) => same_case(one, other, scope, scenario, :scenario, [])
+    :row(scope, outline, examples, row) => if (one.example, other.example)
+        is (some(first), some(second)) {
+      same_values(first.values, second.values, examples.header, row)
+      prove identical(first, second)
+      same_case(one, other, scope, outline, :outline(first), examples.tags)
+    }
+  }
+}
+
+proof fn same_values(one: Values, other: Values, header: Row, row: Row) {
+  require are_values_of(one, header, row), are_values_of(other, header, row)
+  claim identical(one, other)
+
+  maps_go_by_entries()
+  prove one.entry_list() == other.entry_list()
+}
+
+proof fn same_case(
+  one: Case,
+  other: Case,
+  scope: Scope,
+  scenario: Scenario,
+  context: Context,
+  example_tags: [Tag],
+) {
+  require is_case_of(one, scope, scenario, context, example_tags)
+  require is_case_of(other, scope, scenario, context, example_tags)
+  require identical(one.example, other.example)
+  claim identical(one, other)
+
+  rule_steps = if scope.rule is some(rule) { rule.background } else { [] }
+  rule_start = scope.feature.background.size
+  same_steps(one.steps, other.steps, 0, scope.feature.background, :background)
+  same_steps(one.steps, other.steps, rule_start, rule_steps, :background)
+  same_steps(one.steps, other.steps, rule_start + rule_steps.size, scenario.steps, context)
+}
+
+proof fn same_steps(
+  one: [Step],
+  other: [Step],
+  start: Int,
+  written: [syntax.Step],
+  context: Context,
+) {
+  require has_steps_at(one, start, written, context), has_steps_at(other, start, written, context)
+  require identical(one[..start], other[..start])
+  claim identical(one[..start + written.size], other[..start + written.size])
+
+  if written.size > 0 {
+    last = written.size - 1
+    same_steps(one, other, start, written[..last], context)
+    prove has_right_kind(one, start + last, written[last].role)
+      and has_right_kind(other, start + last, written[last].role)
+    if start + last > 0 {
+      prove one[start + last - 1].kind == other[start + last - 1].kind
+    }
+
+    same_step(one[start + last], other[start + last], written[last], context)
+  }
+}
+
+proof fn same_step(one: Step, other: Step, written: syntax.Step, context: Context) {
+  require is_step_of(one, written, context),
+    is_step_of(other, written, context),
+    one.kind == other.kind
+  claim identical(one, other)
+
+  if (one.attachment, other.attachment, written.attachment)
+      is (some(:data_table(first)), some(:data_table(second)), some(:data_table(originals))) {
+    prove every index, row in first { identical(row, second[index]) } by {
+      same_row(row, second[index], originals[index], context)
+    }
+  }
+}
+
+proof fn same_row(one: Row, other: Row, written: syntax.TemplateRow, context: Context) {
+  require is_row_of(one, written, context), is_row_of(other, written, context)
+  claim identical(one, other)
+
+  prove every index, cell in one.cells { cell == other.cells[index] }
+}
