@@ -1,5 +1,5 @@
 # gherkin
-A Stet package that reads Given/When/Then files, in the format of Cucumber's .feature files, and gives a test runner a flat list of cases. Each case has its background steps, its inherited tags, its placeholders filled from its row of examples, and the line and column of every step.
+A Stet package that reads Given/When/Then files, in the format of Cucumber's .feature files, and gives a test runner a flat list of cases. Each case has its background steps, its inherited tags, its placeholders filled from its row of examples, and the line and column of every step. A runner can take them all, or choose some by tags and by line.
 
 Add it to your project with `stet add PATH/TO/THIS/FOLDER local/gherkin`. It imports unicode and extra/multi_search, which come with Stet.
 
@@ -68,15 +68,77 @@ demo/main.stet also reads files, and prints tables and text blocks:
 | `Tag` | `name`, with its @, and `position` |
 | `Position` | `line` and `column`, both from 1. Columns count Unicode characters |
 
+## Choosing cases
+`choose(text, tags, lines)` gives just the cases that meet a tag expression and a list of lines. You can leave out either or both, and it takes the same options as `parse`. This runner uses the `text` above:
+
+```stet
+// Run it as: runner "@shop and not @slow" 13
+fn main() -> u8 {
+  args = Env.args()
+  tags = gherkin.TagExpression(args.first() else "") catch error {
+    Console.print("in the tags, at {error}")  // As in "in the tags, at column 4: …".
+    return 2
+  }
+
+  var lines = List<Int>()
+  for index in 1..args.size {
+    line = args[index].to_int() else {
+      Console.print("{args[index]} isn't a line's number")
+      return 2
+    }
+
+    lines.push(line)
+  }
+
+  choice = gherkin.choose(text, tags, lines) catch error {
+    Console.print("basket.feature:{error}")
+    return 1
+  }
+
+  for tag in choice.unknown_tags { Console.print("warning: no case has the tag {tag}") }
+  for case in choice.cases { Console.print("running {case.name}") }
+  Console.print("{choice.cases.size} run, {choice.left_out} left out")
+  0
+}
+```
+```
+warning: no case has the tag @slow
+running Buying jam
+1 run, 1 left out
+```
+
+| Type | Fields |
+|-|-|
+| `Choice` | `cases`, in the file's order, `left_out`, which counts the others, and `unknown_tags` |
+| `TagExpression` | `tags`, which are those that it names. `matches(case)` says whether one case meets it |
+| `ExpressionError` | `column` and `problem` |
+
+`unknown_tags` has the expression's tags that no case of the file has, chosen or not, once each and in the expression's order. With several files, warn of those that every file reports. Choosing nothing isn't an error, but a mistake in the file is, even in a case that's left out.
+
+Cases that are left out are never built. The time to choose them grows at most with the file's length times the expression's, plus the list's length.
+
+### Tag expressions
+`TagExpression(text)` checks an expression without a file, and you can then use it on any number of them.
+- It's made of tags, `not`, `and`, `or` and round brackets, to any depth. `not` binds tightest, then `and`, then `or`. Whitespace separates words, and brackets need none. A blank expression chooses every case.
+- A tag is `@` and then one or more characters, with no second `@`. In it, `\(`, `\)` and `\\` stand for those characters, as in `@issue\(7\)`, and no other backslash is allowed. It's true if the case has exactly that tag, inherited or its own.
+- Any other word, such as `smoke` or `AND`, is an error. An error's column is that of the first word or bracket that can't be there, or one past the last character if the expression ends too soon. Columns count Unicode characters from 1.
+
+### Lines
+A case meets the list if any of its lines chooses that case. Order and repeats don't matter, and an empty list chooses every case.
+- A row of examples, other than the header, chooses its own case.
+- Any other line, even a blank one, belongs to the nearest heading at or above it, and chooses every case of that feature, rule, scenario, outline or examples. A feature's cases include its rules'.
+- But the lines from a heading's first tag down to that heading are its own, a background's lines are its feature's or rule's, and lines above the feature are the feature's.
+- Lines count from 1, and a final line break begins no new line. A line past the last is an error, `:no_such_line`, at that line and column 1. A line below 1 is the same error, at 1:1. Of several, the lowest is reported.
+
 ## The limit on size
-Every case owns a copy of its steps, so a small file with a long background or many rows could ask for gigabytes. `parse` therefore limits the total size of a file's cases. The default is 100,000,000, and you can choose any limit from 0 up, as in `parse(text, max_size: 1_000_000)`. A case's size is:
+Every case owns a copy of its steps, so a small file with a long background or many rows could ask for gigabytes. `parse` therefore limits the total size of a file's cases. The default is 100,000,000, and you can choose any limit from 0 up, as in `parse(text, max_size: 1_000_000)`. With `choose`, only the chosen cases count. A case's size is:
 - 1 for each UTF-8 byte of each text that it holds, once filled. Those are the feature's, the rule's and its own name, its description, its tags, its example's table name, column names and values, and its steps' keywords, texts, cells, blocks and media types.
 - 100 for itself, and 100 for each of its tags, example values, steps, table rows and table cells, including the backgrounds'.
 - 100 each time that a placeholder is filled in it.
 
-The cases are added up in order, and a total equal to the limit is fine. The first case that takes it over is an error, `:too_large`, at its row of examples, or at its heading if it has no row. No case is built before that's decided, so refusing takes time and memory in proportion to the file's length alone.
+The cases are added up in order, and a total equal to the limit is fine. The first case that takes it over is an error, `:too_large`, at its row of examples, or at its heading if it has no row. No case is built before that's decided, so refusing takes time and memory in proportion to the file's length alone, besides the time to choose.
 
-The default allows roughly 200 MB for cases that are mostly short steps, 100 MB for long texts, and about 550 MB for a million empty cases. Each takes less than half a second. The limit doesn't cover reading the file, which takes up to about 300 bytes for each of its own, or looking up very long names of placeholders in each row. So limit the length of a stranger's file too.
+The default allows roughly 200 MB for cases that are mostly short steps, 100 MB for long texts, and about 550 MB for a million empty cases. Each takes less than half a second. The limit doesn't cover reading the file, which takes up to about 300 bytes for each of its own, or looking up very long names of placeholders in each row. `choose` also copies what it has read of the chosen scenarios, which can nearly double the memory for reading. So limit the length of a stranger's file too.
 
 ## The files
 - A file has one `Feature:`, with an optional `Background:`, then its scenarios, and then any number of `Rule:`s, each with its own background and scenarios.
@@ -130,7 +192,18 @@ Once a file has been read, it's only refused at a placeholder that has no column
 
 `parse` ends on any text, and doesn't panic unless a column's number overflows 64 bits. That doesn't cover running out of memory.
 
-The claims are in gherkin.stet and proved.stet, and src/parse_rules.stet joins the stages that they rest on:
+`choose` reads a file in the same way, and has claims of its own, for any expression and any list. If it accepts a file:
+- There's exactly one case for each plain scenario and each row that meets both the expression and the list, from top to bottom, and no other. A line chooses as "Lines" says above, given where each heading and its first tag were read to be.
+- Each case is equal to one that `parse` gives, if that accepts the file too, and `left_out` is the number of the others.
+- `unknown_tags` has just those of the expression's tags that no case has.
+- The file has no mistake: the only thing that `parse` could refuse it for is its size. No line of the list is below 1 or past the number of lines that were counted.
+- The chosen cases' total size isn't over your limit, and any higher limit gives the same choice.
+
+It only refuses a file for a mistake that `parse` would refuse, at the lowest line of the list that's missing, or at the first chosen case that really takes the size over the limit.
+
+An expression's words are worked out by the grammar above, with its order of `not`, `and` and `or`, by both `choose` and `matches`. Checking an expression and `matches` always end and never panic, at any depth. `choose` always ends too, and doesn't panic unless a column's number overflows. Again, that doesn't cover running out of memory.
+
+The claims are in gherkin.stet and proved.stet, and src/parse_rules.stet and src/choice_rules.stet join the stages that they rest on:
 
 | From | To | Rules |
 |-|-|-|
@@ -138,9 +211,13 @@ The claims are in gherkin.stet and proved.stet, and src/parse_rules.stet joins t
 | Tokens | The syntax tree | src/entries.stet |
 | The syntax tree | Cases | src/expansion_rules.stet |
 | The syntax tree | The cases' sizes | src/size_rules.stet |
+| An expression's words | Its value | src/tag_expression_rules.stet |
+| A list of lines | Headings and rows | src/line_rules.stet |
 
 ## What's only tested
 - **What's within a line or a text block.** That's trimming, matching a keyword, splitting tags and cells, escapes, a block's text, what counts as a placeholder and where it is, a tag's position, and every column's number. The claims call the same functions for these as the code does. The tests use examples, generated files whose cases a separate model works out, every short run of brackets in text and in a column's name, and jumbled text.
 - **Which files can be read,** and the problem and position that a malformed one gets, such as one that has free text in a scenario, or uses a column that no placeholder can name. Nothing proves that a good file isn't refused while it's read. A separate model judges every order of up to five lines, as far as its first mistake, and some longer files.
+- **Reading a tag expression.** That's splitting it into words, escapes, which expressions are refused, each error's problem and column, and the order of its tags. A separate model judges every list of up to nine words, as far as its first mistake.
+- **Counting a file's lines,** which decides whether a chosen line is past its end.
 - **Languages.** That's which table a file gets, and what's in the built-in ones. The tests list every keyword again, so that none changes by accident, but neither list has been compared with Cucumber's own.
-- **Speed** on large files, including that refusing one is cheap, the errors' messages, and `has_tag`. The figures for memory were measured by hand.
+- **Speed** on large files, including that refusing one and choosing are cheap, the errors' messages, and `has_tag`. The figures for memory were measured by hand.
