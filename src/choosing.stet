@@ -182,6 +182,8 @@ fn Criteria.keep_scenario(
       expansion.origins_in_outline(scope, scenario, tables),
       expansion.origins_in_outline(scope, scenario, scenario.examples[..index]),
     )
+
+    // A kept table lacks no column that the outline's tables all had, so it has no new mistake.
     invariant every kept in tables {
       any each in scenario.examples { each.header == kept.header }
     }

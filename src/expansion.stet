@@ -111,8 +111,6 @@ fn count_in_scenario(scope: ProofOnly<Scope>, scenario: Scenario) -> Size {
   for index, examples in scenario.examples {
     invariant count == origins_in_outline(scope, scenario, scenario.examples[..index]).size
 
-    prove origins_in_outline(scope, scenario, scenario.examples[..index + 1]).size
-      <= origins_in_outline(scope, scenario, scenario.examples).size
     count += examples.rows.size
   }
 

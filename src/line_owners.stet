@@ -59,7 +59,6 @@ fn heading_of_each_line(tokens: [Token], feature_line: Int, line_count: Size) ->
 
   var headings = List.filled(line_count, feature_line), line = line_count
   for index, token in reverse tokens {
-    invariant headings.size == line_count and 0 <= line <= line_count
     invariant every at in 0..line_count {
       if at < line {
         headings[at] == feature_line

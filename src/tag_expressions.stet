@@ -58,7 +58,6 @@ pub fn TagExpression.new(text: Str) -> TagExpression fails ExpressionError {
   chars = text.char_list()
   var words = List<Word>(), depth = 0, next = 0
   while next < chars.size {
-    invariant 0 <= depth <= next <= chars.size
     invariant depth == depth_after(words) and never_closes_too_many(words)
 
     if chars[next].is_space() {

@@ -106,6 +106,7 @@ proof fn stay_in_order(origins: [Origin], is_kept: fn(Origin) -> Bool) {
   if origins.size > 0 { stay_in_order(origins[..origins.size - 1], is_kept) }
 }
 
+// Nothing calls this. Its `about` line gives it to `choosing_changes_no_case` in proved.stet.
 pub proof fn are_among_all(
   choice: Choice,
   all: [Case],
@@ -129,7 +130,6 @@ pub proof fn are_among_all(
 
   prove expansion.are_cases_of(choice.cases, chosen)
   prove every index, case in choice.cases { all.has(case) } by {
-    prove any origin in origins { identical(origin, chosen[index]) }
     if origins.find_where(origin => identical(origin, chosen[index])) is some(at) {
       expansion.same_origin_same_case(case, all[at], chosen[index])
     }

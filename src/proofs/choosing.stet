@@ -101,10 +101,6 @@ proof fn outline_is_replaced(
 
   if tables.last() is some(last) {
     outline_is_replaced(scope, outline, other_scope, other, tables[..tables.size - 1])
-    prove are_alike(
-      expansion.origins_in_table(scope, outline, last),
-      expansion.origins_in_table(other_scope, other, last),
-    )
   }
 }
 
@@ -136,20 +132,4 @@ pub proof fn give_the_same_cases(one: [Origin], other: [Origin]) {
     one.map(origin => size_rules.fill_count(origin)),
     other.map(origin => size_rules.fill_count(origin)),
   )
-
-  prove every index in 0..one.size {
-    size_rules.fill_count(one[index]) == size_rules.fill_count(other[index]) and every case: Case {
-      expansion.comes_from(case, one[index]) == expansion.comes_from(case, other[index])
-    }
-  } by {
-    give_the_same_case(one[index], other[index])
-  }
-}
-
-proof fn give_the_same_case(one: Origin, other: Origin) {
-  require identical(ingredients_of(one), ingredients_of(other))
-  claim size_rules.fill_count(one) == size_rules.fill_count(other)
-  claim every case: Case {
-    expansion.comes_from(case, one) == expansion.comes_from(case, other)
-  }
 }

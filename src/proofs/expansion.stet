@@ -22,7 +22,6 @@ proof fn same_values(one: Values, other: Values, header: Row, row: Row) {
   claim identical(one, other)
 
   maps_go_by_entries()
-  prove one.entry_list() == other.entry_list()
 }
 
 proof fn same_case(
@@ -59,33 +58,5 @@ proof fn same_steps(
   if written.size > 0 {
     last = written.size - 1
     same_steps(one, other, start, written[..last], context)
-    prove has_right_kind(one, start + last, written[last].role)
-      and has_right_kind(other, start + last, written[last].role)
-    if start + last > 0 {
-      prove one[start + last - 1].kind == other[start + last - 1].kind
-    }
-
-    same_step(one[start + last], other[start + last], written[last], context)
   }
-}
-
-proof fn same_step(one: Step, other: Step, written: syntax.Step, context: Context) {
-  require is_step_of(one, written, context),
-    is_step_of(other, written, context),
-    one.kind == other.kind
-  claim identical(one, other)
-
-  if (one.attachment, other.attachment, written.attachment)
-      is (some(:data_table(first)), some(:data_table(second)), some(:data_table(originals))) {
-    prove every index, row in first { identical(row, second[index]) } by {
-      same_row(row, second[index], originals[index], context)
-    }
-  }
-}
-
-proof fn same_row(one: Row, other: Row, written: syntax.TemplateRow, context: Context) {
-  require is_row_of(one, written, context), is_row_of(other, written, context)
-  claim identical(one, other)
-
-  prove every index, cell in one.cells { cell == other.cells[index] }
 }

@@ -46,12 +46,7 @@ pub proof fn other_tags_are_ignored(expression: TagExpression, present: Set<Text
   prove every word in expression.words {
     if word is :tag(name) { present.keys().has(name) == names.has(name) }
   } by {
-    if word is :tag(name) {
-      prove expression.words.has(:tag(name))
-      prove expression.tags.has(name)
-      prove present.keys().has(name) == present.has(name)
-      prove names.has(name) == any tag in tags { tag.name == name }
-    }
+    if word is :tag(name) { prove expression.tags.has(name) }
   }
 
   same_progress(expression.words, present.keys(), tags.map(tag => tag.name))
@@ -99,24 +94,15 @@ proof fn reads_formula(before: [Word], formula: Formula, tags: [Tag]) {
 
   match formula {
     :tag(name) => reads_word(before, :tag(name), names)
-    :negation(operand) => {
-      reads_word(before, :not_word, names)
-      reads_formula(before + [Word.not_word], operand, tags)
-    }
+    :negation(operand) => reads_formula(before + [Word.not_word], operand, tags)
     :both(left, right) => {
       reads_formula(before, left, tags)
-      reads_word(before + left.words(), :and_word, names)
       reads_formula(before + left.words() + [Word.and_word], right, tags)
     }
     :either(left, right) => {
       reads_formula(before, left, tags)
-      reads_word(before + left.words(), :or_word, names)
       reads_formula(before + left.words() + [Word.or_word], right, tags)
     }
-    :brackets(inner) => {
-      reads_word(before, :open, names)
-      reads_formula(before + [Word.open], inner, tags)
-      reads_word(before + [Word.open] + inner.words(), :close, names)
-    }
+    :brackets(inner) => reads_formula(before + [Word.open], inner, tags)
   }
 }

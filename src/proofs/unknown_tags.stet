@@ -42,8 +42,6 @@ proof fn table_agrees(name: Text, scope: Scope, outline: Scenario, examples: Exa
       and (is_among(name, expansion.tags_of_scope(scope))
         or is_among(name, outline.tags)
         or is_among(name, examples.tags)))
-
-  if origins.size > 0 { prove origins[0] is :row(_, _, _, _) }
 }
 
 proof fn scenario_agrees(name: Text, scope: Scope, scenario: Scenario) {
