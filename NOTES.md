@@ -1,15 +1,15 @@
 # Notes
 
 ## Open questions about the spec
-- **What should choosing line 0, or a negative line, do?** Lines count from 1, so it's an error, as a line past the end is. No position can name it, so the error is at 1:1. The alternative is to count it as above the feature, which would run every case.
+- **What if a supplied name is also a column's?** The ticket for supplied values fills `<host>` wherever it appears, but rule 2 promises a column's value, and outranks it. So the row's cell wins in the outline's own text, even if it's empty. The supplied value still fills the backgrounds, and the cases of a table that lacks the column. The alternative that also keeps rule 2 is to make it an error.
 
 ## Rules that must always hold
 If I choose cases, the rules that speak of all of a file's cases speak of the chosen ones.
 
 1. An outline gives me exactly one case for each example row, in the order that I wrote them, and every other scenario gives me exactly one.
-2. If I write a column's name in brackets, I get its value or an error. The value reaches my step as I wrote it. It's never substituted again, even if it looks like a placeholder.
+2. If I write a column's name in brackets, I get its value or an error. The value reaches my step as I wrote it. It's never substituted again, even if it looks like a placeholder, and nor is a value that I supply.
 3. A step that begins with And has the kind of the step before it.
-4. A placeholder with no matching column is an error at that placeholder's own line and column.
+4. In an outline, a placeholder with no matching column and no supplied value is an error at that placeholder's own line and column.
 5. A case has the background steps above it and then its own, in order, each with its table or text block and the line that I wrote it on. It has no step of another scenario.
 6. A case has the tags of everything that encloses it, and no others.
 7. No file crashes or hangs my test runner. It gets either all of the cases, or an error that says where to look. No time goes into cases that don't exist, and refusing a file for its size takes time and memory in proportion to its length plus my limit.
@@ -19,18 +19,23 @@ If I choose cases, the rules that speak of all of a file's cases speak of the ch
 11. I get exactly the cases that meet my choice, once each, in the file's order, and each is just as it would be without choosing.
 12. Choosing never hides a mistake in a file.
 13. No tag expression or list of lines, however long or deep, crashes or hangs my runner. The time to choose may grow with the file's length times the expression's, and with the list's length, but never with the size of the cases left out.
+14. If I supply no values, every answer is as it was before values could be supplied.
+15. A value that I supply never changes a case's tags, a step's kind, or any line or column.
 
 ## Other rules
 - The dialect is Gherkin, the format of Cucumber's .feature files. The package is stricter where Gherkin would silently lose a test or a value.
 - The last background step counts as the step before a scenario's first. A leading And or But with no step before it is an error, while a leading `*` is a step of unspecified kind.
-- A placeholder is any `<name>` on one line of an outline, where the name has no angle brackets, no `~` at its start and no space at either end. So `a < b` is plain text, and so is `<count >`, with no error. The HTML tag `<b>` needs a column, and `<~b>` stands for a plain `<b>`. `<~>` gives `<>`.
+- A placeholder is any `<name>` on one line, where the name has no angle brackets, no `~` at its start and no space at either end. So `a < b` is plain text, and so is `<count >`, with no error. In an outline, the HTML tag `<b>` needs a column or a supplied value, and `<~b>` stands for a plain `<b>`. `<~>` gives `<>`.
 - No placeholder can name a column such as `age > 18` or `~price`. If the outline writes such a column's name in brackets, it's an error at that table's header.
 - A table of examples with only its header yields no cases. An outline with no table at all is an error.
 - A file with only comments and blank lines has no cases, and isn't an error.
 - A scenario with no steps is still a case, and has its background steps.
-- Angle brackets are plain text in a background, a description and a scenario with no examples.
-- Each of an outline's tables needs a column for every placeholder, even if it has no rows. A column that nothing uses is allowed, whatever its name, and two with one name aren't. `<>` is plain text, even if a column has no name.
-- Keywords and columns' names are matched exactly, including case. A language's code may be in either case, and a comment with several words after `language:` is only a comment.
+- A supplied value fills its placeholder in a case's name, a step's text, a step's table, a text block and its media type. Tags, descriptions, the cells of examples, and the names of features, rules and examples aren't filled, and a case's example lists just its own row's values.
+- In a background and a scenario with no examples, all other angle brackets are plain text, even `<~host>`.
+- A supplied name that the file doesn't use, or that no placeholder can have, fills nothing and isn't an error. A value may be any text, and isn't trimmed.
+- A supplied value counts toward the limit on size as a row's does, each time that it's filled in. So it can decide whether a file is refused, and at which case.
+- Each of an outline's tables needs a column for every placeholder that has no supplied value, even if it has no rows. A column that nothing uses is allowed, whatever its name, and two with one name aren't. `<>` is plain text, even if a column has no name.
+- Keywords, columns' names and supplied names are matched exactly, including case. A language's code may be in either case, and a comment with several words after `language:` is only a comment.
 - If two tables have the code that a file names, the caller's `language` wins, and then the first of `others`. A keyword with two roles in one table has the first.
 - A heading's colon may have a space before it, or be the wide colon of Chinese and Japanese.
 - A line ends with LF, CR LF or CR, and a byte order mark is ignored.
@@ -42,3 +47,4 @@ If I choose cases, the rules that speak of all of a file's cases speak of the ch
 - If a file has several mistakes, one is reported, and it may not be the earliest. Being over the limit on size is one of them.
 - Whitespace in a tag expression is any that Unicode has, as in a file, and `#` begins no comment there.
 - An empty file has no lines, so choosing its line 1 is an error. Choosing a line of a file that has only comments gives no cases.
+- Choosing line 0 or a negative line is an error at 1:1.
