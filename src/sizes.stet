@@ -262,7 +262,11 @@ fn text_size(template: Template, is_filled: Bool) -> Amount {
 }
 
 fn piece_size(piece: Piece) -> Amount {
-  if piece is :literal(text) { text.size } else { item_size }
+  match piece {
+    :literal(text) => text.size
+    :placeholder(_, _) => item_size
+    :escaped(name) => name.size + "<>".size
+  }
 }
 
 fn total<T>(items: [T], size_of: fn(T) -> Amount) -> Amount {

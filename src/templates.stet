@@ -7,14 +7,17 @@ import unicode
 import ./errors { Error, error_at }
 import ./source { Position, Span }
 
-pub type Piece = literal(Text) | placeholder(name: Text, position: Position)
+pub type Piece =
+  | literal(Text)
+  | placeholder(name: Text, position: Position)
+  | escaped(name: Text)  // "<~name>", which loses its tilde only in an outline.
 
 pub data Template {
-  plain: Text,  // What it says outside an outline, where angle brackets mean nothing.
+  plain: Text,  // What it says with every angle bracket left as it was written.
   pieces: List<Piece>,
 }
 
-// A row of examples, by the names of its columns.
+// A row of examples by the names of its columns, or what the caller supplied.
 pub type Values = Map<Text, Text>
 
 // Escapes are read after the text is split, so that they don't shift a placeholder's column. That's
@@ -25,7 +28,7 @@ pub fn read_escaped(span: Span, unescape: fn(Str) -> Text) -> Template {
     (inside, after) = part.text.cut('>')
     if after is some(rest) and is_name(inside) {
       if inside.strip_prefix("~") is some(name) {
-        pieces.push(:literal("<{unescape(name)}>"))
+        pieces.push(:escaped(unescape(name)))
       } else {
         pieces.push(:placeholder(unescape(inside), part.position))
       }
@@ -74,6 +77,28 @@ pub fn Template.fill(self, values: Values) -> Text fails Error {
         value = values.get(name) else fail error_at(position, :unknown_placeholder(name))
         text.add(value)
       }
+      :escaped(name) => text.add("<{name}>")
+    }
+  }
+
+  text
+}
+
+// Outside an outline, only the supplied names are filled, and all else stays as it was written.
+pub fn Template.fill_supplied(self, supplied: Values) -> Text {
+  claim @fills_supplied_to(supplied, result)
+
+  if supplied.is_empty() { return @plain }
+  var text = ""
+  for piece in @pieces {
+    match piece {
+      :literal(literal) => text.add(literal)
+      :placeholder(name, _) => if supplied.get(name) is some(value) {
+        text.add(value)
+      } else {
+        text.add("<{name}>")
+      }
+      :escaped(name) => text.add("<~{name}>")
     }
   }
 
@@ -109,6 +134,27 @@ pub spec fn meaning(piece: Piece, values: Values) -> [u8] {
   match piece {
     :literal(text) => text.bytes
     :placeholder(name, _) => if values.get(name) is some(value) { value.bytes } else { [] }
+    :escaped(name) => "<".bytes + name.bytes + ">".bytes
+  }
+}
+
+pub spec fn Template.fills_supplied_to(self, supplied: Values, text: Str) -> Bool {
+  if supplied.is_empty() {
+    text == @plain
+  } else {
+    text.bytes == @pieces.flat_map(piece => meaning_outside_outline(piece, supplied))
+  }
+}
+
+pub spec fn meaning_outside_outline(piece: Piece, supplied: Values) -> [u8] {
+  match piece {
+    :literal(text) => text.bytes
+    :placeholder(name, _) => if supplied.get(name) is some(value) {
+      value.bytes
+    } else {
+      "<".bytes + name.bytes + ">".bytes
+    }
+    :escaped(name) => "<~".bytes + name.bytes + ">".bytes
   }
 }
 

@@ -43,3 +43,14 @@ test "joined lines keep their line breaks" {
   expect joined.plain == "<a>\n\nx"
   expect joined.fill(Map<Text, Text>.of_pairs([("a", "1")])) == "1\n\nx"
 }
+
+fn filled_outside_outline(text: Str) -> Text {
+  template(text).fill_supplied(Values.of_pairs([("a", "1"), ("b", "<a>"), ("~a", "2")]))
+}
+
+test filled_outside_outline {
+  "<a>, <<a>> é"         => "1, <1> é"
+  "<b> <a>"              => "<a> 1"
+  "<A> <c> <a > <> <a"   => "<A> <c> <a > <> <a"
+  "<~a><a><~> <~~a> <~c" => "<~a>1<~> <~~a> <~c"
+}
