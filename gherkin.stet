@@ -50,22 +50,25 @@ pub const default_max_size: SizeLimit = 100_000_000
 //
 // A file is refused if the sizes of its cases add up to more than `max_size`. A size is the bytes
 // of a case's texts, and 100 for each of its parts, as README.md says.
+//
+// With "qa" for "host" in `values`, a case has "qa" for each "<host>" in its name and its steps.
 pub fn parse(
   text: Str,
   language: Language = languages.english,
   others: [Language] = languages.built_in,
   allow_descriptions: Bool = false,
   max_size: SizeLimit = default_max_size,
+  values: Map<Text, Text> = Map(),
 ) -> List<Case> fails Error {
   spec file_lines = source.split_lines(text)
 
   claim if succeeds {
     choose_language(file_lines, language, others) returns chosen
-      and parse_rules.are_cases_in(result, file_lines, chosen, allow_descriptions, max_size)
+      and parse_rules.are_cases_in(result, file_lines, chosen, allow_descriptions, max_size, values)
   }
 
   claim if fails error and choose_language(file_lines, language, others) returns chosen {
-    parse_rules.is_error_in(error, file_lines, chosen, allow_descriptions, max_size)
+    parse_rules.is_error_in(error, file_lines, chosen, allow_descriptions, max_size, values)
   }
 
   // No test is lost, run twice or run out of order.
@@ -92,10 +95,10 @@ pub fn parse(
   keywords = choose_language(lines, language, others)
   tokens = lexer.tokenize(lines, keywords)
   feature = parser.parse(tokens, allow_descriptions) else return []
-  sizes.refuse_if_over(feature, max_size)
+  sizes.refuse_if_over(feature, max_size, values)
   expansion.refuse_mistakes(feature)
-  all = expansion.expand(feature)
-  proof parse_rules.no_test_is_lost(all, feature, tokens, lines, keywords)
+  all = expansion.expand(feature, values)
+  proof parse_rules.no_test_is_lost(all, feature, tokens, lines, keywords, values)
   all
 }
 
@@ -114,19 +117,24 @@ pub fn choose(
   others: [Language] = languages.built_in,
   allow_descriptions: Bool = false,
   max_size: SizeLimit = default_max_size,
+  values: Map<Text, Text> = Map(),
 ) -> Choice fails Error {
   spec split = source.split_lines(text)
   spec last_line = source.count_lines(text, split)
 
   claim if succeeds {
     choose_language(split, language, others) returns used
-      and choice_rules.is_choice_in(result, split, used, allow_descriptions, tags, lines, max_size)
+      and choice_rules.is_choice_in(
+        result, split, used, allow_descriptions, tags, lines, max_size, values,
+      )
       and line_owners.are_in_file(lines, last_line)
   }
 
   claim if fails error and choose_language(split, language, others) returns used {
     line_owners.is_line_blamed(lines, last_line, error)
-      or choice_rules.is_error_in(error, split, used, allow_descriptions, tags, lines, max_size)
+      or choice_rules.is_error_in(
+        error, split, used, allow_descriptions, tags, lines, max_size, values,
+      )
   }
 
   // No test is run twice or out of order, or runs though its own tags rule it out.
@@ -152,8 +160,8 @@ pub fn choose(
     else return Choice { cases: [], left_out: 0, unknown_tags: tags.tags.keys() }
 
   proof parse_rules.origins_are_the_tests(feature, tokens, file_lines, keywords)
-  choice = choose_from(feature, tokens, line_count, tags, lines, max_size)
-  proof choice_rules.no_harm_is_done(choice, feature, tokens, tags, lines, max_size)
+  choice = choose_from(feature, tokens, line_count, tags, lines, max_size, values)
+  proof choice_rules.no_harm_is_done(choice, feature, tokens, tags, lines, max_size, values)
   choice
 }
 
@@ -164,24 +172,25 @@ fn choose_from(
   tags: TagExpression,
   lines: [Int],
   max_size: SizeLimit,
+  values: Map<Text, Text>,
 ) -> Choice {
   proved require line_owners.are_in_file(lines, line_count)
   proved require expansion.origins_in_feature(feature).size <= tokens.size
   claim if succeeds {
-    choice_rules.is_choice_from(result, feature, tokens, tags, lines, max_size)
+    choice_rules.is_choice_from(result, feature, tokens, tags, lines, max_size, values)
   }
 
   claim if fails error {
-    choice_rules.is_error_from(error, feature, tokens, tags, lines, max_size)
+    choice_rules.is_error_from(error, feature, tokens, tags, lines, max_size, values)
   }
 
   expansion.refuse_mistakes(feature)
   owners = line_owners.find(lines, tokens, feature.top.position.line, line_count)
   criteria = choosing.Criteria { expression: tags, owners }
   kept = choosing.keep_chosen(feature, criteria)
-  proof choice_rules.kept_are_chosen(kept, feature, tokens, criteria, lines)
-  sizes.refuse_if_over(kept, max_size)
-  chosen = expansion.expand(kept)
+  proof choice_rules.kept_are_chosen(kept, feature, tokens, criteria, lines, values)
+  sizes.refuse_if_over(kept, max_size, values)
+  chosen = expansion.expand(kept, values)
   Choice {
     left_out: expansion.count_cases(feature) - chosen.size,
     cases: chosen,

@@ -10,10 +10,12 @@ pub proof fn higher_limit_changes_nothing(
   allow_descriptions: Bool,
   low: SizeLimit,
   high: SizeLimit,
+  values: Map<Text, Text>,
 ) {
   require low <= high
-  claim if cases_if_accepted(text, language, others, allow_descriptions, low) returns some(all)
-      and cases_if_accepted(text, language, others, allow_descriptions, high) returns again {
+  claim if cases_if_accepted(text, language, others, allow_descriptions, low, values) returns some(
+    all
+  ) and cases_if_accepted(text, language, others, allow_descriptions, high, values) returns again {
     again is some(same) and identical(same, all)
   }
 }
@@ -25,8 +27,11 @@ fn cases_if_accepted(
   others: [Language],
   allow_descriptions: Bool,
   max_size: SizeLimit,
+  values: Map<Text, Text>,
 ) -> List<Case>? {
-  gherkin.parse(text, language, others, allow_descriptions, max_size) catch _ { return none }
+  gherkin.parse(text, language, others, allow_descriptions, max_size, values) catch _ {
+    return none
+  }
 }
 
 // The same goes for a choice.
@@ -39,13 +44,14 @@ pub proof fn higher_limit_changes_no_choice(
   allow_descriptions: Bool,
   low: SizeLimit,
   high: SizeLimit,
+  values: Map<Text, Text>,
 ) {
   require low <= high
   claim if choice_if_accepted(
-    text, tags, lines, language, others, allow_descriptions, low,
+    text, tags, lines, language, others, allow_descriptions, low, values,
   ) returns some(choice)
       and choice_if_accepted(
-        text, tags, lines, language, others, allow_descriptions, high,
+        text, tags, lines, language, others, allow_descriptions, high, values,
       ) returns again {
     again is some(same) and identical(same, choice)
   }
@@ -61,11 +67,12 @@ pub proof fn choosing_changes_no_case(
   allow_descriptions: Bool,
   max_size: SizeLimit,
   any_size: SizeLimit,
+  values: Map<Text, Text>,
 ) {
   claim if gherkin.choose(
-    text, tags, lines, language, others, allow_descriptions, max_size,
+    text, tags, lines, language, others, allow_descriptions, max_size, values,
   ) returns choice
-      and gherkin.parse(text, language, others, allow_descriptions, any_size) returns all {
+      and gherkin.parse(text, language, others, allow_descriptions, any_size, values) returns all {
     choice.cases.size + choice.left_out == all.size and every case in choice.cases { all.has(case) }
   }
 }
@@ -79,13 +86,14 @@ pub proof fn choosing_hides_no_mistake(
   others: [Language],
   allow_descriptions: Bool,
   max_size: SizeLimit,
+  values: Map<Text, Text>,
 ) {
   claim if gherkin.choose(
-    text, tags, lines, language, others, allow_descriptions, max_size,
+    text, tags, lines, language, others, allow_descriptions, max_size, values,
   ) returns _
-      and error_if_refused(text, language, others, allow_descriptions, max_size) returns some(
-        error
-      ) {
+      and error_if_refused(
+        text, language, others, allow_descriptions, max_size, values,
+      ) returns some(error) {
     error.problem is :too_large(_)
   }
 }
@@ -98,8 +106,11 @@ fn choice_if_accepted(
   others: [Language],
   allow_descriptions: Bool,
   max_size: SizeLimit,
+  values: Map<Text, Text>,
 ) -> Choice? {
-  gherkin.choose(text, tags, lines, language, others, allow_descriptions, max_size) catch _ {
+  gherkin.choose(
+    text, tags, lines, language, others, allow_descriptions, max_size, values,
+  ) catch _ {
     return none
   }
 }
@@ -110,8 +121,9 @@ fn error_if_refused(
   others: [Language],
   allow_descriptions: Bool,
   max_size: SizeLimit,
+  values: Map<Text, Text>,
 ) -> Error? {
-  _ = gherkin.parse(text, language, others, allow_descriptions, max_size) catch error {
+  _ = gherkin.parse(text, language, others, allow_descriptions, max_size, values) catch error {
     return error
   }
 

@@ -15,6 +15,7 @@ import ./size_rules
 import ./source { Position, Span }
 import ./syntax { Feature }
 import ./tag_expressions { TagExpression }
+import ./templates { Values }
 import ./unknown_tags
 
 // The file is read just as `parse` reads it, and the choice is made from its whole tree.
@@ -26,6 +27,7 @@ pub spec fn is_choice_in(
   tags: TagExpression,
   lines: [Int],
   max_size: Int,
+  supplied: Values,
 ) -> Bool {
   require source.are_numbered(file_lines)
 
@@ -34,7 +36,7 @@ pub spec fn is_choice_in(
     and parser.parse(tokens, allow_descriptions) returns tree
     and if tree is some(feature) {
       parser.is_tree_of(feature, tokens)
-        and is_choice_from(choice, feature, tokens, tags, lines, max_size)
+        and is_choice_from(choice, feature, tokens, tags, lines, max_size, supplied)
     } else {
       tokens.size == 0
         and choice.cases.size == 0
@@ -50,13 +52,14 @@ pub spec fn is_choice_from(
   tags: TagExpression,
   lines: [Int],
   max_size: Int,
+  supplied: Values,
 ) -> Bool {
   opaque
 
   all = expansion.origins_in_feature(feature)
   chosen = chosen_origins(feature, tokens, tags, lines)
-  expansion.are_cases_of(choice.cases, chosen)
-    and size_rules.is_within(choice.cases, chosen, max_size)
+  expansion.are_cases_of(choice.cases, chosen, supplied)
+    and size_rules.is_within(choice.cases, chosen, max_size, supplied)
     and choice.left_out == all.size - chosen.size
     and unknown_tags.are_unknown_tags(choice.unknown_tags, tags, all)
     and every error: Error { not expansion.is_feature_blamed(feature, error) }
@@ -72,12 +75,13 @@ pub spec fn is_error_in(
   tags: TagExpression,
   lines: [Int],
   max_size: Int,
+  supplied: Values,
 ) -> Bool {
   require source.are_numbered(file_lines)
 
   tokens = lexer.tokenize(file_lines, language) catch refusal { return error == refusal }
   tree = parser.parse(tokens, allow_descriptions) catch refusal { return error == refusal }
-  tree is some(feature) and is_error_from(error, feature, tokens, tags, lines, max_size)
+  tree is some(feature) and is_error_from(error, feature, tokens, tags, lines, max_size, supplied)
 }
 
 pub spec fn is_error_from(
@@ -87,9 +91,15 @@ pub spec fn is_error_from(
   tags: TagExpression,
   lines: [Int],
   max_size: Int,
+  supplied: Values,
 ) -> Bool {
   expansion.is_feature_blamed(feature, error)
-    or size_rules.is_size_blamed(chosen_origins(feature, tokens, tags, lines), max_size, error)
+    or size_rules.is_size_blamed(
+      chosen_origins(feature, tokens, tags, lines),
+      max_size,
+      error,
+      supplied,
+    )
 }
 
 pub spec fn chosen_origins(

@@ -12,6 +12,7 @@ import ./size_rules
 import ./source { Position }
 import ./syntax { Examples, Feature, Group, Scenario }
 import ./tag_expressions { TagExpression }
+import ./templates { Values }
 
 // What the caller asked for.
 pub data Criteria {

@@ -19,7 +19,7 @@ fn Scope.rule_background(self) -> [syntax.Step] {
   if @rule is some(rule) { rule.background } else { [] }
 }
 
-// Where some text was written. Only in an outline are its placeholders filled.
+// Where some text was written. Only in an outline does every placeholder need a value.
 pub type Context = background | scenario | outline(Example)
 
 // Finds the mistakes that would keep a case from being built. It builds no case and reads each
@@ -117,59 +117,84 @@ fn count_in_scenario(scope: ProofOnly<Scope>, scenario: Scenario) -> Size {
   count
 }
 
-pub fn expand(feature: Feature) -> List<Case> {
-  claim if succeeds { is_expansion_of(result, feature) }
+pub fn expand(feature: Feature, supplied: Values) -> List<Case> {
+  claim if succeeds { is_expansion_of(result, feature, supplied) }
   claim if fails error { is_feature_blamed(feature, error) }
 
-  var all = expand_scenarios(Scope { feature: feature.top, rule: none }, feature.top.scenarios)
+  var all =
+    expand_scenarios(Scope { feature: feature.top, rule: none }, feature.top.scenarios, supplied)
   for rule in feature.rules {
-    all.append(expand_scenarios(Scope { feature: feature.top, rule }, rule.scenarios))
+    all.append(expand_scenarios(Scope { feature: feature.top, rule }, rule.scenarios, supplied))
   }
 
   all
 }
 
-fn expand_scenarios(scope: Scope, scenarios: [Scenario]) -> List<Case> {
-  claim if succeeds { are_cases_of(result, origins_in_group(scope, scenarios)) }
+fn expand_scenarios(scope: Scope, scenarios: [Scenario], supplied: Values) -> List<Case> {
+  claim if succeeds {
+    are_cases_of(result, origins_in_group(scope, scenarios), supplied)
+  }
+
   claim if fails error { is_group_blamed(scope, scenarios, error) }
 
   var all = List<Case>()
-  for scenario in scenarios { all.append(expand_scenario(scope, scenario)) }
+  for scenario in scenarios { all.append(expand_scenario(scope, scenario, supplied)) }
 
   all
 }
 
-fn expand_scenario(scope: Scope, scenario: Scenario) -> List<Case> {
-  claim if succeeds { are_cases_of(result, origins_in_scenario(scope, scenario)) }
+fn expand_scenario(scope: Scope, scenario: Scenario, supplied: Values) -> List<Case> {
+  claim if succeeds {
+    are_cases_of(result, origins_in_scenario(scope, scenario), supplied)
+  }
+
   claim if fails error { is_scenario_blamed(scope, scenario, error) }
 
-  if scenario.examples.is_empty() { return [make_case(scope, scenario, :scenario, [])] }
+  if scenario.examples.is_empty() { return [make_case(scope, scenario, :scenario, [], supplied)] }
 
   var all = List<Case>()
   for index, examples in scenario.examples {
-    invariant are_cases_of(all, origins_in_outline(scope, scenario, scenario.examples[..index]))
+    invariant are_cases_of(
+      all,
+      origins_in_outline(scope, scenario, scenario.examples[..index]),
+      supplied,
+    )
 
-    all.append(expand_examples(scope, scenario, examples))
+    all.append(expand_examples(scope, scenario, examples, supplied))
   }
 
   all
 }
 
-fn expand_examples(scope: Scope, outline: Scenario, examples: Examples) -> List<Case> {
+fn expand_examples(
+  scope: Scope,
+  outline: Scenario,
+  examples: Examples,
+  supplied: Values,
+) -> List<Case> {
   claim if succeeds {
-    are_cases_of(result, origins_in_table(scope, outline, examples))
+    are_cases_of(result, origins_in_table(scope, outline, examples), supplied)
   }
 
   claim if fails error {
     if outline.examples.has(examples) { is_scenario_blamed(scope, outline, error) }
   }
 
-  examples.rows.map(row => case_of_row(scope, outline, examples, row))
+  examples.rows.map(row => case_of_row(scope, outline, examples, row, supplied))
 }
 
-fn case_of_row(scope: Scope, outline: Scenario, examples: Examples, row: Row) -> Case {
+fn case_of_row(
+  scope: Scope,
+  outline: Scenario,
+  examples: Examples,
+  row: Row,
+  supplied: Values,
+) -> Case {
   proved require row.cells.size == examples.header.cells.size
-  claim if succeeds { is_case_of_row(result, scope, outline, examples, row) }
+  claim if succeeds {
+    is_case_of_row(result, scope, outline, examples, row, supplied)
+  }
+
   claim if fails error {
     if outline.examples.has(examples) { is_scenario_blamed(scope, outline, error) }
   }
@@ -180,7 +205,7 @@ fn case_of_row(scope: Scope, outline: Scenario, examples: Examples, row: Row) ->
     position: row.position,
   }
 
-  make_case(scope, outline, :outline(example), examples.tags)
+  make_case(scope, outline, :outline(example), examples.tags, supplied)
 }
 
 fn values_of(examples: Examples, row: Row) -> Values {
@@ -192,22 +217,31 @@ fn values_of(examples: Examples, row: Row) -> Values {
   values
 }
 
-fn make_case(scope: Scope, scenario: Scenario, context: Context, example_tags: [Tag]) -> Case {
-  claim if succeeds { is_case_of(result, scope, scenario, context, example_tags) }
+fn make_case(
+  scope: Scope,
+  scenario: Scenario,
+  context: Context,
+  example_tags: [Tag],
+  supplied: Values,
+) -> Case {
+  claim if succeeds {
+    is_case_of(result, scope, scenario, context, example_tags, supplied)
+  }
+
   claim if fails error {
     is_case_stranded(scope, scenario, error)
       or (is_outline_blamed(scenario, error) and lacks_column(context, error))
   }
 
   var steps = List<Step>()
-  add_steps(edit steps, scope.feature.background, :background)
-  add_steps(edit steps, scope.rule_background(), :background)
-  add_steps(edit steps, scenario.steps, context)
+  add_steps(edit steps, scope.feature.background, :background, supplied)
+  add_steps(edit steps, scope.rule_background(), :background, supplied)
+  add_steps(edit steps, scenario.steps, context, supplied)
 
   Case {
     feature: scope.feature.name,
     rule: scope.rule?.name,
-    name: render(scenario.name, context),
+    name: render(scenario.name, context, supplied),
     description: scenario.description,
     position: scenario.position,
     example: if context is :outline(example) { example } else { none },
@@ -216,14 +250,14 @@ fn make_case(scope: Scope, scenario: Scenario, context: Context, example_tags: [
   }
 }
 
-fn add_steps(edit steps: List<Step>, written: [syntax.Step], context: Context) {
+fn add_steps(edit steps: List<Step>, written: [syntax.Step], context: Context, supplied: Values) {
   spec before = old steps
 
   claim if succeeds {
     steps.size == before.size + written.size and identical(steps[..before.size], before)
   }
 
-  claim if succeeds { has_steps_at(steps, before.size, written, context) }
+  claim if succeeds { has_steps_at(steps, before.size, written, context, supplied) }
   claim if fails error {
     (before.size == 0 and is_stranded(written, error))
       or (is_step_blamed(written, error) and lacks_column(context, error))
@@ -234,10 +268,12 @@ fn add_steps(edit steps: List<Step>, written: [syntax.Step], context: Context) {
     steps.push(Step {
       kind,
       keyword: step.keyword,
-      text: render(step.text, context),
+      text: render(step.text, context, supplied),
       position: step.position,
       is_background: context is :background,
-      attachment: step.attachment.map(attachment => render_attachment(attachment, context)),
+      attachment: step.attachment.map(
+        attachment => render_attachment(attachment, context, supplied)
+      ),
     })
   }
 }
@@ -253,32 +289,40 @@ fn kind_of(role: StepRole, previous: Kind?) -> Kind? {
   }
 }
 
-fn render_attachment(attachment: syntax.Attachment, context: Context) -> Attachment {
-  claim if succeeds { is_attachment_of(result, attachment, context) }
+fn render_attachment(
+  attachment: syntax.Attachment,
+  context: Context,
+  supplied: Values,
+) -> Attachment {
+  claim if succeeds { is_attachment_of(result, attachment, context, supplied) }
   claim if fails error {
     is_attachment_blamed(attachment, error) and lacks_column(context, error)
   }
 
   match attachment {
-    :data_table(rows) => :data_table(rows.map(row => render_row(row, context)))
+    :data_table(rows) => :data_table(rows.map(row => render_row(row, context, supplied)))
     :text_block(block) => :text_block(TextBlock {
-      media_type: render(block.media_type, context),
-      text: render(block.text, context),
+      media_type: render(block.media_type, context, supplied),
+      text: render(block.text, context, supplied),
       position: block.position,
     })
   }
 }
 
-fn render_row(row: syntax.TemplateRow, context: Context) -> Row {
-  claim if succeeds { is_row_of(result, row, context) }
+fn render_row(row: syntax.TemplateRow, context: Context, supplied: Values) -> Row {
+  claim if succeeds { is_row_of(result, row, context, supplied) }
   claim if fails error { is_row_blamed(row, error) and lacks_column(context, error) }
 
-  Row { cells: row.cells.map(cell => render(cell, context)), position: row.position }
+  Row { cells: row.cells.map(cell => render(cell, context, supplied)), position: row.position }
 }
 
-fn render(template: Template, context: Context) -> Text {
-  claim if succeeds { is_text_of(result, template, context) }
+fn render(template: Template, context: Context, supplied: Values) -> Text {
+  claim if succeeds { is_text_of(result, template, context, supplied) }
   claim if fails error { template.is_blamed(error) and lacks_column(context, error) }
 
-  if context is :outline(example) { template.fill(example.values) } else { template.plain }
+  if context is :outline(example) {
+    template.fill(example.values)
+  } else {
+    template.fill_supplied(supplied)
+  }
 }

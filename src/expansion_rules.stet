@@ -2,8 +2,8 @@
 
 part of expansion
 
-pub spec fn is_expansion_of(all: [Case], feature: Feature) -> Bool {
-  are_cases_of(all, origins_in_feature(feature))
+pub spec fn is_expansion_of(all: [Case], feature: Feature, supplied: Values) -> Bool {
+  are_cases_of(all, origins_in_feature(feature), supplied)
 }
 
 // What a case is made from.
@@ -51,15 +51,17 @@ pub spec fn origins_in_table(scope: Scope, outline: Scenario, examples: Examples
   examples.rows.map(row => Origin.row(scope, outline, examples, row))
 }
 
-pub spec fn are_cases_of(all: [Case], origins: [Origin]) -> Bool {
-  all.size == origins.size and every index, case in all { comes_from(case, origins[index]) }
+pub spec fn are_cases_of(all: [Case], origins: [Origin], supplied: Values) -> Bool {
+  all.size == origins.size
+    and every index, case in all { comes_from(case, origins[index], supplied) }
 }
 
-pub spec fn comes_from(case: Case, origin: Origin) -> Bool {
+pub spec fn comes_from(case: Case, origin: Origin, supplied: Values) -> Bool {
   match origin {
     :plain(scope, scenario) =>
-      case.example is none and is_case_of(case, scope, scenario, :scenario, [])
-    :row(scope, outline, examples, row) => is_case_of_row(case, scope, outline, examples, row)
+      case.example is none and is_case_of(case, scope, scenario, :scenario, [], supplied)
+    :row(scope, outline, examples, row) =>
+      is_case_of_row(case, scope, outline, examples, row, supplied)
   }
 }
 
@@ -69,12 +71,13 @@ spec fn is_case_of_row(
   outline: Scenario,
   examples: Examples,
   row: Row,
+  supplied: Values,
 ) -> Bool {
   case.example is some(example)
     and example.position == row.position
     and example.table_name == examples.name
     and are_values_of(example.values, examples.header, row)
-    and is_case_of(case, scope, outline, :outline(example), examples.tags)
+    and is_case_of(case, scope, outline, :outline(example), examples.tags, supplied)
 }
 
 // The names are exactly those of the columns, in their order, and each gives the cell below it.
@@ -90,6 +93,7 @@ pub spec fn is_case_of(
   scenario: Scenario,
   context: Context,
   example_tags: [Tag],
+  supplied: Values,
 ) -> Bool {
   rule_tags = if scope.rule is some(rule) { rule.tags } else { [] }
   rule_steps = if scope.rule is some(rule) { rule.background } else { [] }
@@ -99,13 +103,13 @@ pub spec fn is_case_of(
   case.position == scenario.position
     and case.feature == scope.feature.name
     and case.rule == scope.rule?.name
-    and is_text_of(case.name, scenario.name, context)
+    and is_text_of(case.name, scenario.name, context, supplied)
     and case.description == scenario.description
     and case.tags == scope.feature.tags + rule_tags + scenario.tags + example_tags
     and case.steps.size == own_start + scenario.steps.size
-    and has_steps_at(case.steps, 0, scope.feature.background, :background)
-    and has_steps_at(case.steps, rule_start, rule_steps, :background)
-    and has_steps_at(case.steps, own_start, scenario.steps, context)
+    and has_steps_at(case.steps, 0, scope.feature.background, :background, supplied)
+    and has_steps_at(case.steps, rule_start, rule_steps, :background, supplied)
+    and has_steps_at(case.steps, own_start, scenario.steps, context, supplied)
 }
 
 // From `start` on, there's a step for each one that was written.
@@ -114,9 +118,10 @@ pub spec fn has_steps_at(
   start: Int,
   written: [syntax.Step],
   context: Context,
+  supplied: Values,
 ) -> Bool {
   0 <= start <= steps.size - written.size and every index, step in written {
-    is_step_of(steps[start + index], step, context)
+    is_step_of(steps[start + index], step, context, supplied)
       and has_right_kind(steps, start + index, step.role)
   }
 }
@@ -134,13 +139,19 @@ spec fn has_right_kind(steps: [Step], index: Int, role: StepRole) -> Bool {
   }
 }
 
-pub spec fn is_step_of(step: Step, written: syntax.Step, context: Context) -> Bool {
+pub spec fn is_step_of(
+  step: Step,
+  written: syntax.Step,
+  context: Context,
+  supplied: Values,
+) -> Bool {
   step.position == written.position
     and step.keyword == written.keyword
     and step.is_background == (context is :background)
-    and is_text_of(step.text, written.text, context)
+    and is_text_of(step.text, written.text, context, supplied)
     and match (step.attachment, written.attachment) {
-      (some(attachment), some(original)) => is_attachment_of(attachment, original, context)
+      (some(attachment), some(original)) =>
+        is_attachment_of(attachment, original, context, supplied)
       (none, none) => true
       else => false
     }
@@ -150,28 +161,34 @@ spec fn is_attachment_of(
   attachment: Attachment,
   written: syntax.Attachment,
   context: Context,
+  supplied: Values,
 ) -> Bool {
   match (attachment, written) {
     (:data_table(rows), :data_table(originals)) => rows.size == originals.size
-      and every index, row in rows { is_row_of(row, originals[index], context) }
+      and every index, row in rows { is_row_of(row, originals[index], context, supplied) }
     (:text_block(block), :text_block(original)) => block.position == original.position
-      and is_text_of(block.text, original.text, context)
-      and is_text_of(block.media_type, original.media_type, context)
+      and is_text_of(block.text, original.text, context, supplied)
+      and is_text_of(block.media_type, original.media_type, context, supplied)
     else => false
   }
 }
 
-pub spec fn is_row_of(row: Row, written: syntax.TemplateRow, context: Context) -> Bool {
+pub spec fn is_row_of(
+  row: Row,
+  written: syntax.TemplateRow,
+  context: Context,
+  supplied: Values,
+) -> Bool {
   row.position == written.position
     and row.cells.size == written.cells.size
-    and every index, cell in row.cells { is_text_of(cell, written.cells[index], context) }
+    and every index, cell in row.cells { is_text_of(cell, written.cells[index], context, supplied) }
 }
 
-pub spec fn is_text_of(text: Str, written: Template, context: Context) -> Bool {
+pub spec fn is_text_of(text: Str, written: Template, context: Context, supplied: Values) -> Bool {
   if context is :outline(example) {
     written.fills_to(example.values, text)
   } else {
-    text == written.plain
+    written.fills_supplied_to(supplied, text)
   }
 }
 

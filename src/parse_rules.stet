@@ -11,6 +11,7 @@ import ./parser { Entry }
 import ./size_rules
 import ./source { Position, Span }
 import ./syntax { Examples, Feature, Group, Scenario, Step }
+import ./templates { Values }
 
 // The tokens account for every line, the tree for every token, and the cases for the whole tree.
 pub spec fn are_cases_in(
@@ -19,6 +20,7 @@ pub spec fn are_cases_in(
   language: Language,
   allow_descriptions: Bool,
   max_size: Int,
+  supplied: Values,
 ) -> Bool {
   require source.are_numbered(lines)
 
@@ -27,8 +29,8 @@ pub spec fn are_cases_in(
     and parser.parse(tokens, allow_descriptions) returns tree
     and if tree is some(feature) {
       parser.is_tree_of(feature, tokens)
-        and expansion.is_expansion_of(all, feature)
-        and size_rules.is_within(all, expansion.origins_in_feature(feature), max_size)
+        and expansion.is_expansion_of(all, feature, supplied)
+        and size_rules.is_within(all, expansion.origins_in_feature(feature), max_size, supplied)
         and every error: Error { not expansion.is_feature_blamed(feature, error) }
     } else {
       tokens.size == 0 and all.size == 0
@@ -43,6 +45,7 @@ pub spec fn is_error_in(
   language: Language,
   allow_descriptions: Bool,
   max_size: Int,
+  supplied: Values,
 ) -> Bool {
   require source.are_numbered(lines)
 
@@ -52,7 +55,12 @@ pub spec fn is_error_in(
 
   tree is some(feature)
     and (expansion.is_feature_blamed(feature, error)
-      or size_rules.is_size_blamed(expansion.origins_in_feature(feature), max_size, error))
+      or size_rules.is_size_blamed(
+        expansion.origins_in_feature(feature),
+        max_size,
+        error,
+        supplied,
+      ))
 }
 
 // The rest says that no test is lost, run twice or run out of order, without the syntax tree.

@@ -33,42 +33,51 @@ fn capped(size: i128) -> Amount {
 // A case's size, and its row of examples or else its heading.
 data Measure { size: Amount, position: Position }
 
-pub fn refuse_if_over(feature: Feature, limit: Limit) {
+pub fn refuse_if_over(feature: Feature, limit: Limit, supplied: Values) {
   spec origins = expansion.origins_in_feature(feature)
 
-  claim if succeeds { size_rules.would_fit(origins, limit) }
-  claim if fails error { size_rules.is_size_blamed(origins, limit, error) }
+  claim if succeeds { size_rules.would_fit(origins, limit, supplied) }
+  claim if fails error { size_rules.is_size_blamed(origins, limit, error, supplied) }
 
   // The measures don't depend on the limit, so a higher one can't refuse what a lower one accepted.
-  claim fails == (measure_feature(feature).sum(measure => measure.size) > limit)
+  claim fails == (measure_feature(feature, supplied).sum(measure => measure.size) > limit)
 
-  measures = measure_feature(feature)
+  measures = measure_feature(feature, supplied)
   var left = limit
   for index, case in measures {
     invariant left == limit - measures[..index].sum(measure => measure.size)
 
     if case.size > left {
-      proof first_goes_over(measures, index, origins, limit)
+      proof first_goes_over(measures, index, origins, limit, supplied)
       fail error_at(case.position, :too_large(limit))
     }
 
     left -= Int(case.size)
   }
 
-  proof all_fit(measures, origins, limit)
+  proof all_fit(measures, origins, limit, supplied)
 }
 
-fn measure_feature(feature: Feature) -> List<Measure> {
-  claim are_measures_of(result, expansion.origins_in_feature(feature))
+fn measure_feature(feature: Feature, supplied: Values) -> List<Measure> {
+  claim are_measures_of(result, expansion.origins_in_feature(feature), supplied)
 
   top = feature.top
-  top_size = group_size(top)
-  var all =
-    measure_scenarios(proof_only(Scope { feature: top, rule: none }), top_size, top.scenarios)
+  top_size = group_size(top, supplied)
+  var all = measure_scenarios(
+    proof_only(Scope { feature: top, rule: none }),
+    top_size,
+    top.scenarios,
+    supplied,
+  )
   for rule in feature.rules {
-    inherited = capped(top_size + group_size(rule))
+    inherited = capped(top_size + group_size(rule, supplied))
     all.append(
-      measure_scenarios(proof_only(Scope { feature: top, rule }), inherited, rule.scenarios)
+      measure_scenarios(
+        proof_only(Scope { feature: top, rule }),
+        inherited,
+        rule.scenarios,
+        supplied,
+      )
     )
   }
 
@@ -80,12 +89,15 @@ fn measure_scenarios(
   scope: ProofOnly<Scope>,
   inherited: Amount,
   scenarios: [Scenario],
+  supplied: Values,
 ) -> List<Measure> {
-  proved require is_measured(inherited, scope_size(scope))
-  claim are_measures_of(result, expansion.origins_in_group(scope, scenarios))
+  proved require is_measured(inherited, scope_size(scope, supplied))
+  claim are_measures_of(result, expansion.origins_in_group(scope, scenarios), supplied)
 
   var all = List<Measure>()
-  for scenario in scenarios { all.append(measure_scenario(scope, inherited, scenario)) }
+  for scenario in scenarios {
+    all.append(measure_scenario(scope, inherited, scenario, supplied))
+  }
 
   all
 }
@@ -94,14 +106,15 @@ fn measure_scenario(
   scope: ProofOnly<Scope>,
   inherited: Amount,
   scenario: Scenario,
+  supplied: Values,
 ) -> List<Measure> {
-  proved require is_measured(inherited, scope_size(scope))
-  claim are_measures_of(result, expansion.origins_in_scenario(scope, scenario))
+  proved require is_measured(inherited, scope_size(scope, supplied))
+  claim are_measures_of(result, expansion.origins_in_scenario(scope, scenario), supplied)
 
-  size = capped(inherited + scenario_size(scenario))
+  size = capped(inherited + scenario_size(scenario, supplied))
   if scenario.examples.is_empty() {
     only = Measure { size, position: scenario.position }
-    proof plain_is_measured(only, scope, scenario)
+    proof plain_is_measured(only, scope, scenario, supplied)
     return [only]
   }
 
@@ -111,18 +124,19 @@ fn measure_scenario(
     invariant are_measures_of(
       all,
       expansion.origins_in_outline(scope, scenario, scenario.examples[..index]),
+      supplied,
     )
 
     // A case holds each cell once as a value, and again for each placeholder that names its column.
     copies = examples.header.cells.map(name => capped(1 + (uses_of.get(name) else 0)))
     measures = measure_rows(examples, size, copies)
     prove every at, row in examples.rows {
-      is_measure_of(measures[at], :row(scope, scenario, examples, row))
+      is_measure_of(measures[at], :row(scope, scenario, examples, row), supplied)
     } by {
-      row_is_measured(measures[at], scope, scenario, examples, row, copies)
+      row_is_measured(measures[at], scope, scenario, examples, row, copies, supplied)
     }
 
-    prove are_measures_of(measures, expansion.origins_in_table(scope, scenario, examples))
+    prove are_measures_of(measures, expansion.origins_in_table(scope, scenario, examples), supplied)
     all.append(measures)
   }
 
@@ -158,7 +172,7 @@ fn values_size(cells: [Text], copies: [Amount]) -> Amount {
 
 fn count_placeholders(outline: Scenario) -> Map<Text, Size> {
   claim every name: Text {
-    (result.get(name) else 0) == size_rules.names_in_outline(outline).count_of(name)
+    (result.get(name) else 0) == size_rules.names_in_scenario(outline).count_of(name)
   }
 
   names = placeholder_names(outline)
@@ -173,7 +187,7 @@ fn count_placeholders(outline: Scenario) -> Map<Text, Size> {
 }
 
 fn placeholder_names(outline: Scenario) -> List<Text> {
-  claim result == size_rules.names_in_outline(outline)
+  claim result == size_rules.names_in_scenario(outline)
 
   var names = List<Text>()
   add_names(edit names, outline.name)
@@ -211,18 +225,18 @@ fn add_names(edit names: List<Text>, template: Template) {
 
 // The rest say what each part of a file adds to a case, apart from the bytes of its row's values.
 
-fn group_size(group: Group) -> Amount {
-  capped(group.name.size + tags_size(group.tags) + steps_size(group.background, false))
+fn group_size(group: Group, supplied: Values) -> Amount {
+  capped(group.name.size + tags_size(group.tags) + steps_size(group.background, false, supplied))
 }
 
-fn scenario_size(scenario: Scenario) -> Amount {
-  is_filled = not scenario.examples.is_empty()
+fn scenario_size(scenario: Scenario, supplied: Values) -> Amount {
+  is_outline = not scenario.examples.is_empty()
   capped(
     item_size
-      + text_size(scenario.name, is_filled)
+      + text_size(scenario.name, is_outline, supplied)
       + scenario.description.size
       + tags_size(scenario.tags)
-      + steps_size(scenario.steps, is_filled)
+      + steps_size(scenario.steps, is_outline, supplied)
   )
 }
 
@@ -233,39 +247,44 @@ fn examples_size(examples: Examples) -> Amount {
 
 fn tags_size(tags: [Tag]) -> Amount { total(tags, tag => item_size + tag.name.size) }
 
-fn steps_size(steps: [Step], is_filled: Bool) -> Amount {
-  total(steps, step => step_size(step, is_filled))
+fn steps_size(steps: [Step], is_outline: Bool, supplied: Values) -> Amount {
+  total(steps, step => step_size(step, is_outline, supplied))
 }
 
-fn step_size(step: Step, is_filled: Bool) -> Amount {
+fn step_size(step: Step, is_outline: Bool, supplied: Values) -> Amount {
   attached = match step.attachment {
-    some(:data_table(rows)) => total(rows, row => row_size(row, is_filled))
-    some(:text_block(block)) =>
-      text_size(block.media_type, is_filled) + text_size(block.text, is_filled)
+    some(:data_table(rows)) => total(rows, row => row_size(row, is_outline, supplied))
+    some(:text_block(block)) => text_size(block.media_type, is_outline, supplied)
+      + text_size(block.text, is_outline, supplied)
     none => 0
   }
 
-  capped(item_size + step.keyword.size + text_size(step.text, is_filled) + attached)
+  capped(item_size + step.keyword.size + text_size(step.text, is_outline, supplied) + attached)
 }
 
-fn row_size(row: TemplateRow, is_filled: Bool) -> Amount {
-  capped(item_size + total(row.cells, cell => cell_size(cell, is_filled)))
+fn row_size(row: TemplateRow, is_outline: Bool, supplied: Values) -> Amount {
+  capped(item_size + total(row.cells, cell => cell_size(cell, is_outline, supplied)))
 }
 
-fn cell_size(cell: Template, is_filled: Bool) -> Amount {
-  capped(item_size + text_size(cell, is_filled))
+fn cell_size(cell: Template, is_outline: Bool, supplied: Values) -> Amount {
+  capped(item_size + text_size(cell, is_outline, supplied))
 }
 
-fn text_size(template: Template, is_filled: Bool) -> Amount {
-  if not is_filled { return template.plain.size }
-  total(template.pieces, piece => piece_size(piece))
+fn text_size(template: Template, is_outline: Bool, supplied: Values) -> Amount {
+  if not is_outline and supplied.is_empty() { return template.plain.size }
+  total(template.pieces, piece => piece_size(piece, is_outline, supplied))
 }
 
-fn piece_size(piece: Piece) -> Amount {
+fn piece_size(piece: Piece, is_outline: Bool, supplied: Values) -> Amount {
   match piece {
     :literal(text) => text.size
-    :placeholder(_, _) => item_size
-    :escaped(name) => name.size + "<>".size
+    :placeholder(_, _) if is_outline => item_size
+    :placeholder(name, _) => if supplied.get(name) is some(value) {
+      item_size + value.size
+    } else {
+      name.size + "<>".size
+    }
+    :escaped(name) => name.size + if is_outline { "<>".size } else { "<~>".size }
   }
 }
 

@@ -2,13 +2,19 @@ import gherkin { Case, Position }
 
 pub fn at(line: Int, column: Int) -> Position { Position { line, column } }
 
+pub fn supply(pairs: [(Text, Text)]) -> Map<Text, Text> { Map.of_pairs(pairs) }
+
 pub fn each_space() -> Str { each(" ", "\t", "\u{a0}", "\u{3000}") }
 
 // Each step's kind and text, as in "given a cart".
 pub fn steps_of(case: Case) -> List<Text> { case.steps.map(step => "{step.kind.name} {step.text}") }
 
-pub fn only_case(text: Str, allow_descriptions: Bool = false) -> Case {
-  cases = gherkin.parse(text, allow_descriptions: allow_descriptions)
+pub fn only_case(
+  text: Str,
+  allow_descriptions: Bool = false,
+  values: Map<Text, Text> = Map(),
+) -> Case {
+  cases = gherkin.parse(text, allow_descriptions: allow_descriptions, values: values)
   expect cases.size == 1
   cases[0]
 }
@@ -19,8 +25,14 @@ pub fn expect_error(
   problem: gherkin.Problem,
   allow_descriptions: Bool = false,
   max_size: gherkin.SizeLimit = gherkin.default_max_size,
+  values: Map<Text, Text> = Map(),
 ) {
-  _ = gherkin.parse(text, allow_descriptions: allow_descriptions, max_size: max_size) catch error {
+  _ = gherkin.parse(
+    text,
+    allow_descriptions: allow_descriptions,
+    max_size: max_size,
+    values: values,
+  ) catch error {
     expect error == gherkin.Error { position, problem }
     return
   }
@@ -64,16 +76,24 @@ pub fn held_size(case: Case) -> Int {
 }
 
 // Tries the limits on both sides of the first case, of one in the middle and of the last.
-pub fn expect_sizes(text: Str, sizes: [Int]) {
-  cases = gherkin.parse(text, allow_descriptions: true, max_size: Int.max_value())
+pub fn expect_sizes(text: Str, sizes: [Int], values: Map<Text, Text> = Map()) {
+  cases = gherkin.parse(text, allow_descriptions: true, max_size: Int.max_value(), values: values)
   expect cases.size == sizes.size
-  expect gherkin.parse(text, allow_descriptions: true, max_size: sizes.sum()) == cases
+  expect gherkin.parse(text, allow_descriptions: true, max_size: sizes.sum(), values: values)
+    == cases
   if cases.is_empty() { return }
 
   for index in [0, cases.size / 2, cases.size - 1] {
     position = cases[index].example?.position else cases[index].position
     for limit in [sizes[..index].sum(), sizes[..index + 1].sum() - 1] {
-      expect_error(text, position, :too_large(limit), allow_descriptions: true, max_size: limit)
+      expect_error(
+        text,
+        position,
+        :too_large(limit),
+        allow_descriptions: true,
+        max_size: limit,
+        values: values,
+      )
     }
   }
 }

@@ -121,15 +121,15 @@ proof fn scope_is_replaced(scope: Scope, other: Scope, scenarios: [Scenario]) {
   }
 }
 
-pub proof fn give_the_same_cases(one: [Origin], other: [Origin]) {
+pub proof fn give_the_same_cases(one: [Origin], other: [Origin], supplied: Values) {
   require are_alike(one, other)
   claim one.size == other.size
   claim every all: List<Case> {
-    expansion.are_cases_of(all, one) == expansion.are_cases_of(all, other)
+    expansion.are_cases_of(all, one, supplied) == expansion.are_cases_of(all, other, supplied)
   }
 
   claim identical(
-    one.map(origin => size_rules.fill_count(origin)),
-    other.map(origin => size_rules.fill_count(origin)),
+    one.map(origin => size_rules.fill_count(origin, supplied)),
+    other.map(origin => size_rules.fill_count(origin, supplied)),
   )
 }

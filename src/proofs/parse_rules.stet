@@ -9,10 +9,11 @@ pub proof fn no_test_is_lost(
   tokens: [Token],
   lines: [Span],
   language: Language,
+  supplied: Values,
 ) {
   require lexer.are_tokens_of(tokens, lines, language)
   require parser.is_tree_of(feature, tokens)
-  require expansion.is_expansion_of(all, feature)
+  require expansion.is_expansion_of(all, feature, supplied)
   claim has_every_test(all, tokens) and are_in_order(all)
 
   origins_are_the_tests(feature, tokens, lines, language)

@@ -10,105 +10,115 @@ spec fn is_measured(size: Int, exact: Int) -> Bool {
 spec fn value_size(name: Text, values: Values) -> Int { values.get(name)?.size else 0 }
 
 // What a part's measure lacks, compared with the part once it's filled: it has 100 for each
-// placeholder, in place of the value.
-spec fn filling(names: [Text], context: Context) -> Int {
-  :outline(example) = context else return 0
+// placeholder that's filled. In an outline, that's in place of the value.
+spec fn filling(names: [Text], context: Context, supplied: Values) -> Int {
+  :outline(example) = context else return -100 * size_rules.count_supplied(names, supplied)
   names.sum(name => value_size(name, example.values)) - 100 * names.size
 }
 
-proof fn text_agrees(text: Str, written: Template, context: Context) {
-  require expansion.is_text_of(text, written, context)
+proof fn text_agrees(text: Str, written: Template, context: Context, supplied: Values) {
+  require expansion.is_text_of(text, written, context, supplied)
   claim is_measured(
-    text_size(written, context is :outline(_)),
-    text.size - filling(size_rules.names_in(written), context),
+    text_size(written, context is :outline(_), supplied),
+    text.size - filling(size_rules.names_in(written), context, supplied),
   )
 
-  if context is :outline(example) { pieces_agree(written.pieces, example.values) }
+  if context is :outline(example) { pieces_agree(written.pieces, example.values, supplied) }
 }
 
-proof fn pieces_agree(pieces: [Piece], values: Values) {
+proof fn pieces_agree(pieces: [Piece], values: Values, supplied: Values) {
   spec names = pieces.flat_map(piece => size_rules.name_in(piece))
-  claim pieces.sum(piece => piece_size(piece))
+  claim pieces.sum(piece => piece_size(piece, true, supplied))
     == pieces.flat_map(piece => templates.meaning(piece, values)).size
       - names.sum(name => value_size(name, values))
       + 100 * names.size
 
-  if pieces.size > 0 { pieces_agree(pieces[..pieces.size - 1], values) }
+  if pieces.size > 0 { pieces_agree(pieces[..pieces.size - 1], values, supplied) }
 }
 
-proof fn cells_agree(cells: [Text], written: [Template], context: Context) {
+proof fn cells_agree(cells: [Text], written: [Template], context: Context, supplied: Values) {
   require cells.size == written.size
-  require every index, cell in cells { expansion.is_text_of(cell, written[index], context) }
+  require every index, cell in cells {
+    expansion.is_text_of(cell, written[index], context, supplied)
+  }
+
   claim is_measured(
-    written.sum(cell => cell_size(cell, context is :outline(_))),
+    written.sum(cell => cell_size(cell, context is :outline(_), supplied)),
     cells.sum(cell => 100 + cell.size)
-      - filling(written.flat_map(cell => size_rules.names_in(cell)), context),
+      - filling(written.flat_map(cell => size_rules.names_in(cell)), context, supplied),
   )
 
   if cells.size > 0 {
     last = cells.size - 1
-    cells_agree(cells[..last], written[..last], context)
-    text_agrees(cells[last], written[last], context)
+    cells_agree(cells[..last], written[..last], context, supplied)
+    text_agrees(cells[last], written[last], context, supplied)
   }
 }
 
-proof fn row_agrees(row: Row, written: TemplateRow, context: Context) {
-  require expansion.is_row_of(row, written, context)
+proof fn row_agrees(row: Row, written: TemplateRow, context: Context, supplied: Values) {
+  require expansion.is_row_of(row, written, context, supplied)
   claim is_measured(
-    row_size(written, context is :outline(_)),
-    size_rules.held_by_row(row) - filling(size_rules.names_in_row(written), context),
+    row_size(written, context is :outline(_), supplied),
+    size_rules.held_by_row(row) - filling(size_rules.names_in_row(written), context, supplied),
   )
 
-  cells_agree(row.cells, written.cells, context)
+  cells_agree(row.cells, written.cells, context, supplied)
 }
 
-proof fn rows_agree(rows: [Row], written: [TemplateRow], context: Context) {
+proof fn rows_agree(rows: [Row], written: [TemplateRow], context: Context, supplied: Values) {
   require rows.size == written.size
-  require every index, row in rows { expansion.is_row_of(row, written[index], context) }
+  require every index, row in rows { expansion.is_row_of(row, written[index], context, supplied) }
   claim is_measured(
-    written.sum(row => row_size(row, context is :outline(_))),
+    written.sum(row => row_size(row, context is :outline(_), supplied)),
     rows.sum(row => size_rules.held_by_row(row))
-      - filling(written.flat_map(row => size_rules.names_in_row(row)), context),
+      - filling(written.flat_map(row => size_rules.names_in_row(row)), context, supplied),
   )
 
   if rows.size > 0 {
     last = rows.size - 1
-    rows_agree(rows[..last], written[..last], context)
-    row_agrees(rows[last], written[last], context)
+    rows_agree(rows[..last], written[..last], context, supplied)
+    row_agrees(rows[last], written[last], context, supplied)
   }
 }
 
-proof fn step_agrees(step: cases.Step, written: Step, context: Context) {
-  require expansion.is_step_of(step, written, context)
+proof fn step_agrees(step: cases.Step, written: Step, context: Context, supplied: Values) {
+  require expansion.is_step_of(step, written, context, supplied)
   claim is_measured(
-    step_size(written, context is :outline(_)),
-    size_rules.held_by_step(step) - filling(size_rules.names_in_step(written), context),
+    step_size(written, context is :outline(_), supplied),
+    size_rules.held_by_step(step) - filling(size_rules.names_in_step(written), context, supplied),
   )
 
-  text_agrees(step.text, written.text, context)
+  text_agrees(step.text, written.text, context, supplied)
   if (step.attachment, written.attachment)
       is (some(:data_table(rows)), some(:data_table(originals))) {
-    rows_agree(rows, originals, context)
+    rows_agree(rows, originals, context, supplied)
   }
 }
 
-proof fn steps_agree(steps: [cases.Step], start: Int, written: [Step], context: Context) {
-  require expansion.has_steps_at(steps, start, written, context)
+proof fn steps_agree(
+  steps: [cases.Step],
+  start: Int,
+  written: [Step],
+  context: Context,
+  supplied: Values,
+) {
+  require expansion.has_steps_at(steps, start, written, context, supplied)
   claim is_measured(
-    written.sum(step => step_size(step, context is :outline(_))),
+    written.sum(step => step_size(step, context is :outline(_), supplied)),
     steps[start..start + written.size].sum(step => size_rules.held_by_step(step))
-      - filling(written.flat_map(step => size_rules.names_in_step(step)), context),
+      - filling(written.flat_map(step => size_rules.names_in_step(step)), context, supplied),
   )
 
   if written.size > 0 {
     last = written.size - 1
-    steps_agree(steps, start, written[..last], context)
-    step_agrees(steps[start + last], written[last], context)
+    steps_agree(steps, start, written[..last], context, supplied)
+    step_agrees(steps[start + last], written[last], context, supplied)
   }
 }
 
-spec fn scope_size(scope: Scope) -> Int {
-  group_size(scope.feature) + if scope.rule is some(rule) { group_size(rule) } else { 0 }
+spec fn scope_size(scope: Scope, supplied: Values) -> Int {
+  group_size(scope.feature, supplied)
+    + if scope.rule is some(rule) { group_size(rule, supplied) } else { 0 }
 }
 
 proof fn case_agrees(
@@ -117,23 +127,24 @@ proof fn case_agrees(
   scenario: Scenario,
   context: Context,
   example_tags: [Tag],
+  supplied: Values,
 ) {
-  require expansion.is_case_of(case, scope, scenario, context, example_tags)
+  require expansion.is_case_of(case, scope, scenario, context, example_tags, supplied)
   require (context is :outline(_)) == (scenario.examples.size > 0)
   claim is_measured(
-    scope_size(scope) + scenario_size(scenario) + tags_size(example_tags),
+    scope_size(scope, supplied) + scenario_size(scenario, supplied) + tags_size(example_tags),
     size_rules.held_size(case)
       - (if case.example is some(example) { size_rules.held_by_example(example) } else { 0 })
-      - filling(size_rules.names_in_outline(scenario), context),
+      - filling(size_rules.names_in_scenario(scenario), context, supplied),
   )
 
   rule_steps = if scope.rule is some(rule) { rule.background } else { [] }
   rule_start = scope.feature.background.size
   own_start = rule_start + rule_steps.size
-  text_agrees(case.name, scenario.name, context)
-  steps_agree(case.steps, 0, scope.feature.background, :background)
-  steps_agree(case.steps, rule_start, rule_steps, :background)
-  steps_agree(case.steps, own_start, scenario.steps, context)
+  text_agrees(case.name, scenario.name, context, supplied)
+  steps_agree(case.steps, 0, scope.feature.background, :background, supplied)
+  steps_agree(case.steps, rule_start, rule_steps, :background, supplied)
+  steps_agree(case.steps, own_start, scenario.steps, context, supplied)
   prove identical(
     case.steps,
     case.steps[..rule_start] + case.steps[rule_start..own_start] + case.steps[own_start..],
@@ -181,36 +192,36 @@ proof fn entries_agree(values: Values, header: Row, row: Row, end: Int) {
   if end > 0 { entries_agree(values, header, row, end - 1) }
 }
 
-spec fn is_measure_of(measure: Measure, origin: Origin) -> Bool {
+spec fn is_measure_of(measure: Measure, origin: Origin, supplied: Values) -> Bool {
   opaque
 
   every case: Case {
-    if expansion.comes_from(case, origin) {
+    if expansion.comes_from(case, origin, supplied) {
       measure.position == cases.source_of(case)
         and is_measured(
           measure.size,
-          size_rules.held_size(case) + 100 * size_rules.fill_count(origin),
+          size_rules.held_size(case) + 100 * size_rules.fill_count(origin, supplied),
         )
     }
   }
 }
 
-spec fn are_measures_of(all: [Measure], origins: [Origin]) -> Bool {
+spec fn are_measures_of(all: [Measure], origins: [Origin], supplied: Values) -> Bool {
   all.size == origins.size
-    and every index, measure in all { is_measure_of(measure, origins[index]) }
+    and every index, measure in all { is_measure_of(measure, origins[index], supplied) }
 }
 
-proof fn plain_is_measured(measure: Measure, scope: Scope, scenario: Scenario) {
+proof fn plain_is_measured(measure: Measure, scope: Scope, scenario: Scenario, supplied: Values) {
   require scenario.examples.size == 0, measure.position == scenario.position
-  require is_measured(measure.size, scope_size(scope) + scenario_size(scenario))
-  claim is_measure_of(measure, :plain(scope, scenario))
+  require is_measured(measure.size, scope_size(scope, supplied) + scenario_size(scenario, supplied))
+  claim is_measure_of(measure, :plain(scope, scenario), supplied)
 
   prove every case: Case {
-    if expansion.comes_from(case, :plain(scope, scenario)) {
+    if expansion.comes_from(case, :plain(scope, scenario), supplied) {
       is_measured(measure.size, size_rules.held_size(case))
     }
   } by {
-    case_agrees(case, scope, scenario, :scenario, [])
+    case_agrees(case, scope, scenario, :scenario, [], supplied)
   }
 }
 
@@ -237,10 +248,11 @@ proof fn row_is_measured(
   examples: Examples,
   row: Row,
   copies: [Amount],
+  supplied: Values,
 ) {
   require copies.size == row.cells.size
   require every index, column in examples.header.cells {
-    copies.get(index) == 1 + size_rules.names_in_outline(outline).count_of(column)
+    copies.get(index) == 1 + size_rules.names_in_scenario(outline).count_of(column)
   }
 
   require outline.examples.size > 0,
@@ -248,74 +260,88 @@ proof fn row_is_measured(
     row.cells.size == examples.header.cells.size
   require is_measured(
     measure.size,
-    scope_size(scope)
-      + scenario_size(outline)
+    scope_size(scope, supplied)
+      + scenario_size(outline, supplied)
       + examples_size(examples)
       + weighted_size(row.cells, copies, row.cells.size),
   )
-  claim is_measure_of(measure, :row(scope, outline, examples, row))
+  claim is_measure_of(measure, :row(scope, outline, examples, row), supplied)
 
-  spec names = size_rules.names_in_outline(outline)
+  spec names = size_rules.names_in_scenario(outline)
   copies_agree(names, examples.header.cells, row.cells, copies, row.cells.size)
   prove every case: Case {
-    if expansion.comes_from(case, :row(scope, outline, examples, row)) {
+    if expansion.comes_from(case, :row(scope, outline, examples, row), supplied) {
       is_measured(measure.size, size_rules.held_size(case) + 100 * names.size)
     }
   } by {
     if case.example is some(example) {
-      case_agrees(case, scope, outline, :outline(example), examples.tags)
+      case_agrees(case, scope, outline, :outline(example), examples.tags, supplied)
       columns_agree(names, example.values, examples.header, row)
       entries_agree(example.values, examples.header, row, row.cells.size)
     }
   }
 }
 
-proof fn totals_agree(measures: [Measure], all: [Case], origins: [Origin], end: Int) {
-  require are_measures_of(measures, origins),
-    expansion.are_cases_of(all, origins),
+proof fn totals_agree(
+  measures: [Measure],
+  all: [Case],
+  origins: [Origin],
+  end: Int,
+  supplied: Values,
+) {
+  require are_measures_of(measures, origins, supplied),
+    expansion.are_cases_of(all, origins, supplied),
     0 <= end <= all.size
   claim is_measured(
     measures[..end].sum(measure => measure.size),
-    size_rules.total_size(all[..end], origins[..end]),
+    size_rules.total_size(all[..end], origins[..end], supplied),
   )
 
   if end > 0 {
-    totals_agree(measures, all, origins, end - 1)
-    prove is_measure_of(measures[end - 1], origins[end - 1])
-      and expansion.comes_from(all[end - 1], origins[end - 1])
+    totals_agree(measures, all, origins, end - 1, supplied)
+    prove is_measure_of(measures[end - 1], origins[end - 1], supplied)
+      and expansion.comes_from(all[end - 1], origins[end - 1], supplied)
   }
 }
 
-proof fn all_fit(measures: [Measure], origins: [Origin], limit: Limit) {
-  require are_measures_of(measures, origins)
+proof fn all_fit(measures: [Measure], origins: [Origin], limit: Limit, supplied: Values) {
+  require are_measures_of(measures, origins, supplied)
   require measures.sum(measure => measure.size) <= limit
-  claim size_rules.would_fit(origins, limit)
+  claim size_rules.would_fit(origins, limit, supplied)
 
   prove every all: List<Case> {
-    if expansion.are_cases_of(all, origins) { size_rules.is_within(all, origins, limit) }
+    if expansion.are_cases_of(all, origins, supplied) {
+      size_rules.is_within(all, origins, limit, supplied)
+    }
   } by {
-    totals_agree(measures, all, origins, all.size)
+    totals_agree(measures, all, origins, all.size, supplied)
   }
 }
 
-proof fn first_goes_over(measures: [Measure], index: Int, origins: [Origin], limit: Limit) {
-  require are_measures_of(measures, origins), 0 <= index < measures.size
+proof fn first_goes_over(
+  measures: [Measure],
+  index: Int,
+  origins: [Origin],
+  limit: Limit,
+  supplied: Values,
+) {
+  require are_measures_of(measures, origins, supplied), 0 <= index < measures.size
   require measures[..index].sum(measure => measure.size)
     <= limit
     < measures[..index + 1].sum(measure => measure.size)
-  claim size_rules.would_go_over_at(measures[index].position, origins, limit)
+  claim size_rules.would_go_over_at(measures[index].position, origins, limit, supplied)
 
   prove every all: List<Case> {
-    if expansion.are_cases_of(all, origins) {
-      size_rules.is_first_over(index, all, origins, limit)
+    if expansion.are_cases_of(all, origins, supplied) {
+      size_rules.is_first_over(index, all, origins, limit, supplied)
         and cases.source_of(all[index]) == measures[index].position
-        and not size_rules.is_within(all, origins, limit)
+        and not size_rules.is_within(all, origins, limit, supplied)
     }
   } by {
     // The totals before this case, after it and after the last.
-    totals_agree(measures, all, origins, index)
-    totals_agree(measures, all, origins, index + 1)
-    totals_agree(measures, all, origins, all.size)
+    totals_agree(measures, all, origins, index, supplied)
+    totals_agree(measures, all, origins, index + 1, supplied)
+    totals_agree(measures, all, origins, all.size, supplied)
     prove measures[..index + 1].sum(measure => measure.size)
       <= measures.sum(measure => measure.size)
   }
