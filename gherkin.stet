@@ -51,7 +51,8 @@ pub const default_max_size: SizeLimit = 100_000_000
 // A file is refused if the sizes of its cases add up to more than `max_size`. A size is the bytes
 // of a case's texts, and 100 for each of its parts, as README.md says.
 //
-// With "qa" for "host" in `values`, a case has "qa" for each "<host>" in its name and its steps.
+// With "qa" for "host" in `values`, a case has "qa" for each "<host>" in its name and its steps. An
+// outline then needs no such column, but a table that has one gives its own value instead.
 pub fn parse(
   text: Str,
   language: Language = languages.english,
@@ -96,7 +97,7 @@ pub fn parse(
   tokens = lexer.tokenize(lines, keywords)
   feature = parser.parse(tokens, allow_descriptions) else return []
   sizes.refuse_if_over(feature, max_size, values)
-  expansion.refuse_mistakes(feature)
+  expansion.refuse_mistakes(feature, values)
   all = expansion.expand(feature, values)
   proof parse_rules.no_test_is_lost(all, feature, tokens, lines, keywords, values)
   all
@@ -184,7 +185,7 @@ fn choose_from(
     choice_rules.is_error_from(error, feature, tokens, tags, lines, max_size, values)
   }
 
-  expansion.refuse_mistakes(feature)
+  expansion.refuse_mistakes(feature, values)
   owners = line_owners.find(lines, tokens, feature.top.position.line, line_count)
   criteria = choosing.Criteria { expression: tags, owners }
   kept = choosing.keep_chosen(feature, criteria)

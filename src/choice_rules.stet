@@ -62,7 +62,7 @@ pub spec fn is_choice_from(
     and size_rules.is_within(choice.cases, chosen, max_size, supplied)
     and choice.left_out == all.size - chosen.size
     and unknown_tags.are_unknown_tags(choice.unknown_tags, tags, all)
-    and every error: Error { not expansion.is_feature_blamed(feature, error) }
+    and every error: Error { not expansion.is_mistake_in(feature, error, supplied) }
 }
 
 // It's the reader's own error, or else it points at a placeholder, an And or a chosen case that is
@@ -93,7 +93,7 @@ pub spec fn is_error_from(
   max_size: Int,
   supplied: Values,
 ) -> Bool {
-  expansion.is_feature_blamed(feature, error)
+  expansion.is_mistake_in(feature, error, supplied)
     or size_rules.is_size_blamed(
       chosen_origins(feature, tokens, tags, lines),
       max_size,

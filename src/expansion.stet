@@ -6,7 +6,7 @@ import ./cases { Attachment, Case, Example, Kind, Row, Step, Tag, TextBlock }
 import ./errors { Error, error_at }
 import ./keywords { StepRole }
 import ./syntax { Examples, Feature, Group, Scenario }
-import ./templates { Template, Values }
+import ./templates { Template, Values, is_supplied }
 
 // What encloses a scenario.
 pub data Scope { feature: read Group, rule: read Group? }
@@ -24,33 +24,43 @@ pub type Context = background | scenario | outline(Example)
 
 // Finds the mistakes that would keep a case from being built. It builds no case and reads each
 // outline only once, since there may be many tables and a long background.
-pub fn refuse_mistakes(feature: Feature) {
-  claim if fails error { is_feature_blamed(feature, error) }
+pub fn refuse_mistakes(feature: Feature, supplied: Values) {
+  claim if fails error { is_mistake_in(feature, error, supplied) }
 
   // No mistake is let through, even under a table that has no rows.
   claim if succeeds {
-    every error: Error { not is_feature_blamed(feature, error) }
+    every error: Error { not is_mistake_in(feature, error, supplied) }
   }
 
-  check_scenarios(Scope { feature: feature.top, rule: none }, feature.top.scenarios)
+  check_scenarios(Scope { feature: feature.top, rule: none }, feature.top.scenarios, supplied)
   for rule in feature.rules {
-    check_scenarios(Scope { feature: feature.top, rule }, rule.scenarios)
+    check_scenarios(Scope { feature: feature.top, rule }, rule.scenarios, supplied)
   }
 }
 
-fn check_scenarios(scope: Scope, scenarios: [Scenario]) {
-  claim if fails error { is_group_blamed(scope, scenarios, error) }
-  claim if succeeds {
-    every error: Error { not is_group_blamed(scope, scenarios, error) }
+fn check_scenarios(scope: Scope, scenarios: [Scenario], supplied: Values) {
+  claim if fails error {
+    is_group_blamed(scope, scenarios, error) and not is_supplied(supplied, error)
   }
 
-  for scenario in scenarios { check_scenario(scope, scenario) }
+  claim if succeeds {
+    every error: Error {
+      if is_group_blamed(scope, scenarios, error) { is_supplied(supplied, error) }
+    }
+  }
+
+  for scenario in scenarios { check_scenario(scope, scenario, supplied) }
 }
 
-fn check_scenario(scope: Scope, scenario: Scenario) {
-  claim if fails error { is_scenario_blamed(scope, scenario, error) }
+fn check_scenario(scope: Scope, scenario: Scenario, supplied: Values) {
+  claim if fails error {
+    is_scenario_blamed(scope, scenario, error) and not is_supplied(supplied, error)
+  }
+
   claim if succeeds {
-    every error: Error { not is_scenario_blamed(scope, scenario, error) }
+    every error: Error {
+      if is_scenario_blamed(scope, scenario, error) { is_supplied(supplied, error) }
+    }
   }
 
   first = scope.feature.background.first()
@@ -62,7 +72,7 @@ fn check_scenario(scope: Scope, scenario: Scenario) {
 
   if scenario.examples.is_empty() { return }
   columns = shared_columns(scenario.examples)
-  for template in scenario.templates() { template.check_names(columns) }
+  for template in scenario.templates() { template.check_names(columns, supplied) }
 }
 
 fn shared_columns(tables: [Examples]) -> Set<Text> {
@@ -119,7 +129,7 @@ fn count_in_scenario(scope: ProofOnly<Scope>, scenario: Scenario) -> Size {
 
 pub fn expand(feature: Feature, supplied: Values) -> List<Case> {
   claim if succeeds { is_expansion_of(result, feature, supplied) }
-  claim if fails error { is_feature_blamed(feature, error) }
+  claim if fails error { is_mistake_in(feature, error, supplied) }
 
   var all =
     expand_scenarios(Scope { feature: feature.top, rule: none }, feature.top.scenarios, supplied)
@@ -135,7 +145,9 @@ fn expand_scenarios(scope: Scope, scenarios: [Scenario], supplied: Values) -> Li
     are_cases_of(result, origins_in_group(scope, scenarios), supplied)
   }
 
-  claim if fails error { is_group_blamed(scope, scenarios, error) }
+  claim if fails error {
+    is_group_blamed(scope, scenarios, error) and not is_supplied(supplied, error)
+  }
 
   var all = List<Case>()
   for scenario in scenarios { all.append(expand_scenario(scope, scenario, supplied)) }
@@ -148,7 +160,9 @@ fn expand_scenario(scope: Scope, scenario: Scenario, supplied: Values) -> List<C
     are_cases_of(result, origins_in_scenario(scope, scenario), supplied)
   }
 
-  claim if fails error { is_scenario_blamed(scope, scenario, error) }
+  claim if fails error {
+    is_scenario_blamed(scope, scenario, error) and not is_supplied(supplied, error)
+  }
 
   if scenario.examples.is_empty() { return [make_case(scope, scenario, :scenario, [], supplied)] }
 
@@ -177,7 +191,9 @@ fn expand_examples(
   }
 
   claim if fails error {
-    if outline.examples.has(examples) { is_scenario_blamed(scope, outline, error) }
+    if outline.examples.has(examples) {
+      is_scenario_blamed(scope, outline, error) and not is_supplied(supplied, error)
+    }
   }
 
   examples.rows.map(row => case_of_row(scope, outline, examples, row, supplied))
@@ -196,7 +212,9 @@ fn case_of_row(
   }
 
   claim if fails error {
-    if outline.examples.has(examples) { is_scenario_blamed(scope, outline, error) }
+    if outline.examples.has(examples) {
+      is_scenario_blamed(scope, outline, error) and not is_supplied(supplied, error)
+    }
   }
 
   example = Example {
@@ -230,7 +248,7 @@ fn make_case(
 
   claim if fails error {
     is_case_stranded(scope, scenario, error)
-      or (is_outline_blamed(scenario, error) and lacks_column(context, error))
+      or (is_outline_blamed(scenario, error) and lacks_value(context, error, supplied))
   }
 
   var steps = List<Step>()
@@ -260,7 +278,7 @@ fn add_steps(edit steps: List<Step>, written: [syntax.Step], context: Context, s
   claim if succeeds { has_steps_at(steps, before.size, written, context, supplied) }
   claim if fails error {
     (before.size == 0 and is_stranded(written, error))
-      or (is_step_blamed(written, error) and lacks_column(context, error))
+      or (is_step_blamed(written, error) and lacks_value(context, error, supplied))
   }
 
   for step in written {
@@ -296,7 +314,7 @@ fn render_attachment(
 ) -> Attachment {
   claim if succeeds { is_attachment_of(result, attachment, context, supplied) }
   claim if fails error {
-    is_attachment_blamed(attachment, error) and lacks_column(context, error)
+    is_attachment_blamed(attachment, error) and lacks_value(context, error, supplied)
   }
 
   match attachment {
@@ -311,17 +329,21 @@ fn render_attachment(
 
 fn render_row(row: syntax.TemplateRow, context: Context, supplied: Values) -> Row {
   claim if succeeds { is_row_of(result, row, context, supplied) }
-  claim if fails error { is_row_blamed(row, error) and lacks_column(context, error) }
+  claim if fails error {
+    is_row_blamed(row, error) and lacks_value(context, error, supplied)
+  }
 
   Row { cells: row.cells.map(cell => render(cell, context, supplied)), position: row.position }
 }
 
 fn render(template: Template, context: Context, supplied: Values) -> Text {
   claim if succeeds { is_text_of(result, template, context, supplied) }
-  claim if fails error { template.is_blamed(error) and lacks_column(context, error) }
+  claim if fails error {
+    template.is_blamed(error) and lacks_value(context, error, supplied)
+  }
 
   if context is :outline(example) {
-    template.fill(example.values)
+    template.fill(example.values, supplied)
   } else {
     template.fill_supplied(supplied)
   }

@@ -186,7 +186,7 @@ pub spec fn is_row_of(
 
 pub spec fn is_text_of(text: Str, written: Template, context: Context, supplied: Values) -> Bool {
   if context is :outline(example) {
-    written.fills_to(example.values, text)
+    written.fills_to(example.values, text, supplied)
   } else {
     written.fills_supplied_to(supplied, text)
   }
@@ -194,6 +194,11 @@ pub spec fn is_text_of(text: Str, written: Template, context: Context, supplied:
 
 // The rest says when an error is justified, so that a good file can't be refused.
 
+pub spec fn is_mistake_in(feature: Feature, error: Error, supplied: Values) -> Bool {
+  is_feature_blamed(feature, error) and not is_supplied(supplied, error)
+}
+
+// It would be a mistake if no values were supplied.
 pub spec fn is_feature_blamed(feature: Feature, error: Error) -> Bool {
   is_group_blamed(Scope { feature: feature.top, rule: none }, feature.top.scenarios, error)
     or any rule in feature.rules {
@@ -247,6 +252,6 @@ spec fn is_row_blamed(written: syntax.TemplateRow, error: Error) -> Bool {
   any cell in written.cells { cell.is_blamed(error) }
 }
 
-spec fn lacks_column(context: Context, error: Error) -> Bool {
-  context is :outline(example) and templates.lacks_value(example.values, error)
+spec fn lacks_value(context: Context, error: Error, supplied: Values) -> Bool {
+  context is :outline(example) and templates.lacks_value(example.values, error, supplied)
 }

@@ -31,7 +31,7 @@ pub spec fn are_cases_in(
       parser.is_tree_of(feature, tokens)
         and expansion.is_expansion_of(all, feature, supplied)
         and size_rules.is_within(all, expansion.origins_in_feature(feature), max_size, supplied)
-        and every error: Error { not expansion.is_feature_blamed(feature, error) }
+        and every error: Error { not expansion.is_mistake_in(feature, error, supplied) }
     } else {
       tokens.size == 0 and all.size == 0
     }
@@ -54,7 +54,7 @@ pub spec fn is_error_in(
   }
 
   tree is some(feature)
-    and (expansion.is_feature_blamed(feature, error)
+    and (expansion.is_mistake_in(feature, error, supplied)
       or size_rules.is_size_blamed(
         expansion.origins_in_feature(feature),
         max_size,

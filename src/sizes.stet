@@ -118,7 +118,9 @@ fn measure_scenario(
     return [only]
   }
 
-  uses_of = count_placeholders(scenario)
+  names = placeholder_names(scenario)
+  uses_of = count_each(names)
+  if_no_columns = supplied_size(names, supplied)
   var all = List<Measure>()
   for index, examples in scenario.examples {
     invariant are_measures_of(
@@ -129,7 +131,8 @@ fn measure_scenario(
 
     // A case holds each cell once as a value, and again for each placeholder that names its column.
     copies = examples.header.cells.map(name => capped(1 + (uses_of.get(name) else 0)))
-    measures = measure_rows(examples, size, copies)
+    from_caller = without_columns(if_no_columns, examples, uses_of, proof_only(names), supplied)
+    measures = measure_rows(examples, capped(size + from_caller), copies)
     prove every at, row in examples.rows {
       is_measure_of(measures[at], :row(scope, scenario, examples, row), supplied)
     } by {
@@ -170,12 +173,40 @@ fn values_size(cells: [Text], copies: [Amount]) -> Amount {
   size
 }
 
-fn count_placeholders(outline: Scenario) -> Map<Text, Size> {
-  claim every name: Text {
-    (result.get(name) else 0) == size_rules.names_in_scenario(outline).count_of(name)
+// The bytes that supplied values would add, if no column had one of their names. It isn't capped,
+// since each table takes some away again.
+fn supplied_size(names: [Text], supplied: Values) -> i128 {
+  claim result == supplied_bytes(names, [], supplied)
+
+  var size: i128 = 0
+  for name in names { size += supplied.get(name)?.size else 0 }
+  size
+}
+
+// Takes away the supplied values that a table's columns replace. Adding up the others instead would
+// visit each of the outline's placeholders for each of its tables.
+fn without_columns(
+  if_no_columns: i128,
+  examples: Examples,
+  uses_of: Map<Text, Size>,
+  names: ProofOnly<[Text]>,
+  supplied: Values,
+) -> Amount {
+  proved require if_no_columns == supplied_bytes(names, [], supplied)
+  proved require are_counts_of(uses_of, names)
+  claim is_measured(result, supplied_bytes(names, examples.header.cells, supplied))
+
+  var size = if_no_columns
+  for column in examples.header.cells {
+    if supplied.get(column) is some(value) { size -= i128(uses_of.get(column) else 0) * value.size }
   }
 
-  names = placeholder_names(outline)
+  capped(size)
+}
+
+fn count_each(names: [Text]) -> Map<Text, Size> {
+  claim are_counts_of(result, names)
+
   var counts = Map<Text, Size>()
   for index, name in names {
     invariant every other: Text { (counts.get(other) else 0) == names[..index].count_of(other) }
@@ -223,7 +254,8 @@ fn add_names(edit names: List<Text>, template: Template) {
   }
 }
 
-// The rest say what each part of a file adds to a case, apart from the bytes of its row's values.
+// The rest say what each part of a file adds to a case, apart from the bytes of the values that
+// fill an outline.
 
 fn group_size(group: Group, supplied: Values) -> Amount {
   capped(group.name.size + tags_size(group.tags) + steps_size(group.background, false, supplied))

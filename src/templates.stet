@@ -64,17 +64,20 @@ pub fn join_lines(take lines: List<Template>) -> Template {
   Template { plain, pieces }
 }
 
+// Fills an outline's text from a row, or from what was supplied where the row has no such column.
 // Fails at the first placeholder that has no value.
-pub fn Template.fill(self, values: Values) -> Text fails Error {
-  claim if succeeds { @fills_to(values, result) }
-  claim if fails error { @is_blamed(error) and lacks_value(values, error) }
+pub fn Template.fill(self, values: Values, supplied: Values) -> Text fails Error {
+  claim if succeeds { @fills_to(values, result, supplied) }
+  claim if fails error { @is_blamed(error) and lacks_value(values, error, supplied) }
 
   var text = ""
   for piece in @pieces {
     match piece {
       :literal(literal) => text.add(literal)
       :placeholder(name, position) => {
-        value = values.get(name) else fail error_at(position, :unknown_placeholder(name))
+        value = values.get(name)
+          else supplied.get(name)
+          else fail error_at(position, :unknown_placeholder(name))
         text.add(value)
       }
       :escaped(name) => text.add("<{name}>")
@@ -105,35 +108,44 @@ pub fn Template.fill_supplied(self, supplied: Values) -> Text {
   text
 }
 
-// Fails at the first placeholder that isn't one of these columns.
-pub fn Template.check_names(self, columns: Set<Text>) fails Error {
-  claim if fails error { @is_blamed(error) and is_missing_from(columns, error) }
+// Fails at the first placeholder that isn't one of these columns, and wasn't supplied.
+pub fn Template.check_names(self, columns: Set<Text>, supplied: Values) fails Error {
+  claim if fails error {
+    @is_blamed(error) and is_missing_from(columns, error, supplied)
+  }
+
   claim if succeeds {
-    every error: Error { not (@is_blamed(error) and is_missing_from(columns, error)) }
+    every error: Error {
+      not (@is_blamed(error) and is_missing_from(columns, error, supplied))
+    }
   }
 
   for piece in @pieces {
-    if piece is :placeholder(name, position) and not columns.has(name) {
+    if piece is :placeholder(name, position) and not columns.has(name) and not supplied.has(name) {
       fail error_at(position, :unknown_placeholder(name))
     }
   }
 }
 
-pub spec fn is_missing_from(columns: Set<Text>, error: Error) -> Bool {
-  error.problem is :unknown_placeholder(name) and not columns.has(name)
+pub spec fn is_missing_from(columns: Set<Text>, error: Error, supplied: Values) -> Bool {
+  error.problem is :unknown_placeholder(name) and not columns.has(name) and not supplied.has(name)
 }
 
 // Every placeholder has a value, and `text` is the pieces with each value in its place, unchanged.
-pub spec fn Template.fills_to(self, values: Values, text: Str) -> Bool {
+pub spec fn Template.fills_to(self, values: Values, text: Str, supplied: Values) -> Bool {
   (every piece in @pieces {
-    if piece is :placeholder(name, _) { values.has(name) }
-  }) and text.bytes == @pieces.flat_map(piece => meaning(piece, values))
+    if piece is :placeholder(name, _) { values.has(name) or supplied.has(name) }
+  }) and text.bytes == @pieces.flat_map(piece => meaning(piece, values, supplied))
 }
 
-pub spec fn meaning(piece: Piece, values: Values) -> [u8] {
+pub spec fn meaning(piece: Piece, values: Values, supplied: Values) -> [u8] {
   match piece {
     :literal(text) => text.bytes
-    :placeholder(name, _) => if values.get(name) is some(value) { value.bytes } else { [] }
+    :placeholder(name, _) => if (values.get(name) else supplied.get(name)) is some(value) {
+      value.bytes
+    } else {
+      []
+    }
     :escaped(name) => "<".bytes + name.bytes + ">".bytes
   }
 }
@@ -164,6 +176,11 @@ pub spec fn Template.is_blamed(self, error: Error) -> Bool {
 }
 
 // The error is about a name that really has no value.
-pub spec fn lacks_value(values: Values, error: Error) -> Bool {
-  error.problem is :unknown_placeholder(name) and not values.has(name)
+pub spec fn lacks_value(values: Values, error: Error, supplied: Values) -> Bool {
+  error.problem is :unknown_placeholder(name) and not values.has(name) and not supplied.has(name)
+}
+
+// The error is about a name that was supplied, and so needs no column.
+pub spec fn is_supplied(supplied: Values, error: Error) -> Bool {
+  error.problem is :unknown_placeholder(name) and supplied.has(name)
 }

@@ -10,7 +10,7 @@ fn filled(text: Str) -> Text {
     ("open", "<"),
     ("none", ""),
   ])
-  template(text).fill(values)
+  template(text).fill(values, Values())
 }
 
 expect filled("<a>, <a><unit price> é") == "1, 12 é"
@@ -41,7 +41,7 @@ test "the first placeholder with no value is an error at its own column" {
 test "joined lines keep their line breaks" {
   joined = join_lines([template("<a>"), template(""), template("x")])
   expect joined.plain == "<a>\n\nx"
-  expect joined.fill(Map<Text, Text>.of_pairs([("a", "1")])) == "1\n\nx"
+  expect joined.fill(Map<Text, Text>.of_pairs([("a", "1")]), Values()) == "1\n\nx"
 }
 
 fn filled_outside_outline(text: Str) -> Text {

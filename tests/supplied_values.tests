@@ -3,6 +3,104 @@ import ./helpers {
   at, block_of, cells_of, expect_error, expect_sizes, held_size, only_case, steps_of, supply,
 }
 
+const shop = """
+  Feature: On <host>
+  Background:
+  Given I open <host>/shop
+  @at-<host>
+  Scenario: Visit <host> as <b>
+  When I see <~host> and <Host>
+  | <host> | <b> |
+  Scenario Outline: Buy <item> on <host>
+  When I buy <item> at <host>, not <~host>
+  Examples: For <host>
+  | item |
+  | tea |
+  | jam |
+  """
+
+fn names_of(cases: [gherkin.Case]) -> List<Text> { cases.map(case => case.name) }
+
+test "a value fills backgrounds, plain scenarios and outlines, but not tags or other names" {
+  cases = gherkin.parse(shop, values: supply([("host", "qa"), ("unused", "x")]))
+  expect names_of(cases) == ["Visit qa as <b>", "Buy tea on qa", "Buy jam on qa"]
+  for case in cases {
+    expect (case.steps[0].text, case.steps[0].position) == ("I open qa/shop", at(3, 1))
+    expect case.feature == "On <host>"
+  }
+
+  expect cases[0].tags.map(tag => tag.name) == ["@at-<host>"]
+  expect cases[0].steps[1].text == "I see <~host> and <Host>"
+  expect cells_of(cases[0].steps[1]) == [["qa", "<b>"]]
+  expect cases[1].steps[1].text == "I buy tea at qa, not <host>"
+  expect cases[1].example == gherkin.Example {
+    table_name: "For <host>",
+    values: supply([("item", "tea")]),
+    position: at(12, 1),
+  }
+}
+
+test "an outline's placeholder needs a column unless exactly its name is supplied" {
+  values = each(supply([]), supply([("Host", "qa")]))
+  expect_error(shop, at(8, 33), :unknown_placeholder("host"), values: values)
+  expect gherkin.choose(shop, lines: [5], values: values) fails gherkin.Error {
+    position: at(8, 33),
+    problem: :unknown_placeholder("host"),
+  }
+}
+
+test "chosen cases are filled, and are chosen by their tags as written" {
+  values = supply([("host", "qa")])
+  last = gherkin.choose(shop, lines: [13], values: values)
+  expect names_of(last.cases) == ["Buy jam on qa"] and last.left_out == 2
+  expect gherkin.choose(shop, gherkin.TagExpression("@at-<host>"), values: values).cases
+    == gherkin.parse(shop, values: values)[..1]
+  expect gherkin.choose(shop, gherkin.TagExpression("@at-qa"), values: values)
+    == gherkin.Choice { cases: [], left_out: 3, unknown_tags: ["@at-qa"] }
+  expect gherkin.choose(shop, lines: [0], values: values) fails gherkin.Error {
+    position: at(1, 1),
+    problem: :no_such_line(0, 13),
+  }
+}
+
+test "an outline with no rows needs a value or a column for each placeholder" {
+  text = "Feature: F\nScenario Outline: S\nGiven <host> <port>\nExamples:\n| a |"
+  host = supply([("host", "staging.example")])
+  expect_error(text, at(3, 14), :unknown_placeholder("port"), values: host)
+  expect gherkin.parse(text, values: supply([("host", "staging.example"), ("port", "80")])) == []
+}
+
+test "a column wins over a supplied value, but only in its own table's cases and not in a background" {
+  text =
+    "Feature:\nBackground:\n* <a>\nScenario:\n* <a>\nExamples:\n|a|\n|1|\n||\nExamples:\n|b|\n|2|"
+  values = supply([("a", "supplied")])
+  cases = gherkin.parse(text, values: values)
+  expect cases.map(case => case.steps.map(step => step.text))
+    == [["supplied", "1"], ["supplied", ""], ["supplied", "supplied"]]
+  expect gherkin.choose(text, lines: [12], values: values).cases == cases[2..]
+  expect_sizes(text, cases.map(case => held_size(case) + 200), values)
+}
+
+test "a supplied value that a column replaces adds nothing to the size" {
+  text = "Feature:\nScenario: {"<a>".repeat(1000)}\nExamples:\n|a|\n|1|"
+  values = supply([("a", "x".repeat(1_000_000))])
+  expect only_case(text, values: values).name == "1".repeat(1000)
+  expect_error("{text}\nExamples:\n|b|\n|1|", at(8, 1), :too_large(100_000_000), values: values)
+}
+
+test "a row's value and a supplied one are never substituted into each other" {
+  text = "Feature:\nScenario: <row> <given> <<half>>\nExamples:\n|row|\n|<given>|"
+  case = only_case(text, values: supply([("given", "<row>"), ("half", "row")]))
+  expect case.name == "<given> <row> <row>"
+  expect case.example?.values == supply([("row", "<given>")])
+}
+
+test "supplying a name doesn't excuse a column that no placeholder can name" {
+  name = each("~a", "a > 1")
+  text = "Feature:\nScenario: <{name}>\nExamples:\n|{name}|\n|1|"
+  expect_error(text, at(4, 1), :unusable_column(name), values: supply([(name, "2")]))
+}
+
 test "a value may be empty or have several lines, and is never read as part of the file" {
   text = "Feature: F\nScenario: S\nGiven a\n\"\"\"<kind>\n<body>!\n\"\"\"\nThen b <none>"
   body = "x | y\n\"\"\"\nScenario: T"

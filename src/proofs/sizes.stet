@@ -9,11 +9,26 @@ spec fn is_measured(size: Int, exact: Int) -> Bool {
 
 spec fn value_size(name: Text, values: Values) -> Int { values.get(name)?.size else 0 }
 
+spec fn filled_size(name: Text, values: Values, supplied: Values) -> Int {
+  value_size(name, if values.has(name) { values } else { supplied })
+}
+
+// The bytes of the supplied values, once for each of the names that isn't a column's.
+spec fn supplied_bytes(names: [Text], columns: [Text], supplied: Values) -> Int {
+  claim result >= 0
+
+  names.sum(name => if columns.has(name) { 0 } else { value_size(name, supplied) })
+}
+
+spec fn are_counts_of(counts: Map<Text, Size>, names: [Text]) -> Bool {
+  every name: Text { (counts.get(name) else 0) == names.count_of(name) }
+}
+
 // What a part's measure lacks, compared with the part once it's filled: it has 100 for each
 // placeholder that's filled. In an outline, that's in place of the value.
 spec fn filling(names: [Text], context: Context, supplied: Values) -> Int {
   :outline(example) = context else return -100 * size_rules.count_supplied(names, supplied)
-  names.sum(name => value_size(name, example.values)) - 100 * names.size
+  names.sum(name => filled_size(name, example.values, supplied)) - 100 * names.size
 }
 
 proof fn text_agrees(text: Str, written: Template, context: Context, supplied: Values) {
@@ -29,8 +44,8 @@ proof fn text_agrees(text: Str, written: Template, context: Context, supplied: V
 proof fn pieces_agree(pieces: [Piece], values: Values, supplied: Values) {
   spec names = pieces.flat_map(piece => size_rules.name_in(piece))
   claim pieces.sum(piece => piece_size(piece, true, supplied))
-    == pieces.flat_map(piece => templates.meaning(piece, values)).size
-      - names.sum(name => value_size(name, values))
+    == pieces.flat_map(piece => templates.meaning(piece, values, supplied)).size
+      - names.sum(name => filled_size(name, values, supplied))
       + 100 * names.size
 
   if pieces.size > 0 { pieces_agree(pieces[..pieces.size - 1], values, supplied) }
@@ -162,14 +177,15 @@ spec fn filled_bytes(names: [Text], columns: [Text], cells: [Text], end: Int) ->
 }
 
 // Adding up by columns gives the same as adding up by placeholders.
-proof fn columns_agree(names: [Text], values: Values, header: Row, row: Row) {
+proof fn columns_agree(names: [Text], values: Values, header: Row, row: Row, supplied: Values) {
   require expansion.are_values_of(values, header, row)
   require every later, name in header.cells { not header.cells[..later].has(name) }
   claim filled_bytes(names, header.cells, row.cells, row.cells.size)
-    == names.sum(name => value_size(name, values))
+      + supplied_bytes(names, header.cells, supplied)
+    == names.sum(name => filled_size(name, values, supplied))
 
   if names.last() is some(name) {
-    columns_agree(names[..names.size - 1], values, header, row)
+    columns_agree(names[..names.size - 1], values, header, row, supplied)
     one_more_name(names[..names.size - 1], name, values, header, row, row.cells.size)
   }
 }
@@ -262,6 +278,7 @@ proof fn row_is_measured(
     measure.size,
     scope_size(scope, supplied)
       + scenario_size(outline, supplied)
+      + supplied_bytes(size_rules.names_in_scenario(outline), examples.header.cells, supplied)
       + examples_size(examples)
       + weighted_size(row.cells, copies, row.cells.size),
   )
@@ -276,7 +293,7 @@ proof fn row_is_measured(
   } by {
     if case.example is some(example) {
       case_agrees(case, scope, outline, :outline(example), examples.tags, supplied)
-      columns_agree(names, example.values, examples.header, row)
+      columns_agree(names, example.values, examples.header, row, supplied)
       entries_agree(example.values, examples.header, row, row.cells.size)
     }
   }
