@@ -19,6 +19,13 @@ fn Scope.rule_background(self) -> [syntax.Step] {
   if @rule is some(rule) { rule.background } else { [] }
 }
 
+// The steps that a scenario's cases begin with. They're borrowed, since many may share a long one.
+fn Scope.opening_steps(self, scenario: Scenario) -> [syntax.Step] {
+  if not @feature.background.is_empty() { return @feature.background }
+  if not @rule_background().is_empty() { return @rule_background() }
+  scenario.steps
+}
+
 // Where some text was written. Only in an outline does every placeholder need a value.
 pub type Context = background | scenario | outline(Example)
 
@@ -63,10 +70,7 @@ fn check_scenario(scope: Scope, scenario: Scenario, supplied: Values) {
     }
   }
 
-  first = scope.feature.background.first()
-    else scope.rule_background().first()
-    else scenario.steps.first()
-  if first is some(step) and step.role is :conjunction {
+  if scope.opening_steps(scenario).first() is some(step) and step.role is :conjunction {
     fail error_at(step.position, :no_step_before)
   }
 

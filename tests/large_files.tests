@@ -104,6 +104,13 @@ test "many inherited tags cost nothing for each case that's left out" {
     == gherkin.Choice { cases: [], left_out: 20_000, unknown_tags: [] }
 }
 
+test "a background's long first step costs nothing for each case that isn't built" {
+  background = "Background:\n* {"<a>".repeat(count)}\n"
+  text = "Feature:\n{each("", "Rule:\n")}{background}{"Scenario:\n".repeat(count)}"
+  expect gherkin.choose(text, gherkin.TagExpression("@a")).left_out == count
+  expect gherkin.parse(text, max_size: 0) fails gherkin.Error { problem: :too_large(0), .. }
+}
+
 test "a long list of lines costs nothing for each case that they choose" {
   text = "Feature:\n{"\n".repeat(count)}{"Scenario:\n".repeat(count)}"
   lines = List.filled_by(2 * count, index => 2 * count - index) + List.filled(count, 1)
