@@ -8,8 +8,8 @@ fn outline(rows: Size) -> Text {
   "Feature: F\nScenario Outline: S\n{"* a\n".repeat(2000)}Examples:\n|a|\n{"|1|\n".repeat(rows)}"
 }
 
-fn check(text: Str, max_size: gherkin.SizeLimit, expected: Int) {
-  found = gherkin.parse(text, max_size: max_size).size
+fn check(text: Str, max_size: gherkin.SizeLimit, expected: Int, values: Map<Text, Text> = Map()) {
+  found = gherkin.parse(text, max_size: max_size, values: values).size
   if found != expected { panic("expected {expected} cases, but there are {found}") }
 }
 
@@ -24,6 +24,13 @@ fn main() {
   check(outline(489), gherkin.default_max_size, 489)
   check("Feature:\n{"Scenario:\n".repeat(1_000_000)}", gherkin.default_max_size, 1_000_000)
   check(outline(2000), 408_408_000, 2000)
+
+  // Each case has size 100,000, from one long value or from 900 short ones.
+  values = Map<Text, Text>.of_pairs([("long", "x".repeat(99_699)), ("short", "x".repeat(10))])
+  for step in ["<long>", "<short>".repeat(900) + "x".repeat(799)] {
+    text = "Feature:\nBackground:\n* {step}\n{"Scenario:\n".repeat(1000)}"
+    check(text, gherkin.default_max_size, 1000, values)
+  }
 
   million = 1_000_000
   check_choice("Feature:\n{"Scenario:\n".repeat(million)}", "not @a", [], million)

@@ -1,6 +1,7 @@
 // Whatever a file holds, it gives cases or an error, and each position leads to what it describes.
 
 import gherkin { Position }
+import ./helpers { expect_error, supply }
 
 const fragments: List<Text> = [
   "\nScenario: ",
@@ -89,6 +90,20 @@ test "a jumble has the same mistake whatever is chosen" (picks: List<Fragment>) 
   }
 
   expect found == mistake
+}
+
+test "a name that a jumble doesn't use changes nothing" (picks: List<Fragment>) {
+  jumble = picks.map(pick => fragments[pick]).join("")
+  line = jumble.replace("\n", "n").replace("<b>", "<~b>")
+  text =
+    "Feature:\nScenario:" + each(jumble, "\n*\n|{line}|", "\n*\n\"\"\"\n{line}\n{jumble}\n\"\"\"")
+  values = supply([("unused", "x")])
+  cases = gherkin.parse(text) catch error {
+    expect_error(text, error.position, error.problem, values: values)
+    return
+  }
+
+  expect gherkin.parse(text, values: values) == cases
 }
 
 test "any text at all" (text: Text) {

@@ -1,7 +1,7 @@
 // Each of these would take far too long if some part of the work were quadratic.
 
 import gherkin
-import ./helpers { at, block_of, expect_error, only_case }
+import ./helpers { at, block_of, expect_error, only_case, supply }
 
 const count = 50_000
 
@@ -122,4 +122,40 @@ test "an expression with many different tags" {
   text = "{names[..count / 2].join(" ")}\nFeature:\nScenario:"
   choice = gherkin.choose(text, gherkin.TagExpression(names.join(" or ")))
   expect choice.cases.size == 1 and choice.unknown_tags == names[count / 2..]
+}
+
+fn many_values() -> Map<Text, Text> { supply(List.filled_by(count, index => ("v{index}", "x"))) }
+
+test "many supplied values cost nothing for each scenario, table or row" {
+  text = "Feature:\n" + each(
+    "Scenario: <v0>\n".repeat(count),
+    "Scenario: <v0>\nExamples:\n|a|\n|1|\n".repeat(count),
+    "Scenario: <v0>\nExamples:\n|a|\n{"|1|\n".repeat(count)}",
+  )
+
+  expect gherkin.parse(text, values: many_values()).map(case => case.name)
+    == List.filled(count, "x")
+}
+
+test "many supplied placeholders cost nothing for each case that isn't built" {
+  values = many_values()
+  step = "* {values.keys().map(name => "<{name}>").join("")}\n"
+  text = "Feature:\nBackground:\n{step}" + each(
+    "Scenario:\n".repeat(count),
+    "Rule:\nScenario:\n".repeat(count),
+    "Scenario:\n{step}{"Examples:\n|v0|\n|1|\n".repeat(count)}",
+  )
+
+  expect gherkin.parse(text, max_size: 100_000_000_000, values: values) fails gherkin.Error {
+    problem: :too_large(_),
+    ..,
+  }
+
+  expect gherkin.choose(text, gherkin.TagExpression("@a"), values: values).left_out == count
+}
+
+test "a long value isn't filled into a background or an outline that has no cases" {
+  step = "* {"<a>".repeat(count)}\n"
+  text = "Feature:\nBackground:\n{step}Scenario:\n{step}Examples:\n|b|"
+  expect gherkin.parse(text, max_size: 0, values: supply([("a", "x".repeat(10_000_000))])) == []
 }

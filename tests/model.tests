@@ -29,7 +29,9 @@ table Opener | keyword: Str {
 type Phrase = [Word; 2]
 type Extra = nothing | cell(Phrase) | block(Phrase)
 data StepPlan { opener: Opener, phrase: Phrase, extra: Extra }
-data ExamplesPlan { is_tagged: Bool, rows: List<[Phrase; 2]> }
+
+// A table only leaves out the column a if that's supplied.
+data ExamplesPlan { is_tagged: Bool, omits_a: Bool, rows: List<[Phrase; 2]> }
 
 data ScenarioPlan {
   is_tagged: Bool,
@@ -40,24 +42,37 @@ data ScenarioPlan {
 
 data GroupPlan { is_tagged: Bool, background: List<StepPlan>, scenarios: List<ScenarioPlan> }
 
+// What the runner supplies for each name.
+data ValuesPlan { a: Phrase?, b: Phrase? }
+
+type Values = Map<Text, Text>
+
+fn ValuesPlan.values(self) -> Values {
+  var values = Values()
+  if @a is some(phrase) { values["a"] = spell(phrase) }
+  if @b is some(phrase) { values["b"] = spell(phrase) }
+  values
+}
+
 // The space keeps two words from making a placeholder between them.
-fn spell(phrase: Phrase, row: [Text] = []) -> Text {
+fn spell(phrase: Phrase, values: Values = Map()) -> Text {
   phrase
     .map(word => match word {
-      :first if not row.is_empty() => row[0]
-      :second if not row.is_empty() => row[1]
+      :first if values.has("a") => values["a"]
+      :second if values.has("b") => values["b"]
       else => "{word.text}"
     })
     .join(" ")
 }
 
 data WrittenStep { plan: StepPlan, position: Position }
-data Inherited { rule: Text?, tags: List<Tag>, steps: List<Step> }
+data Inherited { rule: Text?, tags: List<Tag>, steps: List<Step>, fills: Int }
 
 // A heading, with the line that its first tag is on, and the indexes of the cases below it.
 data Section { first_line: Int, first_case: Int, end_case: Int }
 
 type Writer {
+  supplied: Values,
   sections: List<Section> = [],
   tag_names: List<Text> = [],
   lines: List<Text> = [],
@@ -114,7 +129,7 @@ fn expected_steps(
   before: [Step],
   written: [WrittenStep],
   is_background: Bool,
-  row: [Text] = [],
+  values: Values = Map(),
 ) -> List<Step> {
   var steps = copy before
   for step in written {
@@ -129,15 +144,15 @@ fn expected_steps(
     below = Position { line: step.position.line + 1, column: 1 }
     attachment: Attachment? = match step.plan.extra {
       :nothing => none
-      :cell(phrase) => :data_table([Row { cells: [spell(phrase, row)], position: below }])
+      :cell(phrase) => :data_table([Row { cells: [spell(phrase, values)], position: below }])
       :block(phrase) =>
-        :text_block(TextBlock { text: spell(phrase, row), media_type: "", position: below })
+        :text_block(TextBlock { text: spell(phrase, values), media_type: "", position: below })
     }
 
     steps.push(Step {
       kind,
       keyword: step.plan.opener.keyword,
-      text: spell(step.plan.phrase, row),
+      text: spell(step.plan.phrase, values),
       position: step.position,
       is_background,
       attachment,
@@ -147,10 +162,15 @@ fn expected_steps(
   steps
 }
 
-fn placeholders_in(step: StepPlan) -> Int {
+fn fills_in(step: StepPlan, values: Values) -> Int {
   var words = copy step.phrase[..]
   if step.extra is :cell(phrase) | :block(phrase) { words.extend(phrase) }
-  words.count(word => word is :first | :second)
+  words.count(word => (word is :first and values.has("a")) or (word is :second and values.has("b")))
+}
+
+fn count_fills(plan: ScenarioPlan, inherited: Inherited, values: Values) -> Int {
+  in_name = if values.has("a") { 1 } else { 0 }
+  inherited.fills + in_name + plan.steps.sum(step => fills_in(step, values))
 }
 
 fn Writer.add_case(edit self, take case: Case, fills: Int) {
@@ -170,28 +190,31 @@ fn Writer.scenario(edit self, plan: ScenarioPlan, inherited: Inherited) {
   plain = Case {
     feature: "F",
     rule: inherited.rule,
-    name: "<a>",
+    name: @supplied.get("a") else "<a>",
     description,
     position,
     example: none,
     tags,
-    steps: expected_steps(inherited.steps, written, false),
+    steps: expected_steps(inherited.steps, written, false, @supplied),
   }
 
-  if plan.examples.is_empty() { @add_case(plain, 0) }
+  if plan.examples.is_empty() { @add_case(plain, count_fills(plan, inherited, @supplied)) }
 
-  fills = 1 + plan.steps.sum(step => placeholders_in(step))  // The name has one.
   for examples in plan.examples {
     table_tags = @tag(examples.is_tagged)
     all_tags = tags + table_tags
     heading = @write("Examples: E")
-    _ = @write("| b | a |")
+    column = if examples.omits_a and @supplied.has("a") { "other" } else { "a" }
+    _ = @write("| b | {column} |")
     for phrases in examples.rows {
       row = phrases.map(phrase => spell(phrase))
-      values = Map<Text, Text>.of_pairs([("b", row[1]), ("a", row[0])])
+      values = Map<Text, Text>.of_pairs([("b", row[1]), (column, row[0])])
       example = Example { table_name: "E", values, position: @write("|{row[1]}| {row[0]} |") }
-      steps = expected_steps(inherited.steps, written, false, row)
-      @add_case(Case { ..plain, name: row[0], example, tags: all_tags, steps }, fills)
+      var filled = copy @supplied
+      for name, cell in values { filled[name] = cell }
+      steps = expected_steps(inherited.steps, written, false, filled)
+      case = Case { ..plain, name: filled["a"], example, tags: all_tags, steps }
+      @add_case(case, count_fills(plan, inherited, filled))
     }
 
     @end_section(table_tags, heading, @cases.size - examples.rows.size)
@@ -206,16 +229,18 @@ fn Writer.group(edit self, heading: Str, plan: GroupPlan, outer: Inherited) -> I
   tags = outer.tags + own_tags
   position = @write(heading)
   if not plan.background.is_empty() { _ = @write("Background:") }
-  steps = expected_steps(outer.steps, @steps(plan.background, outer.steps.is_empty()), true)
-  inherited = Inherited { rule: outer.rule, tags, steps }
+  written = @steps(plan.background, outer.steps.is_empty())
+  steps = expected_steps(outer.steps, written, true, @supplied)
+  fills = outer.fills + plan.background.sum(step => fills_in(step, @supplied))
+  inherited = Inherited { rule: outer.rule, tags, steps, fills }
   for scenario in plan.scenarios { @scenario(scenario, inherited) }
   if outer.rule is not none { @end_section(own_tags, position, first_case) }
   inherited
 }
 
-fn write_file(top: GroupPlan, rules: [GroupPlan]) -> Writer {
-  var writer = Writer {}
-  shared = writer.group("Feature: F", top, Inherited { rule: none, tags: [], steps: [] })
+fn write_file(top: GroupPlan, rules: [GroupPlan], supplied: Values = Map()) -> Writer {
+  var writer = Writer { supplied }
+  shared = writer.group("Feature: F", top, Inherited { rule: none, tags: [], steps: [], fills: 0 })
   for index, rule in rules {
     _ = writer.group("Rule: R{index}", rule, Inherited { ..shared, rule: "R{index}" })
   }
@@ -290,13 +315,26 @@ fn Writer.expect_choice(self, terms: [Term], lines: [Int]) {
   text = @lines.join("\n")
   tags = gherkin.TagExpression(@expression(terms))
   total = sizes.sum()
-  expect gherkin.choose(text, tags, lines, allow_descriptions: true, max_size: total)
-    == gherkin.Choice { cases: chosen, left_out: @cases.size - chosen.size, unknown_tags }
+  expect gherkin.choose(
+    text,
+    tags,
+    lines,
+    allow_descriptions: true,
+    max_size: total,
+    values: @supplied,
+  ) == gherkin.Choice { cases: chosen, left_out: @cases.size - chosen.size, unknown_tags }
 
   if chosen.is_empty() { return }
   blamed = chosen[chosen.size / 2]
   limit = sizes[..chosen.size / 2 + 1].sum() - 1
-  _ = gherkin.choose(text, tags, lines, allow_descriptions: true, max_size: limit) catch error {
+  _ = gherkin.choose(
+    text,
+    tags,
+    lines,
+    allow_descriptions: true,
+    max_size: limit,
+    values: @supplied,
+  ) catch error {
     expect error.position == (blamed.example?.position else blamed.position)
     expect error.problem == :too_large(limit)
     return
@@ -316,4 +354,21 @@ test "any choice gives the cases that meet it" (
   writer.expect_choice(terms, lines)
   writer.expect_choice(terms.first_items(1), [])
   for line in lines.first_items(4) { writer.expect_choice([], [line]) }
+}
+
+test "any file gives the cases that its writer meant, with any values supplied" (
+  top: GroupPlan,
+  rules: List<GroupPlan>,
+  supplied: ValuesPlan,
+  terms: List<Term>,
+  pick: u16,
+) {
+  writer = write_file(top, rules, supplied.values())
+  text = writer.lines.join("\n")
+  cases = gherkin.parse(text, allow_descriptions: true, values: writer.supplied)
+  expect cases == writer.cases
+  expect columns_of(cases) == columns_of(writer.cases)
+  expect_sizes(text, writer.sizes, writer.supplied)
+  writer.expect_choice(terms.first_items(1), [])
+  writer.expect_choice([], [1 + pick % writer.lines.size])
 }

@@ -2,7 +2,7 @@
 // compares with a model that reads one character at a time.
 
 import gherkin
-import ./helpers { at, block_of, cells_of, expect_error, only_case }
+import ./helpers { at, block_of, cells_of, expect_error, only_case, supply }
 
 type Reading = filled(Text) | unknown(name: Text, offset: Int)
 
@@ -76,6 +76,31 @@ fn check_continuations(chars: [Char], place: Place, depth: Int) {
 
 test "a placeholder is filled once, or is an error at its own position" {
   check_continuations([], each(Place.all), 6)
+}
+
+// The same value is supplied in place of the column, with names that no placeholder can have.
+fn check_supplied(chars: [Char], place: Place, values: Map<Text, Text>, depth: Int) {
+  written = ".{text_of(chars)}."
+  scenario = "Feature:\nScenario:{place.before}{written}{place.after}\n"
+  expect text_in(only_case(scenario, values: values), place) == written.replace("<é>", "(<é>)")
+
+  outline = "{scenario}Examples:\n|x|\n|1|"
+  match reading_of(chars) {
+    :filled(text) => expect text_in(only_case(outline, values: values), place) == ".{text}."
+    :unknown(name, offset) => {
+      position = at(place.line, place.column + 1 + offset)
+      expect_error(outline, position, :unknown_placeholder(name), values: values)
+    }
+  }
+
+  if depth == 0 { return }
+  for char in "<>~é\u{a0}".chars { check_supplied(chars + [char], place, values, depth - 1) }
+}
+
+test "a supplied name is filled once, and outside an outline all else stays as written" {
+  var values = supply([("é", "(<é>)")])
+  for name in ["", "~", "~é", "<é", "é>", "é\u{a0}", "\u{a0}é"] { values[name] = "never" }
+  check_supplied([], each(Place.all), values, 5)
 }
 
 // This doesn't ask what counts as a placeholder. Whoever puts a column's name in brackets means its

@@ -119,6 +119,17 @@ test "a value keeps its spaces, bars and backslashes, and is never substituted a
   expect cells_of(case.steps[0]) == [[value]]
 }
 
+test "the escapes in a cell and a block are read as before, in and around brackets" {
+  text = "Feature:\nScenario:\n*\n|"
+    + `\<a>\|<\|><~\n>\\<b\\>`
+    + "|\n*\n\"\"\"\n"
+    + `<~\"\"\"><a>`
+    + "\n\"\"\""
+  case = only_case(text, values: supply([("a", "1"), ("|", "2")]))
+  expect cells_of(case.steps[0]) == [["\\1|2<~\n>\\<b\\>"]]
+  expect block_of(case.steps[1]).text == `<~""">1`
+}
+
 test "a name that no placeholder can have fills nothing" {
   values = supply([("a", "1"), ("~a", "2"), ("", "3"), ("a ", "4")])
   expect only_case("Feature: F\nScenario: <> <a > <~a> <<a>>", values: values).name
