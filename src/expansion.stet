@@ -285,6 +285,7 @@ fn add_steps(edit steps: List<Step>, written: [syntax.Step], context: Context, s
       or (is_step_blamed(written, error) and lacks_value(context, error, supplied))
   }
 
+  steps.reserve(written.size)
   for step in written {
     kind = kind_of(step.role, steps.last()?.kind) else fail error_at(step.position, :no_step_before)
     steps.push(Step {

@@ -316,7 +316,7 @@ fn piece_size(piece: Piece, is_outline: Bool, supplied: Values) -> Amount {
     } else {
       name.size + "<>".size
     }
-    :escaped(name) => name.size + if is_outline { "<>".size } else { "<~>".size }
+    :escaped(in_outline, as_written) => if is_outline { in_outline.size } else { as_written.size }
   }
 }
 
