@@ -89,6 +89,8 @@ pub spec fn held_by_attachment(attachment: Attachment?) -> Int {
 pub spec fn held_by_row(row: Row) -> Int { 100 + row.cells.sum(cell => 100 + cell.size) }
 
 pub spec fn fill_count(origin: Origin, supplied: Values) -> Int {
+  claim result >= 0
+
   match origin {
     :plain(scope, scenario) =>
       background_fills(scope, supplied) + count_supplied(names_in_scenario(scenario), supplied)

@@ -197,7 +197,11 @@ fn without_columns(
   claim is_measured(result, supplied_bytes(names, examples.header.cells, supplied))
 
   var size = if_no_columns
-  for column in examples.header.cells {
+  columns = examples.header.cells
+  for index, column in columns {
+    invariant size == supplied_bytes(names, columns[..index], supplied)
+
+    proof one_more_column(names, columns[..index], column, supplied)
     if supplied.get(column) is some(value) { size -= i128(uses_of.get(column) else 0) * value.size }
   }
 

@@ -38,7 +38,22 @@ proof fn text_agrees(text: Str, written: Template, context: Context, supplied: V
     text.size - filling(size_rules.names_in(written), context, supplied),
   )
 
-  if context is :outline(example) { pieces_agree(written.pieces, example.values, supplied) }
+  if context is :outline(example) {
+    pieces_agree(written.pieces, example.values, supplied)
+  } else {
+    pieces_agree_outside_outline(written.pieces, supplied)
+  }
+}
+
+proof fn pieces_agree_outside_outline(pieces: [Piece], supplied: Values) {
+  spec names = pieces.flat_map(piece => size_rules.name_in(piece))
+  claim pieces.sum(piece => piece_size(piece, false, supplied))
+    == pieces.flat_map(piece => templates.meaning_outside_outline(piece, supplied)).size
+      + 100 * size_rules.count_supplied(names, supplied)
+
+  if pieces.size > 0 {
+    pieces_agree_outside_outline(pieces[..pieces.size - 1], supplied)
+  }
 }
 
 proof fn pieces_agree(pieces: [Piece], values: Values, supplied: Values) {
@@ -150,7 +165,8 @@ proof fn case_agrees(
     scope_size(scope, supplied) + scenario_size(scenario, supplied) + tags_size(example_tags),
     size_rules.held_size(case)
       - (if case.example is some(example) { size_rules.held_by_example(example) } else { 0 })
-      - filling(size_rules.names_in_scenario(scenario), context, supplied),
+      - filling(size_rules.names_in_scenario(scenario), context, supplied)
+      + 100 * size_rules.background_fills(scope, supplied),
   )
 
   rule_steps = if scope.rule is some(rule) { rule.background } else { [] }
@@ -200,6 +216,17 @@ proof fn one_more_name(names: [Text], name: Text, values: Values, header: Row, r
   if end > 0 { one_more_name(names, name, values, header, row, end - 1) }
 }
 
+proof fn one_more_column(names: [Text], columns: [Text], column: Text, supplied: Values) {
+  require not columns.has(column)
+  claim supplied_bytes(names, columns + [column], supplied)
+    == supplied_bytes(names, columns, supplied)
+      - names.count_of(column) * value_size(column, supplied)
+
+  if names.size > 0 {
+    one_more_column(names[..names.size - 1], columns, column, supplied)
+  }
+}
+
 proof fn entries_agree(values: Values, header: Row, row: Row, end: Int) {
   require expansion.are_values_of(values, header, row), 0 <= end <= row.cells.size
   claim values.entry_list()[..end].sum(entry => 100 + entry.key.size + entry.value.size)
@@ -234,7 +261,10 @@ proof fn plain_is_measured(measure: Measure, scope: Scope, scenario: Scenario, s
 
   prove every case: Case {
     if expansion.comes_from(case, :plain(scope, scenario), supplied) {
-      is_measured(measure.size, size_rules.held_size(case))
+      is_measured(
+        measure.size,
+        size_rules.held_size(case) + 100 * size_rules.fill_count(:plain(scope, scenario), supplied),
+      )
     }
   } by {
     case_agrees(case, scope, scenario, :scenario, [], supplied)
@@ -288,7 +318,11 @@ proof fn row_is_measured(
   copies_agree(names, examples.header.cells, row.cells, copies, row.cells.size)
   prove every case: Case {
     if expansion.comes_from(case, :row(scope, outline, examples, row), supplied) {
-      is_measured(measure.size, size_rules.held_size(case) + 100 * names.size)
+      is_measured(
+        measure.size,
+        size_rules.held_size(case)
+          + 100 * (size_rules.background_fills(scope, supplied) + names.size),
+      )
     }
   } by {
     if case.example is some(example) {
