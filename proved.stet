@@ -1,6 +1,7 @@
 // What is proved about two calls of `parse` or `choose`.
 
 import ./gherkin { Case, Choice, Error, Language, SizeLimit, TagExpression }
+import ./src/expansion
 
 // Raising the limit never changes the cases of a file that was accepted.
 pub proof fn higher_limit_changes_nothing(
@@ -94,6 +95,69 @@ pub proof fn choosing_hides_no_mistake(
       and error_if_refused(
         text, language, others, allow_descriptions, max_size, values,
       ) returns some(error) {
+    error.problem is :too_large(_)
+  }
+}
+
+// Whatever values are supplied, or none, there are the same cases, with the same tags, kinds, lines
+// and columns.
+pub proof fn values_change_only_texts(
+  text: Str,
+  language: Language,
+  others: [Language],
+  allow_descriptions: Bool,
+  max_size: SizeLimit,
+  values: Map<Text, Text>,
+  any_values: Map<Text, Text>,
+) {
+  claim if gherkin.parse(text, language, others, allow_descriptions, max_size, values) returns all
+      and gherkin.parse(
+        text, language, others, allow_descriptions, max_size, any_values,
+      ) returns again {
+    expansion.differ_only_in_texts(all, again)
+  }
+}
+
+// Nor do they change which cases are chosen.
+pub proof fn values_change_no_choice(
+  text: Str,
+  tags: TagExpression,
+  lines: [Int],
+  language: Language,
+  others: [Language],
+  allow_descriptions: Bool,
+  max_size: SizeLimit,
+  values: Map<Text, Text>,
+  any_values: Map<Text, Text>,
+) {
+  claim if gherkin.choose(
+    text, tags, lines, language, others, allow_descriptions, max_size, values,
+  ) returns choice
+      and gherkin.choose(
+        text, tags, lines, language, others, allow_descriptions, max_size, any_values,
+      ) returns again {
+    expansion.differ_only_in_texts(choice.cases, again.cases)
+      and choice.left_out == again.left_out
+      and choice.unknown_tags == again.unknown_tags
+  }
+}
+
+// If a file is accepted, then supplying more names, or other values for them, can only make it too
+// large.
+pub proof fn values_make_no_mistake(
+  text: Str,
+  language: Language,
+  others: [Language],
+  allow_descriptions: Bool,
+  max_size: SizeLimit,
+  values: Map<Text, Text>,
+  more: Map<Text, Text>,
+) {
+  require every name, _ in values { more.has(name) }
+  claim if gherkin.parse(text, language, others, allow_descriptions, max_size, values) returns _
+      and error_if_refused(text, language, others, allow_descriptions, max_size, more) returns some(
+        error
+      ) {
     error.problem is :too_large(_)
   }
 }

@@ -192,6 +192,30 @@ pub spec fn is_text_of(text: Str, written: Template, context: Context, supplied:
   }
 }
 
+// The cases are the same, but for their names and the texts of their steps, cells and blocks.
+pub spec fn differ_only_in_texts(all: [Case], others: [Case]) -> Bool {
+  all.size == others.size and every index, case in all { is_case_like(case, others[index]) }
+}
+
+spec fn is_case_like(one: Case, other: Case) -> Bool {
+  identical(Case { ..one, name: other.name, steps: other.steps }, other)
+    and one.steps.size == other.steps.size
+    and every index, step in one.steps { is_step_like(step, other.steps[index]) }
+}
+
+spec fn is_step_like(one: Step, other: Step) -> Bool {
+  identical(Step { ..one, text: other.text, attachment: other.attachment }, other)
+    and match (one.attachment, other.attachment) {
+      (some(:data_table(rows)), some(:data_table(others))) => rows.size == others.size
+        and every index, row in rows {
+          row.position == others[index].position and row.cells.size == others[index].cells.size
+        }
+      (some(:text_block(block)), some(:text_block(another))) => block.position == another.position
+      (none, none) => true
+      else => false
+    }
+}
+
 // The rest says when an error is justified, so that a good file can't be refused.
 
 pub spec fn is_mistake_in(feature: Feature, error: Error, supplied: Values) -> Bool {
