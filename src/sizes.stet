@@ -320,7 +320,8 @@ fn piece_size(piece: Piece, is_outline: Bool, supplied: Values) -> Amount {
     } else {
       name.size + "<>".size
     }
-    :escaped(in_outline, as_written) => if is_outline { in_outline.size } else { as_written.size }
+    :escaped(text) if is_outline => text.size
+    :escaped(text) => "<~".size + text.trim_prefix("<").size
   }
 }
 

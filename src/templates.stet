@@ -10,7 +10,7 @@ import ./source { Position, Span }
 pub type Piece =
   | literal(Text)
   | placeholder(name: Text, position: Position)
-  | escaped(in_outline: Text, as_written: Text)  // "<~b>" loses its tilde only in an outline.
+  | escaped(Text)  // It's "<b>" for "<~b>". Outside an outline, the tilde is put back.
 
 pub data Template {
   plain: Text,  // What it says with every angle bracket left as it was written.
@@ -28,7 +28,7 @@ pub fn read_escaped(span: Span, unescape: fn(Str) -> Text) -> Template {
     (inside, after) = part.text.cut('>')
     if after is some(rest) and is_name(inside) {
       if inside.strip_prefix("~") is some(name) {
-        pieces.push(:escaped("<{unescape(name)}>", "<~{unescape(name)}>"))
+        pieces.push(:escaped("<{unescape(name)}>"))
       } else {
         pieces.push(:placeholder(unescape(inside), part.position))
       }
@@ -80,7 +80,7 @@ pub fn Template.fill(self, values: Values, supplied: Values) -> Text fails Error
           else fail error_at(position, :unknown_placeholder(name))
         text.add(value)
       }
-      :escaped(in_outline, _) => text.add(in_outline)
+      :escaped(bracketed) => text.add(bracketed)
     }
   }
 
@@ -101,7 +101,7 @@ pub fn Template.fill_supplied(self, supplied: Values) -> Text {
       } else {
         text.add("<{name}>")
       }
-      :escaped(_, as_written) => text.add(as_written)
+      :escaped(bracketed) => text.add("<~{bracketed.trim_prefix("<")}")
     }
   }
 
@@ -146,7 +146,7 @@ pub spec fn meaning(piece: Piece, values: Values, supplied: Values) -> [u8] {
     } else {
       []
     }
-    :escaped(in_outline, _) => in_outline.bytes
+    :escaped(text) => text.bytes
   }
 }
 
@@ -166,7 +166,7 @@ pub spec fn meaning_outside_outline(piece: Piece, supplied: Values) -> [u8] {
     } else {
       "<".bytes + name.bytes + ">".bytes
     }
-    :escaped(_, as_written) => as_written.bytes
+    :escaped(text) => "<~".bytes + text.trim_prefix("<").bytes
   }
 }
 
