@@ -1,5 +1,5 @@
 # gherkin
-A Stet package that reads Given/When/Then files, in the format of Cucumber's .feature files, and gives a test runner a flat list of cases. Each case has its background steps, its inherited tags, its placeholders filled from its row of examples, and the line and column of every step. A runner can take them all, or choose some by tags and by line.
+A Stet package that reads Given/When/Then files, in the format of Cucumber's .feature files, and gives a test runner a flat list of cases. Each case has its background steps, its inherited tags, its placeholders filled from its row of examples, and the line and column of every step. A runner can take them all, or choose some by tags and by line, and can supply values of its own, such as a host.
 
 Add it to your project with `stet add PATH/TO/THIS/FOLDER local/gherkin`. It imports unicode and extra/multi_search, which come with Stet.
 
@@ -130,15 +130,57 @@ A case meets the list if any of its lines chooses that case. Order and repeats d
 - But the lines from a heading's first tag down to that heading are its own, a background's lines are its feature's or rule's, and lines above the feature are the feature's.
 - Lines count from 1, and a final line break begins no new line. A line past the last is an error, `:no_such_line`, at that line and column 1. A line below 1 is the same error, at 1:1. Of several, the lowest is reported.
 
+## Supplying values
+To run the same files against staging and production, give `parse` or `choose` the `values` that differ:
+
+```stet
+import local/gherkin
+
+const text = """
+  Feature: Shop
+    Background:
+      Given I open <env.host>/shop
+
+    Scenario Outline: Buying <item>
+      When <env.account> buys <item>
+
+      Examples:
+        | item |
+        | tea  |
+  """
+
+fn main() {
+  var values = Map<Text, Text>()
+  values["env.host"] = "staging.example"
+  values["env.account"] = "ann"
+
+  for case in gherkin.parse(text, values: values) {
+    for step in case.steps { Console.print(step.text) }
+  }
+}
+```
+```
+I open staging.example/shop
+ann buys tea
+```
+
+**An XML tag with a supplied name is filled too.** If you supply `host`, then `<host>db</host>` in a text block loses its opening tag, with no error. So a name such as `env.host` is safer.
+
+- A value fills its placeholder in a case's name, a step's text, a step's table, a text block and its media type, in backgrounds, plain scenarios and outlines. Tags, descriptions and the names of features, rules and examples aren't filled.
+- In an outline, such a placeholder needs no column. If a table does have that column, its rows' cells are used instead, except in the backgrounds. `Example.values` has just the row's own values, as they were written.
+- Outside an outline, all other angle brackets stay as written, even `<~host>`, so a misspelled name gets no error there. In an outline, `<~host>` gives `<host>`.
+- Names are matched exactly, including case. One that the file doesn't use is fine, and so is one that no placeholder can have, such as `~a`, which fills nothing.
+- A value may be any text, even empty or of several lines. It isn't trimmed or substituted again, and it counts toward the limit on size each time that it's filled in.
+
 ## The limit on size
 Every case owns a copy of its steps, so a small file with a long background or many rows could ask for gigabytes. `parse` therefore limits the total size of a file's cases. The default is 100,000,000, and you can choose any limit from 0 up, as in `parse(text, max_size: 1_000_000)`. With `choose`, only the chosen cases count. A case's size is:
 - 1 for each UTF-8 byte of each text that it holds, once filled. Those are the feature's, the rule's and its own name, its description, its tags, its example's table name, column names and values, and its steps' keywords, texts, cells, blocks and media types.
 - 100 for itself, and 100 for each of its tags, example values, steps, table rows and table cells, including the backgrounds'.
-- 100 each time that a placeholder is filled in it.
+- 100 each time that a placeholder is filled in it, from its row or with a supplied value, including in the backgrounds.
 
 The cases are added up in order, and a total equal to the limit is fine. The first case that takes it over is an error, `:too_large`, at its row of examples, or at its heading if it has no row. No case is built before that's decided, so refusing takes time and memory in proportion to the file's length alone, besides the time to choose.
 
-The default allows roughly 200 MB for cases that are mostly short steps, 100 MB for long texts, and about 550 MB for a million empty cases. Each takes less than half a second. The limit doesn't cover reading the file, which takes up to about 300 bytes for each of its own, or looking up very long names of placeholders in each row. `choose` also copies what it has read of the chosen scenarios, which can nearly double the memory for reading. So limit the length of a stranger's file too.
+The default allows roughly 200 MB for cases that are mostly short steps, 100 MB for long texts, and about 550 MB for a million empty cases. Each takes about half a second or less, or up to a second if you supply values. The limit doesn't cover reading the file, which takes up to about 300 bytes for each of its own, or looking up very long names of placeholders for each case. `choose` also copies what it has read of the chosen scenarios, which can nearly double the memory for reading. So limit the length of a stranger's file too.
 
 ## The files
 - A file has one `Feature:`, with an optional `Background:`, then its scenarios, and then any number of `Rule:`s, each with its own background and scenarios.
@@ -178,26 +220,28 @@ expect gherkin.parse("# language: pirate\nAhoy:", others: languages.built_in + [
 ```
 
 ## What's proved
-These are claims on `parse` itself, for any text and any table of keywords. They take as given what each line was read to say, which is only tested. If a file is accepted:
+These are claims on `parse` itself, for any text, any table of keywords and any supplied values. They take as given what each line was read to say, which is only tested. If a file is accepted:
 - There's exactly one case for each row of examples and for each plain scenario in the text, from top to bottom.
 - No heading, step, tag or row is skipped or moved, unless it's in a comment, a text block or the description of a feature or a rule. Outside a text block, such a description never swallows a heading, a Given, a When or a Then.
 - Unless you allow descriptions, no line of a scenario, an outline, a background or examples is taken for one.
 - A case has the feature's background, the rule's, and then its own steps, each with its line and the table or text block below it. It has its scenario's description. It has the tags of its feature, rule, scenario and examples, and no others.
-- Each placeholder is replaced by the cell in its column and that case's row, unchanged. So a value is never substituted again. `Example.values` has that row's cells, in the order of the columns.
+- Each placeholder of an outline is replaced by the cell in its column and that case's row, or by the supplied value if the table has no such column. Outside an outline, each that has a supplied name is replaced by that value, and with no values the text is kept whole. A value goes in unchanged, so it's never substituted again. `Example.values` has that row's cells, in the order of the columns.
 - A step that begins with And has the kind of the step before it, even if that's in a background.
-- Every placeholder has a column in each of its outline's tables, even in one that has no rows.
+- Every placeholder of an outline has a supplied value, or a column in each of the outline's tables, even in one that has no rows.
 - The cases' total size isn't over your limit, and any higher limit gives the same cases.
+- If it's also accepted with other values, or with none, the cases differ only in their names and the texts of their steps, cells, blocks and media types. So no value changes a case's tags, a step's kind, or any of their lines and columns. Supplying more names, or other values for the same ones, can only get the file refused for its size.
 
-Once a file has been read, it's only refused at a placeholder that has no column, with that one's name and position, at an And that would be a case's first step, or for its size. If it has neither of those mistakes and is refused for its size, it really is over the limit, and the error is at the first case that takes it over.
+Once a file has been read, it's only refused at a placeholder that has neither a column nor a supplied value, with that one's name and position, at an And that would be a case's first step, or for its size. If it has neither of those mistakes and is refused for its size, it really is over the limit, and the error is at the first case that takes it over.
 
 `parse` ends on any text, and doesn't panic unless a column's number overflows 64 bits. That doesn't cover running out of memory.
 
-`choose` reads a file in the same way, and has claims of its own, for any expression and any list. If it accepts a file:
+`choose` reads a file in the same way, and has claims of its own, for any expression, any list and any values. If it accepts a file:
 - There's exactly one case for each plain scenario and each row that meets both the expression and the list, from top to bottom, and no other. A line chooses as "Lines" says above, given where each heading and its first tag were read to be.
-- Each case is equal to one that `parse` gives, if that accepts the file too, and `left_out` is the number of the others.
+- Each case is equal to one that `parse` gives with the same values, if that accepts the file too, and `left_out` is the number of the others.
 - `unknown_tags` has just those of the expression's tags that no case has.
 - The file has no mistake: the only thing that `parse` could refuse it for is its size. No line of the list is below 1 or past the number of lines that were counted.
 - The chosen cases' total size isn't over your limit, and any higher limit gives the same choice.
+- If it also accepts the file with other values, it chooses the same cases, which differ only in those texts, and gives the same `left_out` and `unknown_tags`.
 
 It only refuses a file for a mistake that `parse` would refuse, at the lowest line of the list that's missing, or at the first chosen case that really takes the size over the limit.
 
@@ -215,7 +259,8 @@ The claims are in gherkin.stet and proved.stet, and src/parse_rules.stet and src
 | A list of lines | Headings and rows | src/line_rules.stet |
 
 ## What's only tested
-- **What's within a line or a text block.** That's trimming, matching a keyword, splitting tags and cells, escapes, a block's text, what counts as a placeholder and where it is, a tag's position, and every column's number. The claims call the same functions for these as the code does. The tests use examples, generated files whose cases a separate model works out, every short run of brackets in text and in a column's name, and jumbled text.
+- **What's within a line or a text block.** That's trimming, matching a keyword, splitting tags and cells, escapes, a block's text, what counts as a placeholder and where it is, that the text around a supplied value stays as written, a tag's position, and every column's number. The claims call the same functions for these as the code does. The tests use examples, generated files whose cases a separate model works out, every short run of brackets in text and in a column's name, and jumbled text.
+- **That supplying no values gives the answers that it always did.** The tests from before values could be supplied still hold it to those.
 - **Which files can be read,** and the problem and position that a malformed one gets, such as one that has free text in a scenario, or uses a column that no placeholder can name. Nothing proves that a good file isn't refused while it's read. A separate model judges every order of up to five lines, as far as its first mistake, and some longer files.
 - **Reading a tag expression.** That's splitting it into words, escapes, which expressions are refused, each error's problem and column, and the order of its tags. A separate model judges every list of up to nine words, as far as its first mistake.
 - **Counting a file's lines,** which decides whether a chosen line is past its end.
