@@ -133,7 +133,6 @@ pub proof fn are_among_all(
   claim choice.cases.size + choice.left_out == all.size
   claim every case in choice.cases { all.has(case) }
 
-  prove expansion.are_cases_of(choice.cases, chosen, supplied)
   prove every index, case in choice.cases { all.has(case) } by {
     if origins.find_where(origin => identical(origin, chosen[index])) is some(at) {
       expansion.same_origin_same_case(case, all[at], chosen[index], supplied)

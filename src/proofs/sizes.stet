@@ -393,7 +393,5 @@ proof fn first_goes_over(
     totals_agree(measures, all, origins, index, supplied)
     totals_agree(measures, all, origins, index + 1, supplied)
     totals_agree(measures, all, origins, all.size, supplied)
-    prove measures[..index + 1].sum(measure => measure.size)
-      <= measures.sum(measure => measure.size)
   }
 }
