@@ -164,7 +164,7 @@ I open staging.example/shop
 ann buys tea
 ```
 
-**An XML tag with a supplied name is filled too.** If you supply `host`, then `<host>db</host>` in a text block loses its opening tag, with no error. So a name such as `env.host` is safer.
+**An XML tag with a supplied name is filled too.** If you supply `host`, then `<host>db</host>` in a plain scenario's text block loses its opening tag, with no error. So a name such as `env.host` is safer.
 
 - A value fills its placeholder in a case's name, a step's text, a step's table, a text block and its media type, in backgrounds, plain scenarios and outlines. Tags, descriptions and the names of features, rules and examples aren't filled.
 - In an outline, such a placeholder needs no column. If a table does have that column, its rows' cells are used instead, except in the backgrounds. `Example.values` has just the row's own values, as they were written.

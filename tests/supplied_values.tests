@@ -70,7 +70,7 @@ test "an outline with no rows needs a value or a column for each placeholder" {
   expect gherkin.parse(text, values: supply([("host", "staging.example"), ("port", "80")])) == []
 }
 
-test "a column wins over a supplied value, but only in its own table's cases and not in a background" {
+test "a column wins over a supplied value, but not in a background or another table" {
   text =
     "Feature:\nBackground:\n* <a>\nScenario:\n* <a>\nExamples:\n|a|\n|1|\n||\nExamples:\n|b|\n|2|"
   values = supply([("a", "supplied")])
