@@ -220,18 +220,26 @@ expect gherkin.parse("# language: pirate\nAhoy:", others: languages.built_in + [
 ```
 
 ## What's proved
-These are claims on `parse` itself, for any text, any table of keywords and any supplied values. They take as given what each line was read to say, which is only tested. If a file is accepted:
-- There's exactly one case for each row of examples and for each plain scenario in the text, from top to bottom.
+These rules are proved for any text, any table of keywords and any supplied values. They share one gap: reading what's within a line or a text block is only tested. That includes recognizing keywords, finding placeholders and their positions, and keeping the rest of the text as it was written.
+
+If `parse` accepts a file:
+- There's exactly one case for each row of examples and for each plain scenario in the text, from top to bottom. A scenario with a mistyped heading doesn't count, and can be lost as "Free text" says.
 - No heading, step, tag or row is skipped or moved, unless it's in a comment, a text block or the description of a feature or a rule. Outside a text block, such a description never swallows a heading, a Given, a When or a Then.
-- Unless you allow descriptions, no line of a scenario, an outline, a background or examples is taken for one.
+- No line of a scenario, an outline, a background or examples is taken for a description, unless you allow descriptions.
 - A case has the feature's background, the rule's, and then its own steps, each with its line and the table or text block below it. It has its scenario's description. It has the tags of its feature, rule, scenario and examples, and no others.
-- Each placeholder of an outline is replaced by the cell in its column and that case's row, or by the supplied value if the table has no such column. Outside an outline, each that has a supplied name is replaced by that value, and with no values the text is kept whole. A value goes in unchanged, so it's never substituted again. `Example.values` has that row's cells, in the order of the columns.
+- In an outline, each placeholder gets its row's cell, or the supplied value if the table has no such column. `Example.values` has that row's cells, in the order of the columns.
+- In a background or a plain scenario, a placeholder is filled only if you supplied its name, and then it gets that value.
+- A cell or a supplied value goes in unchanged, so it's never substituted again.
 - A step that begins with And has the kind of the step before it, even if that's in a background.
 - Every placeholder of an outline has a supplied value, or a column in each of the outline's tables, even in one that has no rows.
 - The cases' total size isn't over your limit, and any higher limit gives the same cases.
-- If it's also accepted with other values, or with none, the cases differ only in their names and the texts of their steps, cells, blocks and media types. So no value changes a case's tags, a step's kind, or any of their lines and columns. Supplying more names, or other values for the same ones, can only get the file refused for its size.
+- Supplied values change only the cases' names and the texts of their steps, cells, blocks and media types. They never change a case's tags, a step's kind, or any of their lines and columns.
+- If you then supply more names, or change their values, the file is still accepted unless it becomes too large.
 
-Once a file has been read, it's only refused at a placeholder that has neither a column nor a supplied value, with that one's name and position, at an And that would be a case's first step, or for its size. If it has neither of those mistakes and is refused for its size, it really is over the limit, and the error is at the first case that takes it over.
+Whether a file is well formed is only tested. If it's found to be, `parse` refuses it for just three things:
+- A placeholder in an outline has neither a column nor a supplied value. The error has its name and position.
+- An And or a But would be a case's first step. The error is at that step.
+- Its size. If it has neither mistake above, it really is over the limit, and the error is at the first case that takes it over.
 
 `parse` ends on any text, and doesn't panic unless a column's number overflows 64 bits. That doesn't cover running out of memory.
 
@@ -241,11 +249,14 @@ Once a file has been read, it's only refused at a placeholder that has neither a
 - `unknown_tags` has just those of the expression's tags that no case has.
 - The file has no mistake: the only thing that `parse` could refuse it for is its size. No line of the list is below 1 or past the number of lines that were counted.
 - The chosen cases' total size isn't over your limit, and any higher limit gives the same choice.
-- If it also accepts the file with other values, it chooses the same cases, which differ only in those texts, and gives the same `left_out` and `unknown_tags`.
+- If it also accepts the file with other values, it chooses the same cases, which differ only in the texts that values fill, and gives the same `left_out` and `unknown_tags`.
 
-It only refuses a file for a mistake that `parse` would refuse, at the lowest line of the list that's missing, or at the first chosen case that really takes the size over the limit.
+`choose` refuses a file for just three things:
+- It has a mistake that `parse` would refuse.
+- The list has a line that the file doesn't. The error is about the lowest such line.
+- The chosen cases really are over the limit. The error is at the first that takes them over.
 
-An expression's words are worked out by the grammar above, with its order of `not`, `and` and `or`, by both `choose` and `matches`. Checking an expression and `matches` always end and never panic, at any depth. `choose` always ends too, and doesn't panic unless a column's number overflows. Again, that doesn't cover running out of memory.
+Both `choose` and `matches` give `not`, `and`, `or` and brackets the meaning and order that "Tag expressions" says. Splitting an expression into words, and refusing a malformed one, are only tested. Checking an expression and `matches` always end and never panic, at any depth. `choose` always ends too, and doesn't panic unless a column's number overflows. Again, that doesn't cover running out of memory.
 
 The claims are in gherkin.stet and proved.stet, and src/parse_rules.stet and src/choice_rules.stet join the stages that they rest on:
 
@@ -259,9 +270,9 @@ The claims are in gherkin.stet and proved.stet, and src/parse_rules.stet and src
 | A list of lines | Headings and rows | src/line_rules.stet |
 
 ## What's only tested
-- **What's within a line or a text block.** That's trimming, matching a keyword, splitting tags and cells, escapes, a block's text, what counts as a placeholder and where it is, that the text around a supplied value stays as written, a tag's position, and every column's number. The claims call the same functions for these as the code does. The tests use examples, generated files whose cases a separate model works out, every short run of brackets in text and in a column's name, and jumbled text.
+- **What's within a line or a text block.** That's trimming, matching a keyword, splitting tags and cells, escapes, a block's text and media type, what counts as a placeholder and where it is, that all other text stays as written, the positions of tags, text blocks and the rows of a step's table, and every column's number. The claims call the same functions for these as the code does. The tests use examples, generated files whose cases a separate model works out, every short run of brackets in text and in a column's name, and jumbled text.
 - **That supplying no values gives the answers that it always did.** The tests from before values could be supplied still hold it to those.
-- **Which files can be read,** and the problem and position that a malformed one gets, such as one that has free text in a scenario, or uses a column that no placeholder can name. Nothing proves that a good file isn't refused while it's read. A separate model judges every order of up to five lines, as far as its first mistake, and some longer files.
+- **Which files are well formed,** and the problem and position that a malformed one gets, such as one that has free text in a scenario, has a `Scenario Outline` with no examples, or uses a column that no placeholder can name. Nothing proves that a good file is never taken for a malformed one. A separate model judges every order of up to five lines, as far as its first mistake, and some longer files.
 - **Reading a tag expression.** That's splitting it into words, escapes, which expressions are refused, each error's problem and column, and the order of its tags. A separate model judges every list of up to nine words, as far as its first mistake.
 - **Counting a file's lines,** which decides whether a chosen line is past its end.
 - **Languages.** That's which table a file gets, and what's in the built-in ones. The tests list every keyword again, so that none changes by accident, but neither list has been compared with Cucumber's own.
