@@ -25,3 +25,25 @@ None breaks a written rule, but each could hurt a user, and none gets an error. 
 8. **A table of keywords that lists `* ` under each kind makes every `*` a Given.** With one, `Scenario: / Then a / * b / And c` has the kinds then, given and given.
 9. **An outline can run nothing.** If its only table has just a header, it has no cases.
 10. **The limit doesn't cover reading.** A 2 MB outline whose step has one row of two million bars took about 590 MB before `choose` refused it, with `max_size: 0`.
+
+## 2027-01-08, at 0c213f1
+**No bug was found.** One of README.md's figures for memory is too low, as gap 17 says.
+
+### What was tried
+This review looked where the one above didn't. The caller, which isn't committed, was a separate project that added the package with `stet add` and gave it no grants.
+- Rule 14, against the package as it was before values could be supplied (f4284ff). On 200,000 generated files, `parse` and `choose` gave the same cases, and the same errors at the same positions. Supplying only names that fill nothing changed no answer either. A JavaScript build agreed on 10,000 of them.
+- 200,000 outlines with overlapping columns that no placeholder can name, against a plain search. The same ones were refused, each for a column that it uses.
+- 824 calls that pair one long part of a feature, a rule or an outline with 20,000 scenarios, rules, tables or rows, to look for quadratic work. The slowest took 0.22 s.
+- The figures for memory, on about 40 shapes of file. Reading took at most 334 bytes for each of the file's, which is near README.md's 300.
+- README.md's four examples, 200 tasks that share one expression with different values, faulty tables of keywords, the demo's file cut off at every character, and the demo on a link, a folder, and files that aren't UTF-8.
+
+### More gaps for the owner to decide
+None gets an error. They're numbered on from those above, with the worst first, and written in the same way.
+
+11. **An escape's tilde can reach the runner.** `Scenario Outline: S / Given send <~user id="<id>"><~/user> / Examples: / | id | / | 7 |` gives `send <~user id="7"></user>`. It's an easy slip, since the error for `<user id="7">` says to add that tilde, and it stops working once the `7` becomes a placeholder. The tag has to be written with no tilde then, which README.md doesn't say. The tilde also stays in `<~br >`, and in a tag that spans two lines of a text block.
+12. **Gap 1 can lose a whole file.** Put `# language: fr / Fonctionnalité: F` in place of the usual first line. Then `Scenario: a / Given x / Scenario: b / Given y` has no cases, and `Background: / Given x / Scénario: b / Soit y` runs `b` without its background. A table of keywords that spells a heading `"Scenario:"` or `"Scenario "` is accepted, and `Scenario: a / * x` then has no cases.
+13. **A supplied value hides a misspelled column.** With `prod` for `host`, `Scenario Outline: S / Given call <host> / Examples: / | Host | / | local |` gives `call prod`. Making gap 2 an error wouldn't catch this.
+14. **Commenting out a scenario moves its tags to the next.** In `@skip / # Scenario: a / # Given x / Scenario: b / Given y`, `not @skip` leaves out `b`. Two more slips run a test that was meant to be skipped, as in gap 3: `@skip#flaky` is one tag, and in `Scenario: b @skip` the tag is part of the name.
+15. **A missing `Examples:` changes the cases.** `Scenario: S / Given buy <item> / | item | / | tea | / | jam |` is one case, with the step `buy <item>`. Under `Scenario Outline` it's refused. If a second table's `Examples:` is commented out, its header becomes a case: `Scenario Outline: S / Given <n> / Examples: / | n | / | 1 | / # Examples: / | n | / | 2 |` gives `1`, `n` and `2`.
+16. **A column can go unfilled if its name has both an escape and an angle bracket.** With the header `| x \| y > 1 |`, the step `Given <x \| y > 1>` stays as written. Rule 2's error is only given for the name without its escape.
+17. **Long texts can take nearly twice the memory that README.md says.** It says that the default limit allows roughly 100 MB for them. A 73 KB outline, whose one step has a text block of 1,040 lines of 63 letters, took 174 MB for 1,480 rows. That step in a background, with 1,480 plain scenarios, took 96 MB with no values, and 175 MB with one unused value. The most seen was 189 MB.
