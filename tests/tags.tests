@@ -67,3 +67,20 @@ test "a tag with nothing to apply to is refused" {
   below = each("", "Background:", "Given a\nScenario:", "Some text\nScenario:")
   expect_error("Feature:\n  @a @b\n{below}", at(2, 3), :misplaced_tag)
 }
+
+test "a tag that ends with a comma is an error at its @, whatever is chosen" {
+  (tags, column) = each(("@skip, @slow", 1), ("@a @skip,@slow", 4), ("@a @b，", 4), ("@b、", 1))
+  text = "Feature: F\n{tags}\nScenario: a\nGiven x"
+  expect gherkin.parse(text) fails gherkin.Error { position: at(2, column), .. }
+  expect gherkin.choose(text, gherkin.TagExpression("not @slow")) fails gherkin.Error {
+    position: at(2, column),
+    ..,
+  }
+}
+
+test "a comma is fine inside a tag, in a comment and in an expression" {
+  text = "Feature: F\n@a,b @c # d, @e,\nScenario: a"
+  expect tag_names(only_case(text)) == "@a,b @c"
+  expect gherkin.choose(text, gherkin.TagExpression("@c,"))
+    == gherkin.Choice { cases: [], left_out: 1, unknown_tags: ["@c,"] }
+}
