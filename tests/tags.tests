@@ -84,3 +84,52 @@ test "a comma is fine inside a tag, in a comment and in an expression" {
   expect gherkin.choose(text, gherkin.TagExpression("@c,"))
     == gherkin.Choice { cases: [], left_out: 1, unknown_tags: ["@c,"] }
 }
+
+// What people put after a tag.
+table Gap    | text: Str    | has_comma: Bool {
+  nothing    | ""           | false
+  space      | " "          | false
+  new_line   | "\n"         | false
+  comment    | " # a,\n"    | false
+  comma      | ","          | true
+  spaced     | ", "         | true
+  last       | ",\n"        | true
+  wide       | "，\u{3000}" | true
+  enumerated | "、"         | true
+}
+
+table Name | text: Str {
+  skip     | "@skip"
+  pair     | "@a,b"
+  wide     | "@、é，é"
+  dotted   | "@v1."
+}
+
+test "each tag that was listed holds its case back, or the file is refused" (
+  listed: List<(Name, Gap)>,
+) {
+  (above, below) = each(
+    ("", "Feature:\nScenario:"),
+    ("Feature:\n", "Rule:\nScenario:"),
+    ("Feature:\n", "Scenario:"),
+    ("Feature:\nScenario:\n", "Examples:\n|a|\n|1|"),
+  )
+
+  var text = "{above}", first_with_comma: gherkin.Position? = none
+  for (name, gap) in listed {
+    position = at(text.count("\n") + 1, (text.cut_last('\n').1 else text[..]).char_count() + 1)
+    if gap.has_comma { first_with_comma = first_with_comma else position }
+    text.add("{name.text}{gap.text}")
+  }
+
+  text.add("\n{below}")
+  if first_with_comma is some(position) {
+    expect gherkin.parse(text) fails gherkin.Error { position, .. }
+    return
+  }
+
+  expect tag_names(only_case(text)) == listed.map(each => each.0.text).join(" ")
+  for (name, _) in listed {
+    expect gherkin.choose(text, gherkin.TagExpression("not {name.text}")).left_out == 1
+  }
+}
