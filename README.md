@@ -192,6 +192,15 @@ The default allows roughly 200 MB for cases that are mostly short steps, 100 MB 
 - A scenario with one or more `Examples:` tables is an outline. Each `<column>` in its name, steps, tables and text blocks is filled from the row. For angle brackets that should stay, write `<~b>`, which gives `<b>`.
 - A column can't fill a placeholder if its name has an angle bracket or begins with `~`. So if there's a column `age > 18`, writing `<age > 18>` is an error.
 
+## Slips in tags
+Separate tags with spaces. A tag that ends with a comma (`,`, `，` or `、`), as in `@skip, @slow`, is an error, `:comma_after_tag`, at its `@`. A comma inside a tag is fine, and in a tag expression a comma is just part of the tag.
+
+No other slip is guessed at, so these can run or skip the wrong test:
+- Other punctuation is part of a tag, so `@skip#flaky` isn't `@skip`.
+- A tag on a heading's line, as in `Scenario: a @skip`, is part of its name.
+- The tags of a scenario that's commented out go to the next one.
+- A wide `＠`, or an invisible character before the `@`, makes the line free text.
+
 ## Free text
 A mistyped keyword can't be told from a description. So free text below the heading of a scenario, an outline, a background or examples is an error, `:unexpected_text`. Mend the keyword, or make the line a comment.
 

@@ -28,6 +28,7 @@ pub type Problem =
   | unusable_column(name: Text)
   | too_large(limit: Int)
   | no_such_line(line: Int, line_count: Int)
+  | comma_after_tag
 
 Error is Shown {
   fn text(self) -> Text { "{@position}: {@problem}" }
@@ -47,6 +48,7 @@ Problem is Shown {
         "this line doesn't begin with a keyword, so check the keyword, or make the line a comment"
       :no_step_before => "this step continues the one before it, but there isn't one"
       :invalid_tag => "a tag is an @ and then a name with no spaces"
+      :comma_after_tag => "this tag ends with a comma, so separate tags with spaces instead"
       :misplaced_tag => "a tag has to be above a feature, a rule, a scenario or its examples"
       :unclosed_row => "this cell has no | after it"
       :uneven_row(expected, found) =>

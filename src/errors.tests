@@ -4,6 +4,7 @@ fn message(problem: Problem) -> Text { "{problem}" }
 test message {
   :unknown_language("tlh")  => `there is no table of keywords for the language "tlh"`
   :unexpected_text          => "this line doesn't begin with a keyword, so check the keyword, or make the line a comment"
+  :comma_after_tag          => "this tag ends with a comma, so separate tags with spaces instead"
   :too_large(1225)          => "this case takes the size of the file's cases over the limit of 1225 (max_size)"
   :no_such_line(26, 25)     => "line 26 can't be chosen, because the file has 25 lines, counted from 1"
   :uneven_row(2, 1)         => "this row has 1 cell, but the table's first has 2"

@@ -13,6 +13,9 @@ pub fn read_line(line: Span) -> List<Tag> {
   for part in line.marked_by('@') {
     (name, tail) = unicode.split_prefix_where(part.text, char => not char.is_space())
     if name.is_empty() { fail error_at(part.position, :invalid_tag) }
+
+    // An expression that names "@skip" wouldn't find "@skip,".
+    if ends_with_comma(name) { fail error_at(part.position, :comma_after_tag) }
     tags.push(Tag { name: "@{name}", position: part.position })
 
     rest = Span { text: tail, position: part.position.next().after(name) }.trimmed()
@@ -23,4 +26,8 @@ pub fn read_line(line: Span) -> List<Tag> {
   }
 
   tags
+}
+
+fn ends_with_comma(name: Str) -> Bool {
+  name.ends_with(",") or name.ends_with("，") or name.ends_with("、")
 }

@@ -71,10 +71,10 @@ test "a tag with nothing to apply to is refused" {
 test "a tag that ends with a comma is an error at its @, whatever is chosen" {
   (tags, column) = each(("@skip, @slow", 1), ("@a @skip,@slow", 4), ("@a @b，", 4), ("@b、", 1))
   text = "Feature: F\n{tags}\nScenario: a\nGiven x"
-  expect gherkin.parse(text) fails gherkin.Error { position: at(2, column), .. }
+  expect_error(text, at(2, column), :comma_after_tag)
   expect gherkin.choose(text, gherkin.TagExpression("not @slow")) fails gherkin.Error {
     position: at(2, column),
-    ..,
+    problem: :comma_after_tag,
   }
 }
 
@@ -124,7 +124,7 @@ test "each tag that was listed holds its case back, or the file is refused" (
 
   text.add("\n{below}")
   if first_with_comma is some(position) {
-    expect gherkin.parse(text) fails gherkin.Error { position, .. }
+    expect_error(text, position, :comma_after_tag)
     return
   }
 
@@ -132,4 +132,14 @@ test "each tag that was listed holds its case back, or the file is refused" (
   for (name, _) in listed {
     expect gherkin.choose(text, gherkin.TagExpression("not {name.text}")).left_out == 1
   }
+}
+
+test "no other slip in a tag is guessed at" {
+  expect tag_names(only_case("Feature:\n@skip#flaky @skip;\nScenario:")) == "@skip#flaky @skip;"
+  expect only_case("Feature:\nScenario: a @skip,").name == "a @skip,"
+  expect tag_names(only_case("Feature:\n@skip\n# Scenario: a\nScenario: b")) == "@skip"
+
+  line = each("＠skip", "\u{200b}@skip")
+  expect only_case("Feature:\n{line}\nScenario:").tags == []
+  expect_error("Feature:\nScenario:\n{line}\nScenario:", at(3, 1), :unexpected_text)
 }
