@@ -178,3 +178,30 @@ test "examples need a scenario, even rows and distinct columns" {
   expect_error(outline("Given x", "1|2"), at(6, 1), :uneven_row(1, 2))
   expect_error("Feature:\nScenario:\nExamples:\n| a | b | a |", at(4, 11), :repeated_column("a"))
 }
+
+test "a tilde after a bracket is dropped whatever follows it, wherever placeholders are filled" {
+  case = only_case(
+    [
+      "Feature: F",
+      "Scenario Outline: <~a",
+      `Given send <~user id="<id>"><~/user>`,
+      "| <~br > | <~<id>> |",
+      "When x",
+      `"""<~`,
+      "<~a",
+      `href="<id>">`,
+      `"""`,
+      "Examples:\n| id |\n| 7 |",
+    ].join("\n")
+  )
+
+  expect case.name == "<a" and case.steps[0].text == `send <user id="7"></user>`
+  expect cells_of(case.steps[0]) == [["<br >", "<7>"]]
+  expect block_of(case.steps[1]).media_type == "<"
+  expect block_of(case.steps[1]).text == "<a\nhref=\"7\">"
+}
+
+test "a tilde doesn't hide a placeholder after it" {
+  text = "Feature: F\nScenario Outline: S\nGiven <~a b=\"<c>\">\nExamples:\n| n |\n| 1 |"
+  expect_error(text, at(3, 14), :unknown_placeholder("c"))
+}

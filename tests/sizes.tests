@@ -67,3 +67,7 @@ test "escapes, indents and brackets count as they're read, and only in an outlin
   )
   expect_sizes(scenario, [held_size(gherkin.parse(scenario, allow_descriptions: true)[0])])
 }
+
+test "a tilde that's dropped adds nothing to the size" {
+  expect_sizes("{outline}Given <~a\nExamples:\n| n |\n| 1 |", [311])
+}

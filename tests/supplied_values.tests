@@ -172,3 +172,19 @@ test "a long value in many places is refused, unless those cases are left out" {
     problem: :too_large(100_000_000),
   }
 }
+
+test "a background, a row's cell and a supplied value keep their tildes" {
+  text = """
+    Feature: F
+    Background:
+    Given <~a b="<w>"> <~~
+    Scenario Outline: S
+    When a <~ b <<~~EOS <~~v> <v> <w>
+    Examples:
+    | v |
+    | <~x |
+    """
+
+  expect steps_of(only_case(text, values: supply([("w", "<~y")])))
+    == [`given <~a b="<~y"> <~~`, "when a < b <<~EOS <~v> <~x <~y"]
+}
