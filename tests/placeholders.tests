@@ -2,7 +2,9 @@
 // compares with a model that reads one character at a time.
 
 import gherkin
-import ./helpers { at, block_of, cells_of, expect_error, only_case, supply }
+import ./helpers {
+  at, block_of, cells_of, expect_error, expect_sizes, held_size, only_case, supply,
+}
 
 type Reading = filled(Text) | unknown(name: Text, offset: Int)
 
@@ -21,13 +23,12 @@ fn name_at(chars: [Char], start: Int) -> [Char]? {
 fn reading_of(chars: [Char]) -> Reading {
   var text = "", offset = 0
   while offset < chars.size {
-    if name_at(chars, offset) is some(name) {
-      text.add(match name {
-        ['é'] => "(<é>)"
-        ['~', ..] => "<{text_of(name[1..])}>"
-        else => return :unknown(text_of(name), offset)
-      })
-
+    if chars[offset..] is ['<', '~', ..] {
+      text.add("<")
+      offset += 2
+    } else if name_at(chars, offset) is some(name) {
+      if name is not ['é'] { return :unknown(text_of(name), offset) }
+      text.add("(<é>)")
       offset += name.size + 2
     } else {
       text.push_char(chars[offset])
@@ -76,6 +77,29 @@ fn check_continuations(chars: [Char], place: Place, depth: Int) {
 
 test "a placeholder is filled once, or is an error at its own position" {
   check_continuations([], each(Place.all), 6)
+}
+
+table Fragment | text: Str {
+  open         | "<"
+  close        | ">"
+  tilde        | "~"
+  name         | "é"
+  space        | " "
+  backslash    | `\`
+  quote        | `"`
+}
+
+// This doesn't ask what counts as a placeholder, or what follows a bracket.
+test "any text reaches the runner unchanged if a tilde is put after each <" (
+  fragments: List<Fragment>,
+) {
+  place = each(Place.all)
+  meant = ".{fragments.map(fragment => fragment.text).join("")}."
+  as_cell = if place is :cell { meant.replace(`\`, `\\`) } else { meant }
+  written = as_cell.replace("<", "<~")
+  outline = "Feature:\nScenario:{place.before}{written}{place.after}\n{examples}"
+  expect text_in(only_case(outline), place) == meant
+  expect_sizes(outline, [held_size(only_case(outline))])
 }
 
 // The same value is supplied in place of the column, with names that no placeholder can have.
