@@ -4,7 +4,7 @@
 - **What if a supplied name is also a column's?** The ticket for supplied values fills `<host>` wherever it appears, but rule 2 promises a column's value, and outranks it. So the row's cell wins in the outline's own text, even if it's empty. The supplied value still fills the backgrounds, and the cases of a table that lacks the column. The alternative that also keeps rule 2 is to make it an error.
 
 ## Rules that must always hold
-If I choose cases, the rules that speak of all of a file's cases speak of the chosen ones.
+If I choose cases, the rules that speak of all of a file's cases speak of the chosen ones. An outline's own text is what its rows fill: its name, and its steps with their tables, text blocks and media types.
 
 1. An outline gives me exactly one case for each example row, in the order that I wrote them, and every other scenario gives me exactly one.
 2. If I write a column's name in brackets, I get its value or an error. The value reaches my step as I wrote it. It's never substituted again, even if it looks like a placeholder, and nor is a value that I supply.
@@ -19,13 +19,14 @@ If I choose cases, the rules that speak of all of a file's cases speak of the ch
 11. I get exactly the cases that meet my choice, once each, in the file's order, and each is just as it would be without choosing.
 12. Choosing never hides a mistake in a file.
 13. No tag expression or list of lines, however long or deep, crashes or hangs my runner. The time to choose may grow with the file's length times the expression's, and with the list's length, but never with the size of the cases left out.
-14. If I supply no values, every answer is as it was before values could be supplied. This gives way only to the rule on a comma after a tag.
+14. If I supply no values, every answer is as it was before values could be supplied. This gives way only to rule 16, and to the rule on a comma after a tag.
 15. A value that I supply never changes a case's tags, a step's kind, or any line or column.
+16. In an outline's own text, a tilde that I put directly after a `<` never reaches my runner.
 
 ## Other rules
 - The dialect is Gherkin, the format of Cucumber's .feature files. The package is stricter where Gherkin would silently lose a test or a value.
 - The last background step counts as the step before a scenario's first. A leading And or But with no step before it is an error, while a leading `*` is a step of unspecified kind.
-- A placeholder is any `<name>` on one line, where the name has no angle brackets, no `~` at its start and no space at either end. So `a < b` is plain text, and so is `<count >`, with no error. In an outline, the HTML tag `<b>` needs a column or a supplied value, and `<~b>` stands for a plain `<b>`. `<~>` gives `<>`.
+- A placeholder is any `<name>` on one line, where the name has no angle brackets, no `~` at its start and no space at either end. So `a < b` is plain text, and so is `<count >`, with no error. In an outline, the HTML tag `<b>` needs a column or a supplied value, and `<~b>` stands for a plain `<b>`.
 - No placeholder can name a column such as `age > 18` or `~price`. If the outline writes such a column's name in brackets, it's an error at that table's header.
 - A table of examples with only its header yields no cases. An outline with no table at all is an error.
 - A file with only comments and blank lines has no cases, and isn't an error.

@@ -189,7 +189,8 @@ The default allows roughly 200 MB for cases that are mostly short steps, 100 MB 
 - In a table's cell, `\|` is a bar, `\\` a backslash and `\n` a line break.
 - Text that begins with `#` after a row's last bar is a comment. So `| red | #f00` has one cell, and `| red | #f00 |` has two.
 - A text block is fenced by three double quotes or three backticks, and its lines lose the opening fence's indent. To put the fence inside it, write a backslash before each of its characters.
-- A scenario with one or more `Examples:` tables is an outline. Each `<column>` in its name, steps, tables and text blocks is filled from the row. For angle brackets that should stay, write `<~b>`, which gives `<b>`.
+- A scenario with one or more `Examples:` tables is an outline. Each `<column>` in its name, steps, tables and text blocks is filled from the row.
+- For an angle bracket that should stay there, put a tilde after it. Every `<~` gives `<`, whatever follows it. So `<~b>` gives `<b>`, `<~user id="<id>">` gives `<user id="7">`, and `<~~` gives `<~`. Backgrounds, plain scenarios, descriptions, the cells of examples and supplied values keep their tildes.
 - A column can't fill a placeholder if its name has an angle bracket or begins with `~`. So if there's a column `age > 18`, writing `<age > 18>` is an error.
 
 ## Slips in tags

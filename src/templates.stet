@@ -10,7 +10,7 @@ import ./source { Position, Span }
 pub type Piece =
   | literal(Text)
   | placeholder(name: Text, position: Position)
-  | escaped(Text)  // It's "<b>" for "<~b>". Outside an outline, the tilde is put back.
+  | escaped(Text)  // It's "<b" for "<~b". Outside an outline, the tilde is put back.
 
 pub data Template {
   plain: Text,  // What it says with every angle bracket left as it was written.
@@ -26,13 +26,10 @@ pub fn read_escaped(span: Span, unescape: fn(Str) -> Text) -> Template {
   var pieces: List<Piece> = [:literal(unescape(span.text.cut('<').0))]
   for part in span.marked_by('<') {
     (inside, after) = part.text.cut('>')
-    if after is some(rest) and is_name(inside) {
-      if inside.strip_prefix("~") is some(name) {
-        pieces.push(:escaped("<{unescape(name)}>"))
-      } else {
-        pieces.push(:placeholder(unescape(inside), part.position))
-      }
-
+    if part.text.strip_prefix("~") is some(rest) {
+      pieces.push(:escaped("<{unescape(rest)}"))
+    } else if after is some(rest) and is_name(inside) {
+      pieces.push(:placeholder(unescape(inside), part.position))
       pieces.push(:literal(unescape(rest)))
     } else {
       pieces.push(:literal("<{unescape(part.text)}"))

@@ -22,12 +22,12 @@ test "a value isn't substituted again, alone or with the text beside it" {
 }
 
 test "brackets that don't enclose a name are plain text" {
-  text = each("", "1 < 2 and 3 > 2", "x <> y", "<a", "a>", "<a >", "< a>", "<~", "-> <-")
+  text = each("", "1 < 2 and 3 > 2", "x <> y", "<a", "a>", "<a >", "< a>", "-> <-")
   expect filled(text) == text
 }
 
 test "a tilde keeps the brackets, but only in an outline" {
-  expect filled("<~a><a><~/a> <~~a>") == "<a>1</a> <~a>"
+  expect filled("<~a><a><~/a> <~~a> <~") == "<a>1</a> <~a> <"
   expect template("<~a><a>").plain == "<~a><a>"
 }
 
