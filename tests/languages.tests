@@ -123,3 +123,21 @@ test "no built-in keyword is hidden by another" {
     }
   }
 }
+
+test "a * continues the step before it, whatever kinds a table lists it under" {
+  english = languages.english
+  language = each(
+    Language {
+      ..english,
+      given: english.given + ["* "],
+      when: english.when + ["* "],
+      then: english.then + ["* "],
+      conjunctions: english.conjunctions + ["* "],
+    },
+    Language { ..english, conjunctions: english.conjunctions + ["* "] },
+    Language { ..english, when: english.when + ["*"] },
+  )
+
+  cases = gherkin.parse("Feature: F\n* a note\nScenario: S\n* a\nThen b\n* c\nAnd d", language)
+  expect cases.map(case => steps_of(case)) == [["unspecified a", "then b", "then c", "then d"]]
+}
