@@ -78,6 +78,9 @@ fn after_colon(text: Str) -> Str? {
 // Reads a trimmed line such as "Given a cart". The longest keyword wins, so that "Et que" isn't
 // taken for "Et".
 internal fn Language.match_step(self, line: Str) -> StepMatch? {
+  // Expansion proves that a bullet continues the step before it.
+  claim if result is some(found) { (found.keyword == "*") == (found.role is :bullet) }
+
   var best: StepMatch? = none
   for role in StepRole.all {
     for spelling in @step_keywords(role) {
