@@ -19,9 +19,10 @@ If I choose cases, the rules that speak of all of a file's cases speak of the ch
 11. I get exactly the cases that meet my choice, once each, in the file's order, and each is just as it would be without choosing.
 12. Choosing never hides a mistake in a file.
 13. No tag expression or list of lines, however long or deep, crashes or hangs my runner. The time to choose may grow with the file's length times the expression's, and with the list's length, but never with the size of the cases left out.
-14. If I supply no values, every answer is as it was before values could be supplied. This gives way only to rule 16, and to the rule on a comma after a tag.
+14. If I supply no values, every answer is as it was before values could be supplied. This gives way only to rules 16 and 17, and to the rule on a comma after a tag.
 15. A value that I supply never changes a case's tags, a step's kind, or any line or column.
 16. In an outline's own text, a tilde that I put directly after a `<` never reaches my runner.
+17. With any table of keywords, a `*` continues the step before it, if there is one.
 
 ## Other rules
 - The dialect is Gherkin, the format of Cucumber's .feature files. The package is stricter where Gherkin would silently lose a test or a value.
@@ -37,7 +38,7 @@ If I choose cases, the rules that speak of all of a file's cases speak of the ch
 - A supplied value counts toward the limit on size as a row's does, each time that it's filled in. So it can decide whether a file is refused, and at which case.
 - Each of an outline's tables needs a column for every placeholder that has no supplied value, even if it has no rows. A column that nothing uses is allowed, whatever its name, and two with one name aren't. `<>` is plain text, even if a column has no name.
 - Keywords, columns' names and supplied names are matched exactly, including case. A language's code may be in either case, and a comment with several words after `language:` is only a comment.
-- If two tables have the code that a file names, the caller's `language` wins, and then the first of `others`. A keyword with two roles in one table has the first.
+- If two tables have the code that a file names, the caller's `language` wins, and then the first of `others`. A keyword with two roles in one table has the first, except for a step's `*`. A longer keyword that begins with `*`, such as `* Given `, is an ordinary one.
 - A heading's colon may have a space before it, or be the wide colon of Chinese and Japanese.
 - A line ends with LF, CR LF or CR, and a byte order mark is ignored.
 - A comment may follow tags, a table's row or a closing fence. Anywhere else within a line, `#` is plain text. A row ends at its last bar, so a comment after it can't have one.

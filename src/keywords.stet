@@ -30,7 +30,8 @@ pub type StepRole = given | when | then | conjunction | bullet
 pub data HeadingMatch { role: HeadingRole, rest: Str }
 pub data StepMatch { role: StepRole, keyword: Str, rest: Str }
 
-// In every language, a step may begin with this in place of a keyword.
+// In every language, a step may begin with this in place of a keyword. Cucumber's tables list it
+// under every kind of step, which doesn't give it that kind.
 const bullets: List<Keyword> = ["* "]
 
 fn Language.heading_keywords(self, role: HeadingRole) -> [Keyword] {
@@ -86,6 +87,7 @@ internal fn Language.match_step(self, line: Str) -> StepMatch? {
     for spelling in @step_keywords(role) {
       keyword = spelling.trim_end()
       rest = line.strip_prefix(keyword) else continue
+      if role is not :bullet and unicode.trim(keyword) == "*" { continue }
       if spelling.ends_with(" ") and not is_word_break(rest) { continue }
       if best is some(earlier) and earlier.keyword.size >= keyword.size { continue }
       best = StepMatch { role, keyword, rest: unicode.trim(rest) }
