@@ -141,3 +141,23 @@ test "a * continues the step before it, whatever kinds a table lists it under" {
   cases = gherkin.parse("Feature: F\n* a note\nScenario: S\n* a\nThen b\n* c\nAnd d", language)
   expect cases.map(case => steps_of(case)) == [["unspecified a", "then b", "then c", "then d"]]
 }
+
+test "whitespace around a heading's keyword and colons at its end are ignored" {
+  language = Language {
+    ..languages.english,
+    scenario: [each("Scenario:", "Scenario :", "Scenario：", "Scenario ", " Scenario ")],
+  }
+
+  cases = gherkin.parse("Feature: F\nScenario: a\n* x", language)
+  expect cases.map(case => (case.name, steps_of(case))) == [("a", ["unspecified x"])]
+  expect gherkin.parse("Feature: F\nScenario: a\nScenario b", language) fails gherkin.Error {
+    position: at(3, 1),
+    problem: :unexpected_text,
+  }
+}
+
+test "a heading's keyword that has nothing else matches no line" {
+  language = Language { ..languages.english, rule: [each(":", " ： :")] }
+  cases = gherkin.parse("Feature: F\n{each(": r", ":: r")}\nScenario: a", language)
+  expect cases.map(case => case.rule) == [none]
+}
