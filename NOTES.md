@@ -19,7 +19,7 @@ If I choose cases, the rules that speak of all of a file's cases speak of the ch
 11. I get exactly the cases that meet my choice, once each, in the file's order, and each is just as it would be without choosing.
 12. Choosing never hides a mistake in a file.
 13. No tag expression or list of lines, however long or deep, crashes or hangs my runner. The time to choose may grow with the file's length times the expression's, and with the list's length, but never with the size of the cases left out.
-14. If I supply no values, every answer is as it was before values could be supplied. This gives way only to rules 16 and 17, and to the rule on a comma after a tag.
+14. If I supply no values, every answer is as it was before values could be supplied. This gives way only to rules 16 and 17, and to the rules on a comma after a tag and on how a table spells a heading's keyword.
 15. A value that I supply never changes a case's tags, a step's kind, or any line or column.
 16. In an outline's own text, a tilde that I put directly after a `<` never reaches my runner.
 17. With any table of keywords, a `*` continues the step before it, if there is one.

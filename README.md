@@ -229,7 +229,8 @@ expect gherkin.parse("Funktion:\nSzenario:", languages.german).size == 1
 expect gherkin.parse("# language: pirate\nAhoy:", others: languages.built_in + [pirate]) == []
 ```
 
-A `*` works the same in every language, whatever kinds of step your table lists it under, with or without its space.
+- A `*` works the same in every language, whatever kinds of step your table lists it under, with or without its space.
+- Whitespace around a heading's keyword and colons at its end, wide or not, are ignored, so `"Scenario:"` and `"Scenario "` both mean `"Scenario"`. A keyword that has nothing else, such as `":"`, matches no line, and a `Keyword` can't be blank. A heading in a file still needs its colon.
 
 ## What's proved
 These rules are proved for any text, any table of keywords and any supplied values. They share one gap: reading what's within a line or a text block is only tested. That includes recognizing keywords, finding placeholders and their positions, and keeping the rest of the text as it was written.

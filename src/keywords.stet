@@ -7,8 +7,9 @@ pub type Keyword = Text where not it.is_blank()
 
 // Each list has the ways to spell one keyword, and case matters.
 //
-// Write a heading's keyword without its colon. End a step's keyword with a space, as in "Given ",
-// unless the step's text may follow it directly, as it does after "Lorsqu'" or "前提".
+// Whitespace around a heading's keyword and colons at its end are ignored. End a step's keyword
+// with a space, as in "Given ", unless the step's text may follow it directly, as it does after
+// "Lorsqu'" or "前提".
 pub data Language {
   code: Text,
   feature: List<Keyword>,
@@ -59,8 +60,12 @@ fn Language.step_keywords(self, role: StepRole) -> [Keyword] {
 internal fn Language.match_heading(self, line: Str) -> HeadingMatch? {
   from line
 
+  // Most lines have no colon, and needn't pay for trimming every keyword.
+  if not line.has(':') and not line.contains("：") { return none }
   for role in HeadingRole.all {
-    for keyword in @heading_keywords(role) {
+    for spelling in @heading_keywords(role) {
+      keyword = without_padding(spelling)
+      if keyword.is_empty() { continue }
       if line.strip_prefix(keyword) is some(tail) and after_colon(tail) is some(rest) {
         return HeadingMatch { role, rest: unicode.trim(rest) }
       }
@@ -68,6 +73,12 @@ internal fn Language.match_heading(self, line: Str) -> HeadingMatch? {
   }
 
   none
+}
+
+// A table may spell a heading's keyword as a file does, with its colon, or like a step's.
+fn without_padding(spelling: Str) -> Str {
+  (word, _) = unicode.split_suffix_where(spelling, char => char.is_space() or char is ':' | '：')
+  unicode.trim(word)
 }
 
 // French puts a space before a colon, and Chinese and Japanese keyboards type a wide one.
