@@ -205,3 +205,11 @@ test "a tilde doesn't hide a placeholder after it" {
   text = "Feature: F\nScenario Outline: S\nGiven <~a b=\"<c>\">\nExamples:\n| n |\n| 1 |"
   expect_error(text, at(3, 14), :unknown_placeholder("c"))
 }
+
+test "an odd name is refused if it's copied with the header's escapes, and allowed if it's unused" {
+  (header, name) = each((`x \| y > 1`, "x | y > 1"), (`~a\\b`, `~a\b`))
+  start = "Feature: F\nScenario Outline: S\nGiven "
+  end = "\nExamples:\n| {header} |\n| 7 |"
+  expect only_case("{start}z{end}").steps[0].text == "z"
+  expect_error("{start}<{each(header, name)}>{end}", at(5, 1), :unusable_column(name))
+}
