@@ -152,3 +152,59 @@ fn check_column_name(name: Str, place: Place) {
 test "a column's name in brackets gives its value or an error, and an unused one is allowed" {
   check_column_names("", each(Place.all), 4)
 }
+
+// The parts of a column's name, as a header has them and as they're read.
+table NamePart | written: Str | meant: Str {
+  open         | "<"          | "<"
+  close        | ">"          | ">"
+  tilde        | "~"          | "~"
+  letter       | "é"          | "é"
+  bar          | `\|`         | "|"
+  backslash    | `\\`         | `\`
+  line_break   | `\n`         | "\n"
+  like_escape  | `\\n`        | `\n`
+  fence        | "```"        | "```"
+  like_fence   | "\\`\\`\\`"  | "\\`\\`\\`"
+}
+
+fn check_escaped_names(header: Str, name: Str, place: Place, depth: Int) {
+  if not name.is_empty() { check_escaped_name(header, name, place) }
+  if depth == 0 { return }
+  for part in NamePart.all {
+    check_escaped_names("{header}{part.written}", "{name}{part.meant}", place, depth - 1)
+  }
+}
+
+fn check_escaped_name(header: Str, name: Str, place: Place) {
+  start = "Feature:\nScenario:{place.before}"
+  end = "{place.after}\nExamples:\n|x|{header}|\n|1|2|"
+  expect text_in(only_case("{start}<x>{end}"), place) == "1"
+
+  for spelling in [header, name] {
+    // A line break ends any text but a block's, and a bar with no escape ends a cell.
+    if spelling.has('\n') and place is not :block { continue }
+    if spelling != header and spelling.has('|') and place is :cell { continue }
+
+    // A fence would end the block, unless it's escaped.
+    copied = if place is :block { spelling.replace("```", "\\`\\`\\`") } else { copy spelling }
+    if copied != spelling and spelling.contains("\\`") { continue }
+
+    text = "{start}<{copied}>{end}"
+    if name.has('<') or name.has('>') or name.starts_with("~") or spelling.has('\n') {
+      expect_error(text, at(text.lines().size - 1, 1), :unusable_column(name))
+      continue
+    }
+
+    cases = gherkin.parse(text) catch error {
+      expect error.problem is :unknown_placeholder(other) and other != name
+      expect error.position == at(place.line, place.column)
+      continue
+    }
+
+    expect (text, cases.map(case => text_in(case, place))) == (text, ["2"])
+  }
+}
+
+test "a column's name gives its value or an error, with the header's escapes or without them" {
+  check_escaped_names("", "", each(Place.all), 3)
+}
