@@ -19,16 +19,18 @@ If I choose cases, the rules that speak of all of a file's cases speak of the ch
 11. I get exactly the cases that meet my choice, once each, in the file's order, and each is just as it would be without choosing.
 12. Choosing never hides a mistake in a file.
 13. No tag expression or list of lines, however long or deep, crashes or hangs my runner. The time to choose may grow with the file's length times the expression's, and with the list's length, but never with the size of the cases left out.
-14. If I supply no values, every answer is as it was before values could be supplied. This gives way only to rules 16 and 17, and to the rules on a comma after a tag and on how a table spells a heading's keyword.
+14. If I supply no values, every answer is as it was before values could be supplied. This gives way only to rules 16 to 18, and to the rules on a comma after a tag and on how a table spells a heading's keyword.
 15. A value that I supply never changes a case's tags, a step's kind, or any line or column.
 16. In an outline's own text, a tilde that I put directly after a `<` never reaches my runner.
 17. With any table of keywords, a `*` continues the step before it, if there is one.
+18. A column's name that I copy into brackets in its outline never silently stays as written.
 
 ## Other rules
 - The dialect is Gherkin, the format of Cucumber's .feature files. The package is stricter where Gherkin would silently lose a test or a value.
 - The last background step counts as the step before a scenario's first. A leading And or But with no step before it is an error, while a leading `*` is a step of unspecified kind.
 - A placeholder is any `<name>` on one line, where the name has no angle brackets, no `~` at its start and no space at either end. So `a < b` is plain text, and so is `<count >`, with no error. In an outline, the HTML tag `<b>` needs a column or a supplied value, and `<~b>` stands for a plain `<b>`.
-- No placeholder can name a column such as `age > 18` or `~price`. If the outline writes such a column's name in brackets, it's an error at that table's header.
+- A column whose name has a line break can only be named in a step's table, as in `<a\nb>`. Its name in brackets across two lines of a text block is an error at its table's header.
+- A column's name is only looked for within one text. A bar with no escape still ends a cell, so `| <a|b> |` is two cells, and names no column.
 - A table of examples with only its header yields no cases. An outline with no table at all is an error.
 - A file with only comments and blank lines has no cases, and isn't an error.
 - A scenario with no steps is still a case, and has its background steps.

@@ -191,7 +191,7 @@ The default allows roughly 200 MB for cases that are mostly short steps, 100 MB 
 - A text block is fenced by three double quotes or three backticks, and its lines lose the opening fence's indent. To put the fence inside it, write a backslash before each of its characters.
 - A scenario with one or more `Examples:` tables is an outline. Each `<column>` in its name, steps, tables and text blocks is filled from the row.
 - For an angle bracket that should stay there, put a tilde after it. Every `<~` gives `<`, whatever follows it. So `<~b>` gives `<b>`, `<~user id="<id>">` gives `<user id="7">`, and `<~~` gives `<~`. Backgrounds, plain scenarios, descriptions, the cells of examples and supplied values keep their tildes.
-- A column can't fill a placeholder if its name has an angle bracket or begins with `~`. So if there's a column `age > 18`, writing `<age > 18>` is an error.
+- A column can't fill a placeholder if its name has an angle bracket or begins with `~`. So if there's a column `age > 18`, writing `<age > 18>` is an error at that table's header, and so is `<~price>` if there's a column `~price`. That's so whether you write the name with the header's escapes, as in `<x \| y > 1>`, or without them. Such a column is allowed if the outline doesn't use it.
 
 ## Slips in tags
 Separate tags with spaces. A tag that ends with a comma (`,`, `，` or `、`), as in `@skip, @slow`, is an error, `:comma_after_tag`, at its `@`. A comma inside a tag is fine, and in a tag expression a comma is just part of the tag.

@@ -12,6 +12,7 @@ test message {
   :repeated_column("a")     => `another column is already named "a"`
   :unknown_placeholder("b") => "<b> has no column in the examples (for plain text, write <~b>)"
   :unusable_column("~b")    => "<~b> can't be filled, because its column's name has a < or a >, or begins with ~"
+  :unusable_column("a\nb")  => "<a\nb> can't be filled in a text block, because its column's name has a line break"
 }
 
 test "no two problems have the same message" (one: Problem, other: Problem) {

@@ -152,8 +152,10 @@ fn Parser.scenario(edit self, heading: Heading) -> Scenario {
     @has_read_from_heading(old self, scenario_entries(result))
   }
 
+  heading_index = @next - 1
   description = @description()
   steps = @steps()
+  examples_index = @next
 
   spec before_examples = self
   var examples = List<Examples>()
@@ -178,7 +180,8 @@ fn Parser.scenario(edit self, heading: Heading) -> Scenario {
     fail error_at(heading.position, :missing_examples)
   }
 
-  scenario = Scenario {
+  odd_columns.refuse_if_used(@tokens[heading_index..examples_index], @tokens[examples_index..@next])
+  Scenario {
     name: templates.read_plain(heading.name),
     description,
     position: heading.position,
@@ -186,9 +189,6 @@ fn Parser.scenario(edit self, heading: Heading) -> Scenario {
     steps,
     examples,
   }
-
-  odd_columns.refuse_if_used(scenario)
-  scenario
 }
 
 fn Parser.examples(edit self, heading: Heading) -> Examples {

@@ -67,6 +67,13 @@ test "many columns that no placeholder can name, and much text that nearly names
   expect gherkin.parse("Feature:\nScenario:\n{steps}Examples:\n|{names}|") == []
 }
 
+test "many columns with escapes, and many cells and blocks that nearly name them" {
+  size = 20_000
+  names = List.filled_by(size, index => "a \\| > {index}|a\\n{index}").join("|")
+  steps = "* <a \\| > 1\n|<a \\| > 1|\n*\n```\n<a\n1\n```\n".repeat(size)
+  expect gherkin.parse("Feature:\nScenario:\n{steps}Examples:\n|{names}|") == []
+}
+
 // Each part that a case is made from is long, and there are many cases. Thousands of them fit
 // in the limit, so it would take far too long to build those, or even to visit their parts.
 test "a file is refused for its size in time that depends only on its length" {

@@ -206,6 +206,19 @@ test "a tilde doesn't hide a placeholder after it" {
   expect_error(text, at(3, 14), :unknown_placeholder("c"))
 }
 
+test "a name with a line break is refused across two lines of a block, and filled in a cell" {
+  start = "Feature:\nScenario:\nGiven x\n|<a\\nb>|\nAnd y\n```\n"
+  end = "\n```\nExamples:\n|a\\nb|\n|1|"
+  expect_error("{start}<a\nb>{end}", at(11, 1), :unusable_column("a\nb"))
+  expect cells_of(only_case("{start}<a\nc>{end}").steps[0]) == [["1"]]
+}
+
+test "only a header names a column, and only its own outline's text can use it" {
+  other = "Scenario: <~a> <~b>\n"
+  text = "Feature:\n{other}Scenario: <~b>\nExamples: <~a>\n|~a|x|\n|~b|<~a>|\n{other}"
+  expect gherkin.parse(text).map(case => case.name) == ["<~a> <~b>", "<b>", "<~a> <~b>"]
+}
+
 test "an odd name is refused if it's copied with the header's escapes, and allowed if it's unused" {
   (header, name) = each((`x \| y > 1`, "x | y > 1"), (`~a\\b`, `~a\b`))
   start = "Feature: F\nScenario Outline: S\nGiven "
