@@ -1,7 +1,7 @@
 # Notes
 
 ## Open questions about the spec
-- **What if a supplied name is also a column's?** The ticket for supplied values fills `<host>` wherever it appears, but rule 2 promises a column's value, and outranks it. So the row's cell wins in the outline's own text, even if it's empty. The supplied value still fills the backgrounds, and the cases of a table that lacks the column. The alternative that also keeps rule 2 is to make it an error.
+- **Does rule 18 reach across a cell's edge?** With the column `a\|b`, the row `| <a|b> |` in a step's table is two cells, `<a` and `b>`. Neither has the name, so there's no error. The alternative is to search whole rows, which would refuse those two cells even where they're meant.
 
 ## Rules that must always hold
 If I choose cases, the rules that speak of all of a file's cases speak of the chosen ones. An outline's own text is what its rows fill: its name, and its steps with their tables, text blocks and media types.
@@ -24,13 +24,13 @@ If I choose cases, the rules that speak of all of a file's cases speak of the ch
 16. In an outline's own text, a tilde that I put directly after a `<` never reaches my runner.
 17. With any table of keywords, a `*` continues the step before it, if there is one.
 18. A column's name that I copy into brackets in its outline never silently stays as written.
+19. If a name that I supply is also a column's, the row's cell wins in the outline's own text, even if it's empty.
 
 ## Other rules
 - The dialect is Gherkin, the format of Cucumber's .feature files. The package is stricter where Gherkin would silently lose a test or a value.
 - The last background step counts as the step before a scenario's first. A leading And or But with no step before it is an error, while a leading `*` is a step of unspecified kind.
 - A placeholder is any `<name>` on one line, where the name has no angle brackets, no `~` at its start and no space at either end. So `a < b` is plain text, and so is `<count >`, with no error. In an outline, the HTML tag `<b>` needs a column or a supplied value, and `<~b>` stands for a plain `<b>`.
 - A column whose name has a line break can only be named in a step's table, as in `<a\nb>`. Its name in brackets across two lines of a text block is an error at its table's header.
-- A column's name is only looked for within one text. A bar with no escape still ends a cell, so `| <a|b> |` is two cells, and names no column.
 - A table of examples with only its header yields no cases. An outline with no table at all is an error.
 - A file with only comments and blank lines has no cases, and isn't an error.
 - A scenario with no steps is still a case, and has its background steps.

@@ -243,7 +243,7 @@ If `parse` accepts a file:
 - In an outline, each placeholder gets its row's cell, or the supplied value if the table has no such column. `Example.values` has that row's cells, in the order of the columns.
 - In a background or a plain scenario, a placeholder is filled only if you supplied its name, and then it gets that value.
 - A cell or a supplied value goes in unchanged, so it's never substituted again.
-- A step that begins with And has the kind of the step before it, even if that's in a background.
+- A step that begins with And has the kind of the step before it, even if that's in a background. So has a step whose keyword is `*`, if there's one before it, whatever kinds your table lists `*` under.
 - Every placeholder of an outline has a supplied value, or a column in each of the outline's tables, even in one that has no rows.
 - The cases' total size isn't over your limit, and any higher limit gives the same cases.
 - Supplied values change only the cases' names and the texts of their steps, cells, blocks and media types. They never change a case's tags, a step's kind, or any of their lines and columns.
@@ -275,7 +275,7 @@ The claims are in gherkin.stet and proved.stet, and src/parse_rules.stet and src
 
 | From | To | Rules |
 |-|-|-|
-| Lines | Tokens | src/lexer_rules.stet |
+| Lines | Tokens | src/lexer_rules.stet, and src/keywords.stet for `*` |
 | Tokens | The syntax tree | src/entries.stet |
 | The syntax tree | Cases | src/expansion_rules.stet |
 | The syntax tree | The cases' sizes | src/size_rules.stet |
@@ -283,10 +283,10 @@ The claims are in gherkin.stet and proved.stet, and src/parse_rules.stet and src
 | A list of lines | Headings and rows | src/line_rules.stet |
 
 ## What's only tested
-- **What's within a line or a text block.** That's trimming, matching a keyword, splitting tags and cells, escapes, a block's text and media type, what counts as a placeholder and where it is, that all other text stays as written, the positions of tags, text blocks and the rows of a step's table, and every column's number. The claims call the same functions for these as the code does. The tests use examples, generated files whose cases a separate model works out, every short run of brackets in text and in a column's name, and jumbled text.
-- **That supplying no values gives the answers that it always did.** The tests from before values could be supplied still hold it to those.
-- **Which files are well formed,** and the problem and position that a malformed one gets, such as one that has free text in a scenario, has a `Scenario Outline` with no examples, or uses a column that no placeholder can name. Nothing proves that a good file is never taken for a malformed one. A separate model judges every order of up to five lines, as far as its first mistake, and some longer files.
+- **What's within a line or a text block.** That's trimming, matching a keyword, splitting tags and cells, escapes (including that `<~` loses its tilde), a block's text and media type, what counts as a placeholder and where it is, that all other text stays as written, the positions of tags, text blocks and the rows of a step's table, and every column's number. The claims call the same functions for these as the code does. The tests use examples, generated files whose cases a separate model works out, every short run of brackets in text, and of brackets and escapes in a column's name, and jumbled text.
+- **That supplying no values gives the answers that it always did,** but for the exceptions in NOTES.md's rule 14. The tests from before values could be supplied still hold it to those.
+- **Which files are well formed,** and the problem and position that a malformed one gets, such as one that has free text in a scenario, has a comma after a tag, has a `Scenario Outline` with no examples, or uses a column that no placeholder can name. Nothing proves that a good file is never taken for a malformed one. A separate model judges every order of up to five lines, as far as its first mistake, and some longer files.
 - **Reading a tag expression.** That's splitting it into words, escapes, which expressions are refused, each error's problem and column, and the order of its tags. A separate model judges every list of up to nine words, as far as its first mistake.
 - **Counting a file's lines,** which decides whether a chosen line is past its end.
-- **Languages.** That's which table a file gets, and what's in the built-in ones. The tests list every keyword again, so that none changes by accident, but neither list has been compared with Cucumber's own.
+- **Languages.** That's which table a file gets, what's ignored in a heading's keyword, and what's in the built-in ones. The tests list every keyword again, so that none changes by accident, but neither list has been compared with Cucumber's own.
 - **Speed** on large files, including that refusing one and choosing are cheap, the errors' messages, and `has_tag`. The figures for memory were measured by hand.
