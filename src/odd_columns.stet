@@ -18,9 +18,11 @@ data Spelling { bracketed: Text, refusal: Error }
 pub fn refuse_if_used(outline: [Token], examples: [Token]) {
   var anywhere = List<Spelling>(), in_blocks = List<Spelling>()
   for index, token in examples {
+    // A header is a row with no row above it.
     :row(header) = token.content else continue
     if examples.get(index - 1) is some(above) and above.content is :row(_) { continue }
     for cell in header.cells {
+      // Most names are plain, and needn't be copied.
       if not templates.is_misread(cell.text) and not cell.text.has('\\') { continue }
       name = rows.unescape(cell.text)
       if templates.is_misread(name) {
