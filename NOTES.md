@@ -1,30 +1,22 @@
 # Notes
 
-## Open questions about the spec
-- **Does rule 18 reach across a cell's edge?** With the column `a\|b`, the row `| <a|b> |` in a step's table is two cells, `<a` and `b>`. Neither has the name, so there's no error. The alternative is to search whole rows, which would refuse those two cells even where they're meant.
-
 ## Rules that must always hold
 If I choose cases, the rules that speak of all of a file's cases speak of the chosen ones. An outline's own text is what its rows fill: its name, and its steps with their tables, text blocks and media types.
 
 1. An outline gives me exactly one case for each example row, in the order that I wrote them, and every other scenario gives me exactly one.
-2. If I write a column's name in brackets, I get its value or an error. The value reaches my step as I wrote it. It's never substituted again, even if it looks like a placeholder, and nor is a value that I supply.
-3. A step that begins with And has the kind of the step before it.
+2. If I copy a column's name into brackets in its outline's own text, I get the row's cell or an error, and the name never silently stays as written. The cell wins over a value that I supply for that name, even if it's empty.
+3. A cell or a supplied value reaches my step as I wrote it. It's never substituted again, even if it looks like a placeholder.
 4. In an outline, a placeholder with no matching column and no supplied value is an error at that placeholder's own line and column.
-5. A case has the background steps above it and then its own, in order, each with its table or text block and the line that I wrote it on. It has no step of another scenario.
-6. A case has the tags of everything that encloses it, and no others.
-7. No file crashes or hangs my test runner. It gets either all of the cases, or an error that says where to look. No time goes into cases that don't exist, and refusing a file for its size takes time and memory in proportion to its length plus my limit.
-8. Unless I switch descriptions on, no line that I write in a scenario, a background or examples is silently taken for one.
-9. I get all of my cases or an error, never some of them, and what I get is never over my limit.
-10. A file is refused for its size only if it's really over. Raising the limit never changes the cases of a file that was accepted.
-11. I get exactly the cases that meet my choice, once each, in the file's order, and each is just as it would be without choosing.
-12. Choosing never hides a mistake in a file.
-13. No tag expression or list of lines, however long or deep, crashes or hangs my runner. The time to choose may grow with the file's length times the expression's, and with the list's length, but never with the size of the cases left out.
-14. If I supply no values, every answer is as it was before values could be supplied. This gives way only to rules 16 to 18, and to the rules on a comma after a tag and on how a table spells a heading's keyword.
-15. A value that I supply never changes a case's tags, a step's kind, or any line or column.
-16. In an outline's own text, a tilde that I put directly after a `<` never reaches my runner.
-17. With any table of keywords, a `*` continues the step before it, if there is one.
-18. A column's name that I copy into brackets in its outline never silently stays as written.
-19. If a name that I supply is also a column's, the row's cell wins in the outline's own text, even if it's empty.
+5. In an outline's own text, a tilde that I put directly after a `<` never reaches my runner.
+6. A step that begins with And has the kind of the step before it. With any table of keywords, so has a `*`, if there is a step before it.
+7. A case has the background steps above it and then its own, in order, each with its table or text block and the line that I wrote it on. It has no step of another scenario.
+8. A case has the tags of everything that encloses it, and no others.
+9. A value that I supply never changes a case's tags, a step's kind, or any line or column.
+10. Unless I switch descriptions on, no line that I write in a scenario, a background or examples is silently taken for one.
+11. No file, tag expression or list of lines, however long or deep, crashes or hangs my test runner. It gets all of the cases or an error that says where to look, and never just some of them.
+12. What I get is never over my limit, and a file is refused for its size only if it's really over. Raising the limit never changes the cases of a file that was accepted.
+13. I get exactly the cases that meet my choice, once each, in the file's order, and each is just as it would be without choosing. Choosing never hides a mistake in a file.
+14. No time goes into cases that don't exist or are left out. Refusing a file for its size takes time and memory in proportion to its length plus my limit. The time to choose may also grow with the file's length times the expression's, and with the list's length.
 
 ## Other rules
 - The dialect is Gherkin, the format of Cucumber's .feature files. The package is stricter where Gherkin would silently lose a test or a value.

@@ -191,7 +191,7 @@ The default allows roughly 200 MB for cases that are mostly short steps, 100 MB 
 - A text block is fenced by three double quotes or three backticks, and its lines lose the opening fence's indent. To put the fence inside it, write a backslash before each of its characters.
 - A scenario with one or more `Examples:` tables is an outline. Each `<column>` in its name, steps, tables and text blocks is filled from the row.
 - For an angle bracket that should stay there, put a tilde after it. Every `<~` gives `<`, whatever follows it. So `<~b>` gives `<b>`, `<~user id="<id>">` gives `<user id="7">`, and `<~~` gives `<~`. Backgrounds, plain scenarios, descriptions, the cells of examples and supplied values keep their tildes.
-- A column can't fill a placeholder if its name has an angle bracket or begins with `~`. So if there's a column `age > 18`, writing `<age > 18>` is an error at that table's header, and so is `<~price>` if there's a column `~price`. That's so whether you write the name with the header's escapes, as in `<x \| y > 1>`, or without them. Such a column is allowed if the outline doesn't use it.
+- A column can't fill a placeholder if its name has an angle bracket or begins with `~`. So if there's a column `age > 18`, writing `<age > 18>` is an error at that table's header, and so is `<~price>` if there's a column `~price`. That's so whether you write the name with the header's escapes, as in `<x \| y > 1>`, or without them. Such a column is allowed if the outline doesn't use it. A column's name isn't sought across a cell's edge, so `| <a|b> |` is two cells even if there's a column `a\|b`.
 
 ## Slips in tags
 Separate tags with spaces. A tag that ends with a comma (`,`, `，` or `、`), as in `@skip, @slow`, is an error, `:comma_after_tag`, at its `@`. A comma inside a tag is fine, and in a tag expression a comma is just part of the tag.
@@ -284,7 +284,6 @@ The claims are in gherkin.stet and proved.stet, and src/parse_rules.stet and src
 
 ## What's only tested
 - **What's within a line or a text block.** That's trimming, matching a keyword, splitting tags and cells, escapes (including that `<~` loses its tilde), a block's text and media type, what counts as a placeholder and where it is, that all other text stays as written, the positions of tags, text blocks and the rows of a step's table, and every column's number. The claims call the same functions for these as the code does. The tests use examples, generated files whose cases a separate model works out, every short run of brackets in text, and of brackets and escapes in a column's name, and jumbled text.
-- **That supplying no values gives the answers that it always did,** but for the exceptions in NOTES.md's rule 14. The tests from before values could be supplied still hold it to those.
 - **Which files are well formed,** and the problem and position that a malformed one gets, such as one that has free text in a scenario, has a comma after a tag, has a `Scenario Outline` with no examples, or uses a column that no placeholder can name. Nothing proves that a good file is never taken for a malformed one. A separate model judges every order of up to five lines, as far as its first mistake, and some longer files.
 - **Reading a tag expression.** That's splitting it into words, escapes, which expressions are refused, each error's problem and column, and the order of its tags. A separate model judges every list of up to nine words, as far as its first mistake.
 - **Counting a file's lines,** which decides whether a chosen line is past its end.
