@@ -1,6 +1,6 @@
 import gherkin { Choice, Error, TagExpression }
 import gherkin/languages
-import ./helpers { at, steps_of }
+import ./helpers { at, expect_error, steps_of }
 
 // Its cases are A, B1, B2, B3 and C.
 const file = """
@@ -233,4 +233,11 @@ test "only the chosen cases count toward the limit on size" {
   expect none_chosen.cases == [] and none_chosen.left_out == 2
   expect refusal(file, "not @smoke", max_size: 0)
     == Error { position: at(20, 1), problem: :too_large(0) }
+}
+
+test "a file that's too large and has a mistake gets one error from parse, and another here" {
+  text = "Feature: F\nScenario Outline: S\nGiven <x>\nExamples:\n| n |\n| 1 |"
+  expect_error(text, at(6, 1), :too_large(0), max_size: 0)
+  expect refusal(text, max_size: 0)
+    == Error { position: at(3, 7), problem: :unknown_placeholder("x") }
 }

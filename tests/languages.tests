@@ -161,3 +161,20 @@ test "a heading's keyword that has nothing else matches no line" {
   cases = gherkin.parse("Feature: F\n{each(": r", ":: r")}\nScenario: a", language)
   expect cases.map(case => case.rule) == [none]
 }
+
+test "a longer keyword that begins with * is an ordinary one" {
+  language = Language { ..languages.english, given: languages.english.given + ["* Given "] }
+  cases = gherkin.parse("Feature: F\nScenario: S\nThen a\n* Given b\n* c", language)
+  expect cases.map(case => steps_of(case)) == [["then a", "given b", "given c"]]
+  expect cases[0].steps[1].keyword == "* Given"
+}
+
+test "a heading's keyword with two roles has the first, even if only that one has a colon" {
+  language = Language { ..languages.english, rule: ["Scenario:"] }
+  cases = gherkin.parse("Feature: F\nScenario: r\nExample: a", language)
+  expect cases.size == 1 and cases[0].name == "a" and cases[0].rule == "r"
+}
+
+test "scenarios in another language than the file's can be lost as free text" {
+  expect gherkin.parse("# language: fr\nFonctionnalité: F\nScenario: a\nGiven x") == []
+}

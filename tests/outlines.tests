@@ -226,3 +226,38 @@ test "an odd name is refused if it's copied with the header's escapes, and allow
   expect only_case("{start}z{end}").steps[0].text == "z"
   expect_error("{start}<{each(header, name)}>{end}", at(5, 1), :unusable_column(name))
 }
+
+const heading = "Feature: F\nScenario Outline: S\n"
+
+test "the odd name that's written first is refused, even after an unknown placeholder" {
+  tables = "Examples:\n| a > 1 |\n| 1 |\nExamples:\n| ~b |\n| 2 |"
+  expect_error("{heading}Given <~b> <a > 1>\n{tables}", at(8, 1), :unusable_column("~b"))
+  expect_error(
+    "{heading}Given <x> <~b>\nExamples:\n| ~b |\n| 2 |",
+    at(5, 1),
+    :unusable_column("~b"),
+  )
+}
+
+test "a bracket or a tilde in a name is reported before a line break" {
+  start = "{heading}Given x\n\"\"\"\n<a\n"
+  two_columns = "{start}b>\n\"\"\"\nAnd <~c>\nExamples:\n| a\\nb | ~c |\n| 1 | 2 |"
+  expect_error(two_columns, at(10, 1), :unusable_column("~c"))
+
+  one_column = "{start}>b>\n\"\"\"\nExamples:\n| a\\n>b |\n| 1 |"
+  expect_error(one_column, at(9, 1), :unusable_column("a\n>b"))
+  expect "{gherkin.Problem.unusable_column("a\n>b")}".ends_with("has a < or a >, or begins with ~")
+}
+
+test "a column's name isn't sought across a cell's edge" {
+  case = only_case("{heading}Given z\n| <a|b> |\nExamples:\n| a\\|b |\n| 7 |")
+  expect cells_of(case.steps[0]) == [["<a", "b>"]]
+}
+
+test "without its heading, a table of examples is a step's, or more rows of the table above" {
+  case = only_case("Feature: F\nScenario: S\nGiven <n>\n| n |\n| 1 |")
+  expect steps_of(case) == ["given <n>"] and cells_of(case.steps[0]) == [["n"], ["1"]]
+
+  text = "{heading}Given <n>\nExamples:\n| n |\n| 1 |\n# Examples:\n| n |\n| 2 |"
+  expect gherkin.parse(text).map(each => steps_of(each)) == [["given 1"], ["given n"], ["given 2"]]
+}

@@ -188,3 +188,26 @@ test "a background, a row's cell and a supplied value keep their tildes" {
   expect steps_of(only_case(text, values: supply([("w", "<~y")])))
     == [`given <~a b="<~y"> <~~`, "when a < b <<~EOS <~v> <~x <~y"]
 }
+
+test "a plain scenario's tildes stay and count toward the limit, with values or without" {
+  text = "Feature: F\nScenario: <~\n* <~~a <~"
+  values = each(supply([]), supply([("h", "x")]))
+  case = only_case(text, values: values)
+  expect case.name == "<~" and steps_of(case) == ["unspecified <~~a <~"]
+  expect gherkin.parse(text, max_size: 211, values: values) == [case]
+  expect_error(text, at(2, 1), :too_large(210), max_size: 210, values: values)
+}
+
+test "a value hides a misspelled column, and doesn't fill the cells of examples" {
+  text = """
+    Feature: F
+    Scenario Outline: S
+    Given call <host> <url>
+    Examples:
+    | Host | url |
+    | local | <host>/shop |
+    """
+
+  expect steps_of(only_case(text, values: supply([("host", "qa")])))
+    == ["given call qa <host>/shop"]
+}
