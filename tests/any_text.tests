@@ -1,7 +1,7 @@
 // Whatever a file holds, it gives cases or an error, and each position leads to what it describes.
 
 import gherkin { Position }
-import ./helpers { expect_error, supply }
+import ./helpers { answer_of, error_of, supply }
 
 const fragments: List<Text> = [
   "\nScenario: ",
@@ -75,21 +75,7 @@ test "a jumble has the same mistake whatever is chosen" (picks: List<Fragment>) 
   text = "Feature:\nScenario:{picks.map(pick => fragments[pick]).join("")}\nScenario:"
   (expression, line) = each(("", 1), ("@t", 1), ("@none", 1), ("", text.lines().size))
   tags = gherkin.TagExpression(expression)
-  mistake: gherkin.Error? = {
-    _ = gherkin.parse(text)
-    none
-  } catch error {
-    error
-  }
-
-  found: gherkin.Error? = {
-    _ = gherkin.choose(text, tags, [line])
-    none
-  } catch error {
-    error
-  }
-
-  expect found == mistake
+  expect error_of(() => gherkin.choose(text, tags, [line])) == error_of(() => gherkin.parse(text))
 }
 
 test "a name that a jumble doesn't use changes nothing" (picks: List<Fragment>) {
@@ -98,18 +84,14 @@ test "a name that a jumble doesn't use changes nothing" (picks: List<Fragment>) 
   text =
     "Feature:\nScenario:" + each(jumble, "\n*\n|{line}|", "\n*\n\"\"\"\n{line}\n{jumble}\n\"\"\"")
   values = supply([("unused", "x")])
-  cases = gherkin.parse(text) catch error {
-    expect_error(text, error.position, error.problem, values: values)
-    return
-  }
-
-  expect gherkin.parse(text, values: values) == cases
+  expect answer_of(() => gherkin.parse(text, values: values))
+    == answer_of(() => gherkin.parse(text))
 }
 
 test "any text at all" (text: Text) {
   start = each("", "Feature:\nScenario:\nGiven ")
-  _ = gherkin.parse("{start}{text}", allow_descriptions: each(false, true)) catch error {
-    expect error.position.line >= 1 and error.position.column >= 1
-    return
-  }
+  allow_descriptions = each(false, true)
+  error = error_of(() => gherkin.parse("{start}{text}", allow_descriptions: allow_descriptions))
+    else return
+  expect error.position.line >= 1 and error.position.column >= 1
 }

@@ -1,6 +1,6 @@
 import gherkin { Choice, Error, TagExpression }
 import gherkin/languages
-import ./helpers { at, expect_error, steps_of }
+import ./helpers { at, error_of, expect_error, steps_of }
 
 // Its cases are A, B1, B2, B3 and C.
 const file = """
@@ -181,10 +181,9 @@ fn refusal(
   tags: Str = "",
   lines: [Int] = [],
   max_size: gherkin.SizeLimit = gherkin.default_max_size,
-) -> Error {
+) -> Error? {
   expression = TagExpression(tags)
-  _ = gherkin.choose(text, expression, lines, max_size: max_size) catch error { return error }
-  panic("the file was accepted")
+  error_of(() => gherkin.choose(text, expression, lines, max_size: max_size))
 }
 
 fn missing(line: Int, line_count: Int) -> Error {

@@ -1,4 +1,4 @@
-import gherkin { Case, Position }
+import gherkin { Case, Error, Position }
 
 pub fn at(line: Int, column: Int) -> Position { Position { line, column } }
 
@@ -19,6 +19,17 @@ pub fn only_case(
   cases[0]
 }
 
+pub type Answer<T> = accepted(T) | refused(Error)
+
+// How a call of `parse` or `choose` ends, as a value that a test can compare.
+pub fn answer_of<T>(call: fn() -> T fails Error) -> Answer<T> {
+  :accepted(call() catch error { return :refused(error) })
+}
+
+pub fn error_of<T>(call: fn() -> T fails Error) -> Error? {
+  if answer_of(call) is :refused(error) { error } else { none }
+}
+
 pub fn expect_error(
   text: Str,
   position: Position,
@@ -27,17 +38,15 @@ pub fn expect_error(
   max_size: gherkin.SizeLimit = gherkin.default_max_size,
   values: Map<Text, Text> = Map(),
 ) {
-  _ = gherkin.parse(
-    text,
-    allow_descriptions: allow_descriptions,
-    max_size: max_size,
-    values: values,
-  ) catch error {
-    expect error == gherkin.Error { position, problem }
-    return
-  }
-
-  panic("the file was accepted")
+  error = error_of(
+    () => gherkin.parse(
+      text,
+      allow_descriptions: allow_descriptions,
+      max_size: max_size,
+      values: values,
+    )
+  )
+  expect error == Error { position, problem }
 }
 
 pub fn cells_of(step: gherkin.Step) -> List<List<Text>> {

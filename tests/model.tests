@@ -2,7 +2,7 @@
 // compares those with the package's. The model never parses anything.
 
 import gherkin { Attachment, Case, Example, Kind, Position, Row, Step, Tag, TextBlock }
-import ./helpers { expect_error, expect_sizes, held_size }
+import ./helpers { error_of, expect_error, expect_sizes, held_size }
 
 // Values are made of the same words as steps, so they often look like placeholders.
 table Word | text: Str {
@@ -327,20 +327,18 @@ fn Writer.expect_choice(self, terms: [Term], lines: [Int]) {
   if chosen.is_empty() { return }
   blamed = chosen[chosen.size / 2]
   limit = sizes[..chosen.size / 2 + 1].sum() - 1
-  _ = gherkin.choose(
-    text,
-    tags,
-    lines,
-    allow_descriptions: true,
-    max_size: limit,
-    values: @supplied,
-  ) catch error {
-    expect error.position == (blamed.example?.position else blamed.position)
-    expect error.problem == :too_large(limit)
-    return
-  }
-
-  panic("the chosen cases are over the limit")
+  error = error_of(
+    () => gherkin.choose(
+      text,
+      tags,
+      lines,
+      allow_descriptions: true,
+      max_size: limit,
+      values: @supplied,
+    )
+  )
+  expect error?.position == (blamed.example?.position else blamed.position)
+  expect error?.problem == :too_large(limit)
 }
 
 test "any choice gives the cases that meet it" (

@@ -1,17 +1,12 @@
 // A caller's table may spell the same keywords in other ways. It then has to read any file just as
 // the table that it was made from does.
 
-import gherkin { Case, Error, Language }
+import gherkin { Case, Language }
 import gherkin/languages { Keyword, english }
+import ./helpers { Answer, answer_of }
 
-type Answer = accepted(List<Case>) | refused(Error)
-
-fn answer(text: Str, language: Language) -> Answer {
-  cases = gherkin.parse(text, language, allow_descriptions: true) catch error {
-    return :refused(error)
-  }
-
-  :accepted(cases)
+fn answer(text: Str, language: Language) -> Answer<List<Case>> {
+  answer_of(() => gherkin.parse(text, language, allow_descriptions: true))
 }
 
 table StepLine | text: Str {

@@ -1,5 +1,5 @@
 import gherkin { Case, Step }
-import ./helpers { at, expect_error, only_case, steps_of }
+import ./helpers { at, error_of, expect_error, only_case, steps_of }
 
 test "a scenario is one case that points back to its lines" {
   text = """
@@ -123,10 +123,6 @@ test "a file has one feature, at its top" {
 }
 
 test "an error prints with its position" {
-  _ = gherkin.parse("\n  Hello") catch error {
-    expect "{error}" == "2:3: the file has to begin with a Feature heading"
-    return
-  }
-
-  panic("the file was accepted")
+  error = error_of(() => gherkin.parse("\n  Hello")) else panic("the file was accepted")
+  expect "{error}" == "2:3: the file has to begin with a Feature heading"
 }
