@@ -58,25 +58,44 @@ fn text_in(case: gherkin.Case, place: Place) -> Text {
   }
 }
 
-fn check_continuations(chars: [Char], place: Place, depth: Int) {
+// The value for é is either supplied or in a column, and is the same both ways.
+fn check_text(chars: [Char], place: Place, values: Map<Text, Text>) {
+  is_supplied = values.has("é")
+
   // The dots keep whitespace at either end from being trimmed.
   written = ".{text_of(chars)}."
   scenario = "Feature:\nScenario:{place.before}{written}{place.after}\n"
-  expect text_in(only_case(scenario), place) == written
+  expect text_in(only_case(scenario, values: values), place)
+    == if is_supplied { written.replace("<é>", "(<é>)") } else { written }
 
-  outline = scenario + examples
+  outline = scenario + if is_supplied { "Examples:\n|x|\n|1|" } else { examples }
   match reading_of(chars) {
-    :filled(text) => expect text_in(only_case(outline), place) == ".{text}."
-    :unknown(name, offset) =>
-      expect_error(outline, at(place.line, place.column + 1 + offset), :unknown_placeholder(name))
+    :filled(text) => expect text_in(only_case(outline, values: values), place) == ".{text}."
+    :unknown(name, offset) => {
+      position = at(place.line, place.column + 1 + offset)
+      expect_error(outline, position, :unknown_placeholder(name), values: values)
+    }
   }
+}
 
+fn check_continuations(chars: [Char], place: Place, values: Map<Text, Text>, depth: Int) {
+  check_text(chars, place, values)
   if depth == 0 { return }
-  for char in "<>~é\u{a0}".chars { check_continuations(chars + [char], place, depth - 1) }
+  for char in "<>~é\u{a0}".chars {
+    check_continuations(chars + [char], place, values, depth - 1)
+  }
 }
 
 test "a placeholder is filled once, or is an error at its own position" {
-  check_continuations([], each(Place.all), 6)
+  check_continuations([], each(Place.all), supply([]), 6)
+}
+
+test "a supplied name is filled once, and outside an outline all else stays as written" {
+  var values = supply([("é", "(<é>)")])
+
+  // No placeholder can have these names.
+  for name in ["", "~", "~é", "<é", "é>", "é\u{a0}", "\u{a0}é"] { values[name] = "never" }
+  check_continuations([], each(Place.all), values, 5)
 }
 
 table Fragment | text: Str {
@@ -102,63 +121,13 @@ test "any text reaches the runner unchanged if a tilde is put after each <" (
   expect_sizes(outline, [held_size(only_case(outline))])
 }
 
-// The same value is supplied in place of the column, with names that no placeholder can have.
-fn check_supplied(chars: [Char], place: Place, values: Map<Text, Text>, depth: Int) {
-  written = ".{text_of(chars)}."
-  scenario = "Feature:\nScenario:{place.before}{written}{place.after}\n"
-  expect text_in(only_case(scenario, values: values), place) == written.replace("<é>", "(<é>)")
-
-  outline = "{scenario}Examples:\n|x|\n|1|"
-  match reading_of(chars) {
-    :filled(text) => expect text_in(only_case(outline, values: values), place) == ".{text}."
-    :unknown(name, offset) => {
-      position = at(place.line, place.column + 1 + offset)
-      expect_error(outline, position, :unknown_placeholder(name), values: values)
-    }
-  }
-
-  if depth == 0 { return }
-  for char in "<>~é\u{a0}".chars { check_supplied(chars + [char], place, values, depth - 1) }
-}
-
-test "a supplied name is filled once, and outside an outline all else stays as written" {
-  var values = supply([("é", "(<é>)")])
-  for name in ["", "~", "~é", "<é", "é>", "é\u{a0}", "\u{a0}é"] { values[name] = "never" }
-  check_supplied([], each(Place.all), values, 5)
-}
-
-// This doesn't ask what counts as a placeholder. Whoever puts a column's name in brackets means its
-// value, so no case may have anything else there.
-fn check_column_names(name: Str, place: Place, depth: Int) {
-  if not name.is_empty() and name.trim() == name { check_column_name(name, place) }
-  if depth == 0 { return }
-  for char in "<>~é ".chars { check_column_names("{name}{char}", place, depth - 1) }
-}
-
-fn check_column_name(name: Str, place: Place) {
-  start = "Feature:\nScenario:{place.before}"
-  end = "{place.after}\nExamples:\n|x|{name}|\n|1|2|"
-  expect text_in(only_case("{start}<x>{end}"), place) == "1"
-
-  cases = gherkin.parse("{start}<{name}>{end}") catch error {
-    expect name.has('<') or name.has('>') or name.starts_with("~")
-    expect error.problem == :unusable_column(name)
-    return
-  }
-
-  expect (name, cases.map(case => text_in(case, place))) == (name, ["2"])
-}
-
-test "a column's name in brackets gives its value or an error, and an unused one is allowed" {
-  check_column_names("", each(Place.all), 4)
-}
-
 // The parts of a column's name, as a header has them and as they're read.
 table NamePart | written: Str | meant: Str {
   open         | "<"          | "<"
   close        | ">"          | ">"
   tilde        | "~"          | "~"
   letter       | "é"          | "é"
+  space        | " "          | " "
   bar          | `\|`         | "|"
   backslash    | `\\`         | `\`
   line_break   | `\n`         | "\n"
@@ -167,15 +136,17 @@ table NamePart | written: Str | meant: Str {
   like_fence   | "\\`\\`\\`"  | "\\`\\`\\`"
 }
 
-fn check_escaped_names(header: Str, name: Str, place: Place, depth: Int) {
-  if not name.is_empty() { check_escaped_name(header, name, place) }
+fn check_column_names(header: Str, name: Str, place: Place, parts: [NamePart], depth: Int) {
+  if not header.is_empty() and header.trim() == header { check_column_name(header, name, place) }
   if depth == 0 { return }
-  for part in NamePart.all {
-    check_escaped_names("{header}{part.written}", "{name}{part.meant}", place, depth - 1)
+  for part in parts {
+    check_column_names("{header}{part.written}", "{name}{part.meant}", place, parts, depth - 1)
   }
 }
 
-fn check_escaped_name(header: Str, name: Str, place: Place) {
+// This doesn't ask what counts as a placeholder. Whoever puts a column's name in brackets means its
+// value, so no case may have anything else there.
+fn check_column_name(header: Str, name: Str, place: Place) {
   start = "Feature:\nScenario:{place.before}"
   end = "{place.after}\nExamples:\n|x|{header}|\n|1|2|"
   expect text_in(only_case("{start}<x>{end}"), place) == "1"
@@ -189,13 +160,16 @@ fn check_escaped_name(header: Str, name: Str, place: Place) {
     copied = if place is :block { spelling.replace("```", "\\`\\`\\`") } else { copy spelling }
     if copied != spelling and spelling.contains("\\`") { continue }
 
-    text = "{start}<{copied}>{end}"
+    // A space that begins a block's line is only kept if it follows the block's indent.
+    text = "{start}<{copied.replace("\n ", "\n   ")}>{end}"
     if name.has('<') or name.has('>') or name.starts_with("~") or spelling.has('\n') {
       expect_error(text, at(text.lines().size - 1, 1), :unusable_column(name))
       continue
     }
 
     cases = gherkin.parse(text) catch error {
+      // Only an escape can make it read as another name.
+      expect header.has('\\')
       expect error.problem is :unknown_placeholder(other) and other != name
       expect error.position == at(place.line, place.column)
       continue
@@ -205,6 +179,10 @@ fn check_escaped_name(header: Str, name: Str, place: Place) {
   }
 }
 
+test "a column's name in brackets gives its value or an error, and an unused one is allowed" {
+  check_column_names("", "", each(Place.all), [:open, :close, :tilde, :letter, :space], 4)
+}
+
 test "a column's name gives its value or an error, with the header's escapes or without them" {
-  check_escaped_names("", "", each(Place.all), 3)
+  check_column_names("", "", each(Place.all), NamePart.all, 3)
 }
