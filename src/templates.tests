@@ -26,7 +26,7 @@ test "brackets that don't enclose a name are plain text" {
   expect filled(text) == text
 }
 
-test "a tilde keeps the brackets, but only in an outline" {
+test "a tilde after a < is dropped, but only in an outline" {
   expect filled("<~a><a><~/a> <~~a> <~") == "<a>1</a> <~a> <"
   expect template("<~a><a>").plain == "<~a><a>"
 }

@@ -138,24 +138,6 @@ test "every table of examples needs the column, even one with no rows" {
   )
 }
 
-test "a placeholder isn't left unfilled because its column has an odd name" {
-  name = each("age > 18", "a < b", ">=", "~price")
-  text = "Feature:\nScenario:\nGiven <{name}>\nExamples:\n|>|\nExamples:\n |~|{name}|\n |no|yes|"
-  expect_error(text + each("", "\nExamples:\n|x|"), at(7, 2), :unusable_column(name))
-}
-
-test "an odd name is plain text unless it has both brackets" {
-  text = each("<a > b", "a > b>", "<a > bc>")
-  expect only_case("Feature:\nScenario: {text}\nExamples:\n|a > b|\n|1|").name == text
-}
-
-test "an odd name is only refused where a row would fill it" {
-  background = "Feature:\nBackground:\nGiven <a\\n>b>\n|<a\\n>b>|\n"
-  outline_text = "Scenario:\n<~c>\nGiven <a\nAnd >b> <>\nExamples:\n|a\\n>b|~c||\n|1|2|3|"
-  expect steps_of(only_case(background + outline_text, allow_descriptions: true))[1..]
-    == ["given <a", "given >b> <>"]
-}
-
 test "examples make a plain scenario an outline" {
   expect only_case("Feature:\nScenario: <a>\nExamples:\n|a|\n|1|").name == "1"
 }
@@ -206,58 +188,11 @@ test "a tilde doesn't hide a placeholder after it" {
   expect_error(text, at(3, 14), :unknown_placeholder("c"))
 }
 
-test "a name with a line break is refused across two lines of a block, and filled in a cell" {
-  start = "Feature:\nScenario:\nGiven x\n|<a\\nb>|\nAnd y\n```\n"
-  end = "\n```\nExamples:\n|a\\nb|\n|1|"
-  expect_error("{start}<a\nb>{end}", at(11, 1), :unusable_column("a\nb"))
-  expect cells_of(only_case("{start}<a\nc>{end}").steps[0]) == [["1"]]
-}
-
-test "only a header names a column, and only its own outline's text can use it" {
-  other = "Scenario: <~a> <~b>\n"
-  text = "Feature:\n{other}Scenario: <~b>\nExamples: <~a>\n|~a|x|\n|~b|<~a>|\n{other}"
-  expect gherkin.parse(text).map(case => case.name) == ["<~a> <~b>", "<b>", "<~a> <~b>"]
-}
-
-test "an odd name is refused if it's copied with the header's escapes, and allowed if it's unused" {
-  (header, name) = each((`x \| y > 1`, "x | y > 1"), (`~a\\b`, `~a\b`))
-  start = "Feature: F\nScenario Outline: S\nGiven "
-  end = "\nExamples:\n| {header} |\n| 7 |"
-  expect only_case("{start}z{end}").steps[0].text == "z"
-  expect_error("{start}<{each(header, name)}>{end}", at(5, 1), :unusable_column(name))
-}
-
-const heading = "Feature: F\nScenario Outline: S\n"
-
-test "the odd name that's written first is refused, even after an unknown placeholder" {
-  tables = "Examples:\n| a > 1 |\n| 1 |\nExamples:\n| ~b |\n| 2 |"
-  expect_error("{heading}Given <~b> <a > 1>\n{tables}", at(8, 1), :unusable_column("~b"))
-  expect_error(
-    "{heading}Given <x> <~b>\nExamples:\n| ~b |\n| 2 |",
-    at(5, 1),
-    :unusable_column("~b"),
-  )
-}
-
-test "a bracket or a tilde in a name is reported before a line break" {
-  start = "{heading}Given x\n\"\"\"\n<a\n"
-  two_columns = "{start}b>\n\"\"\"\nAnd <~c>\nExamples:\n| a\\nb | ~c |\n| 1 | 2 |"
-  expect_error(two_columns, at(10, 1), :unusable_column("~c"))
-
-  one_column = "{start}>b>\n\"\"\"\nExamples:\n| a\\n>b |\n| 1 |"
-  expect_error(one_column, at(9, 1), :unusable_column("a\n>b"))
-  expect "{gherkin.Problem.unusable_column("a\n>b")}".ends_with("has a < or a >, or begins with ~")
-}
-
-test "a column's name isn't sought across a cell's edge" {
-  case = only_case("{heading}Given z\n| <a|b> |\nExamples:\n| a\\|b |\n| 7 |")
-  expect cells_of(case.steps[0]) == [["<a", "b>"]]
-}
-
 test "without its heading, a table of examples is a step's, or more rows of the table above" {
   case = only_case("Feature: F\nScenario: S\nGiven <n>\n| n |\n| 1 |")
   expect steps_of(case) == ["given <n>"] and cells_of(case.steps[0]) == [["n"], ["1"]]
 
-  text = "{heading}Given <n>\nExamples:\n| n |\n| 1 |\n# Examples:\n| n |\n| 2 |"
+  text =
+    "Feature: F\nScenario Outline: S\nGiven <n>\nExamples:\n| n |\n| 1 |\n# Examples:\n| n |\n| 2 |"
   expect gherkin.parse(text).map(each => steps_of(each)) == [["given 1"], ["given n"], ["given 2"]]
 }

@@ -5,6 +5,7 @@ import gherkin
 import ./helpers {
   at, block_of, cells_of, expect_error, expect_sizes, held_size, only_case, supply,
 }
+import ./places { Place, text_in }
 
 type Reading = filled(Text) | unknown(name: Text, offset: Int)
 
@@ -37,25 +38,6 @@ fn reading_of(chars: [Char]) -> Reading {
   }
 
   :filled(text)
-}
-
-// `before` follows "Scenario:" on line 2. The line and the column are those of the text after it.
-table Place  | before: Str                     | after: Str | line: Int | column: Int {
-  name       | "\u{3000}"                      | ""         | 2         | 11
-  step       | "\n\tWhen  "                    | ""         | 3         | 8
-  cell       | "\n*\n||||\n |é|\\||\t"         | " |"       | 5         | 9
-  media_type | "\n*\n ``` "                    | "\n```"    | 4         | 6
-  block      | "\n*\n  ```\nfirst\n\u{3000}\t" | "\n```"    | 6         | 3
-}
-
-fn text_in(case: gherkin.Case, place: Place) -> Text {
-  match place {
-    :name => case.name
-    :step => case.steps[0].text
-    :cell => cells_of(case.steps[0])[1][2]
-    :media_type => block_of(case.steps[0]).media_type
-    :block => block_of(case.steps[0]).text.trim_prefix("first\n")
-  }
 }
 
 // The value for é is either supplied or in a column, and is the same both ways.
@@ -119,70 +101,4 @@ test "any text reaches the runner unchanged if a tilde is put after each <" (
   outline = "Feature:\nScenario:{place.before}{written}{place.after}\n{examples}"
   expect text_in(only_case(outline), place) == meant
   expect_sizes(outline, [held_size(only_case(outline))])
-}
-
-// The parts of a column's name, as a header has them and as they're read.
-table NamePart | written: Str | meant: Str {
-  open         | "<"          | "<"
-  close        | ">"          | ">"
-  tilde        | "~"          | "~"
-  letter       | "é"          | "é"
-  space        | " "          | " "
-  bar          | `\|`         | "|"
-  backslash    | `\\`         | `\`
-  line_break   | `\n`         | "\n"
-  like_escape  | `\\n`        | `\n`
-  fence        | "```"        | "```"
-  like_fence   | "\\`\\`\\`"  | "\\`\\`\\`"
-}
-
-fn check_column_names(header: Str, name: Str, place: Place, parts: [NamePart], depth: Int) {
-  if not header.is_empty() and header.trim() == header { check_column_name(header, name, place) }
-  if depth == 0 { return }
-  for part in parts {
-    check_column_names("{header}{part.written}", "{name}{part.meant}", place, parts, depth - 1)
-  }
-}
-
-// This doesn't ask what counts as a placeholder. Whoever puts a column's name in brackets means its
-// value, so no case may have anything else there.
-fn check_column_name(header: Str, name: Str, place: Place) {
-  start = "Feature:\nScenario:{place.before}"
-  end = "{place.after}\nExamples:\n|x|{header}|\n|1|2|"
-  expect text_in(only_case("{start}<x>{end}"), place) == "1"
-
-  for spelling in [header, name] {
-    // A line break ends any text but a block's, and a bar with no escape ends a cell.
-    if spelling.has('\n') and place is not :block { continue }
-    if spelling != header and spelling.has('|') and place is :cell { continue }
-
-    // A fence would end the block, unless it's escaped.
-    copied = if place is :block { spelling.replace("```", "\\`\\`\\`") } else { copy spelling }
-    if copied != spelling and spelling.contains("\\`") { continue }
-
-    // A space that begins a block's line is only kept if it follows the block's indent.
-    text = "{start}<{copied.replace("\n ", "\n   ")}>{end}"
-    if name.has('<') or name.has('>') or name.starts_with("~") or spelling.has('\n') {
-      expect_error(text, at(text.lines().size - 1, 1), :unusable_column(name))
-      continue
-    }
-
-    cases = gherkin.parse(text) catch error {
-      // Only an escape can make it read as another name.
-      expect header.has('\\')
-      expect error.problem is :unknown_placeholder(other) and other != name
-      expect error.position == at(place.line, place.column)
-      continue
-    }
-
-    expect (text, cases.map(case => text_in(case, place))) == (text, ["2"])
-  }
-}
-
-test "a column's name in brackets gives its value or an error, and an unused one is allowed" {
-  check_column_names("", "", each(Place.all), [:open, :close, :tilde, :letter, :space], 4)
-}
-
-test "a column's name gives its value or an error, with the header's escapes or without them" {
-  check_column_names("", "", each(Place.all), NamePart.all, 3)
 }

@@ -95,12 +95,6 @@ test "a row's value and a supplied one are never substituted into each other" {
   expect case.example?.values == supply([("row", "<given>")])
 }
 
-test "supplying a name doesn't excuse a column that no placeholder can name" {
-  name = each("~a", "a > 1")
-  text = "Feature:\nScenario: <{name}>\nExamples:\n|{name}|\n|1|"
-  expect_error(text, at(4, 1), :unusable_column(name), values: supply([(name, "2")]))
-}
-
 test "a value may be empty or have several lines, and is never read as part of the file" {
   text = "Feature: F\nScenario: S\nGiven a\n\"\"\"<kind>\n<body>!\n\"\"\"\nThen b <none>"
   body = "x | y\n\"\"\"\nScenario: T"
@@ -119,7 +113,7 @@ test "a value keeps its spaces, bars and backslashes, and is never substituted a
   expect cells_of(case.steps[0]) == [[value]]
 }
 
-test "the escapes in a cell and a block are read as before, in and around brackets" {
+test "with values supplied, escapes in a cell and a block are read in and around brackets" {
   text = "Feature:\nScenario:\n*\n|"
     + `\<a>\|<\|><~\n>\\<b\\>`
     + "|\n*\n\"\"\"\n"

@@ -3,7 +3,7 @@
 
 import gherkin { Language }
 import gherkin/languages
-import ./helpers { only_case, steps_of }
+import ./helpers { at, expect_error, only_case, steps_of }
 
 fn built_in(code: Str) -> Language {
   languages.built_in.first_where(language => language.code == code)
@@ -43,6 +43,42 @@ test "one scenario means the same in every language" {
 
   expect steps_of(only_case("# language: {text}"))
     == ["given a", "given b", "when c", "then d", "then e"]
+}
+
+test "no built-in keyword is hidden by another" {
+  language = languages.built_in[each(0..languages.built_in.size)]
+  top = "# language: {language.code}\n"
+  for word in language.feature { expect gherkin.parse("{top}{word}: x") == [] }
+
+  feature = "{top}{language.feature[0]}:\n"
+  scenario = "{language.scenario[0]}:\n"
+  given = "{language.given[0]}a\n"
+  for word in language.rule {
+    expect only_case("{feature}{word}: x\n{scenario}").rule == "x"
+  }
+
+  for word in language.background {
+    expect only_case("{feature}{word}:\n{given}{scenario}").steps[0].is_background
+  }
+
+  for word in language.scenario { expect only_case("{feature}{word}: x").name == "x" }
+  for word in language.outline {
+    expect_error("{feature}{word}:", at(3, 1), :missing_examples)
+  }
+
+  for word in language.examples {
+    expect only_case("{feature}{scenario}{word}: x\n|a|\n|1|").example?.table_name == "x"
+  }
+
+  kinds = [("given", language.given), ("when", language.when), ("then", language.then)]
+  for (kind, words) in kinds {
+    for word in words {
+      for conjunction in language.conjunctions {
+        case = only_case("{feature}{scenario}{word}x\n{conjunction}y")
+        expect steps_of(case) == ["{kind} x", "{kind} y"]
+      }
+    }
+  }
 }
 
 test "English keywords" {
