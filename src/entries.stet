@@ -67,7 +67,7 @@ spec fn entries_at(tokens: [Token], index: Int) -> [Entry] {
       :step(StepEntry {
         role: line.role,
         keyword: line.keyword.bytes,
-        text: templates.read_plain(line.text),
+        text: templates.read_without_escapes(line.text),
         position: token.position,
         is_background: section is some(:background),
       }),
@@ -102,7 +102,7 @@ spec fn heading_entries(heading: Heading, tokens: [Token], below: Int) -> [Entry
     :examples => [:examples(heading.name.text.bytes, heading.position, heading.tags)]
     :scenario | :outline => [
       :scenario(ScenarioEntry {
-        name: templates.read_plain(heading.name),
+        name: templates.read_without_escapes(heading.name),
         description: prose_from(tokens, below).join("\n"),
         position: heading.position,
         tags: heading.tags,

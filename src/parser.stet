@@ -182,7 +182,7 @@ fn Parser.scenario(edit self, heading: Heading) -> Scenario {
 
   odd_columns.refuse_if_used(@tokens[heading_index..examples_index], @tokens[examples_index..@next])
   Scenario {
-    name: templates.read_plain(heading.name),
+    name: templates.read_without_escapes(heading.name),
     description,
     position: heading.position,
     tags: heading.tags,
@@ -242,7 +242,7 @@ fn Parser.steps(edit self) -> List<Step> {
     steps.push(Step {
       role: line.role,
       keyword: line.keyword,
-      text: templates.read_plain(line.text),
+      text: templates.read_without_escapes(line.text),
       position: token.position,
       attachment: @attachment(),
     })
@@ -271,16 +271,17 @@ fn Parser.attachment(edit self) -> Attachment? {
 }
 
 fn text_block(block: BlockLines) -> TextBlock {
-  lines = block.lines.map(line => templates.read_escaped(line, text => block.fence.unescape(text)))
+  lines =
+    block.lines.map(line => templates.read_with_escapes(line, text => block.fence.unescape(text)))
   TextBlock {
     text: templates.join_lines(lines),
-    media_type: templates.read_plain(block.media_type),
+    media_type: templates.read_without_escapes(block.media_type),
     position: block.position,
   }
 }
 
 fn template_row(line: RowLine) -> TemplateRow {
-  cells = line.cells.map(cell => templates.read_escaped(cell, rows.unescape))
+  cells = line.cells.map(cell => templates.read_with_escapes(cell, rows.unescape))
   TemplateRow { cells, position: line.position }
 }
 

@@ -307,7 +307,7 @@ fn cell_size(cell: Template, is_outline: Bool, supplied: Values) -> Amount {
 }
 
 fn text_size(template: Template, is_outline: Bool, supplied: Values) -> Amount {
-  if not is_outline and supplied.is_empty() { return template.plain.size }
+  if not is_outline and supplied.is_empty() { return template.unfilled.size }
   total(template.pieces, piece => piece_size(piece, is_outline, supplied))
 }
 
@@ -320,8 +320,8 @@ fn piece_size(piece: Piece, is_outline: Bool, supplied: Values) -> Amount {
     } else {
       name.size + "<>".size
     }
-    :escaped(text) if is_outline => text.size
-    :escaped(text) => "<~".size + text.trim_prefix("<").size
+    :after_tilde(rest) if is_outline => "<".size + rest.size
+    :after_tilde(rest) => "<~".size + rest.size
   }
 }
 

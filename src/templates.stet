@@ -10,24 +10,25 @@ import ./source { Position, Span }
 pub type Piece =
   | literal(Text)
   | placeholder(name: Text, position: Position)
-  | escaped(Text)  // It's "<b" for "<~b". Outside an outline, the tilde is put back.
+  | after_tilde(Text)  // What follows a "<~", up to the next "<".
 
 pub data Template {
-  plain: Text,  // What it says with every angle bracket left as it was written.
+  unfilled: Text,  // What it says with every angle bracket left as it was written.
   pieces: List<Piece>,
 }
 
 // A row of examples by the names of its columns, or what the caller supplied.
 pub type Values = Map<Text, Text>
 
-// Escapes are read after the text is split, so that they don't shift a placeholder's column. That's
-// safe because no escape has an angle bracket in it.
-pub fn read_escaped(span: Span, unescape: fn(Str) -> Text) -> Template {
+// An escape begins with a backslash, and only cells and text blocks have them. They're read after
+// the text is split, so that they don't shift a placeholder's column. That's safe because no escape
+// has an angle bracket in it.
+pub fn read_with_escapes(span: Span, unescape: fn(Str) -> Text) -> Template {
   var pieces: List<Piece> = [:literal(unescape(span.text.cut('<').0))]
   for part in span.marked_by('<') {
     (inside, after) = part.text.cut('>')
     if part.text.strip_prefix("~") is some(rest) {
-      pieces.push(:escaped("<{unescape(rest)}"))
+      pieces.push(:after_tilde(unescape(rest)))
     } else if after is some(rest) and is_name(inside) {
       pieces.push(:placeholder(unescape(inside), part.position))
       pieces.push(:literal(unescape(rest)))
@@ -36,10 +37,10 @@ pub fn read_escaped(span: Span, unescape: fn(Str) -> Text) -> Template {
     }
   }
 
-  Template { plain: unescape(span.text), pieces }
+  Template { unfilled: unescape(span.text), pieces }
 }
 
-pub fn read_plain(span: Span) -> Template { read_escaped(span, text => text) }
+pub fn read_without_escapes(span: Span) -> Template { read_with_escapes(span, text => text) }
 
 // Cells are trimmed, so no column could match a name with space at an end. That leaves "a < b > c"
 // and "a <> b" as plain text.
@@ -51,14 +52,14 @@ pub fn is_misread(column: Str) -> Bool {
 }
 
 pub fn join_lines(take lines: List<Template>) -> Template {
-  plain = lines.map(line => line.plain).join("\n")
+  unfilled = lines.map(line => line.unfilled).join("\n")
   var pieces = List<Piece>()
   for index, line in take lines {
     if index > 0 { pieces.push(:literal("\n")) }
     pieces.append(line.pieces)
   }
 
-  Template { plain, pieces }
+  Template { unfilled, pieces }
 }
 
 // Fills an outline's text from a row, or from what was supplied where the row has no such column.
@@ -77,7 +78,10 @@ pub fn Template.fill(self, values: Values, supplied: Values) -> Text fails Error
           else fail error_at(position, :unknown_placeholder(name))
         text.add(value)
       }
-      :escaped(bracketed) => text.add(bracketed)
+      :after_tilde(rest) => {
+        text.push('<')
+        text.add(rest)
+      }
     }
   }
 
@@ -88,7 +92,7 @@ pub fn Template.fill(self, values: Values, supplied: Values) -> Text fails Error
 pub fn Template.fill_supplied(self, supplied: Values) -> Text {
   claim @fills_supplied_to(supplied, result)
 
-  if supplied.is_empty() { return @plain }
+  if supplied.is_empty() { return @unfilled }
   var text = ""
   for piece in @pieces {
     match piece {
@@ -98,7 +102,7 @@ pub fn Template.fill_supplied(self, supplied: Values) -> Text {
       } else {
         text.add("<{name}>")
       }
-      :escaped(bracketed) => text.add("<~{bracketed.trim_prefix("<")}")
+      :after_tilde(rest) => text.add("<~{rest}")
     }
   }
 
@@ -143,13 +147,13 @@ pub spec fn meaning(piece: Piece, values: Values, supplied: Values) -> [u8] {
     } else {
       []
     }
-    :escaped(text) => text.bytes
+    :after_tilde(rest) => "<".bytes + rest.bytes
   }
 }
 
 pub spec fn Template.fills_supplied_to(self, supplied: Values, text: Str) -> Bool {
   if supplied.is_empty() {
-    text == @plain
+    text == @unfilled
   } else {
     text.bytes == @pieces.flat_map(piece => meaning_outside_outline(piece, supplied))
   }
@@ -163,7 +167,7 @@ pub spec fn meaning_outside_outline(piece: Piece, supplied: Values) -> [u8] {
     } else {
       "<".bytes + name.bytes + ">".bytes
     }
-    :escaped(text) => "<~".bytes + text.trim_prefix("<").bytes
+    :after_tilde(rest) => "<~".bytes + rest.bytes
   }
 }
 

@@ -1,5 +1,5 @@
 fn template(text: Str) -> Template {
-  read_plain(Span { text, position: Position { line: 7, column: 10 } })
+  read_without_escapes(Span { text, position: Position { line: 7, column: 10 } })
 }
 
 fn filled(text: Str) -> Text {
@@ -28,7 +28,7 @@ test "brackets that don't enclose a name are plain text" {
 
 test "a tilde after a < is dropped, but only in an outline" {
   expect filled("<~a><a><~/a> <~~a> <~") == "<a>1</a> <~a> <"
-  expect template("<~a><a>").plain == "<~a><a>"
+  expect template("<~a><a>").unfilled == "<~a><a>"
 }
 
 test "the first placeholder with no value is an error at its own column" {
@@ -40,7 +40,7 @@ test "the first placeholder with no value is an error at its own column" {
 
 test "joined lines keep their line breaks" {
   joined = join_lines([template("<a>"), template(""), template("x")])
-  expect joined.plain == "<a>\n\nx"
+  expect joined.unfilled == "<a>\n\nx"
   expect joined.fill(Map<Text, Text>.of_pairs([("a", "1")]), Values()) == "1\n\nx"
 }
 

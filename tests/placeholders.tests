@@ -2,9 +2,7 @@
 // compares with a model that reads one character at a time.
 
 import gherkin
-import ./helpers {
-  at, block_of, cells_of, expect_error, expect_sizes, held_size, only_case, supply,
-}
+import ./helpers { at, expect_error, expect_sizes, held_size, only_case, supply }
 import ./places { Place, text_in }
 
 type Reading = filled(Text) | unknown(name: Text, offset: Int)
