@@ -271,10 +271,8 @@ fn Parser.attachment(edit self) -> Attachment? {
 }
 
 fn text_block(block: BlockLines) -> TextBlock {
-  lines =
-    block.lines.map(line => templates.read_with_escapes(line, text => block.fence.unescape(text)))
   TextBlock {
-    text: templates.join_lines(lines),
+    text: templates.read_lines_with_escapes(block.lines, text => block.fence.unescape(text)),
     media_type: templates.read_without_escapes(block.media_type),
     position: block.position,
   }

@@ -307,6 +307,7 @@ fn cell_size(cell: Template, is_outline: Bool, supplied: Values) -> Amount {
 }
 
 fn text_size(template: Template, is_outline: Bool, supplied: Values) -> Amount {
+  // This is the text that `fill_supplied` copies when it has nothing to fill.
   if not is_outline and supplied.is_empty() { return template.unfilled.size }
   total(template.pieces, piece => piece_size(piece, is_outline, supplied))
 }

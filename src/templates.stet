@@ -13,17 +13,38 @@ pub type Piece =
   | after_tilde(Text)  // What follows a "<~", up to the next "<".
 
 pub data Template {
-  unfilled: Text,  // What it says with every angle bracket left as it was written.
   pieces: List<Piece>,
+
+  // The same text in one piece, which is only here for speed. Every case has a copy of its
+  // background, and joining the pieces of a block of XML is some 30 times the work of copying this.
+  unfilled: Text,
 }
 
 // A row of examples by the names of its columns, or what the caller supplied.
 pub type Values = Map<Text, Text>
 
-// An escape begins with a backslash, and only cells and text blocks have them. They're read after
-// the text is split, so that they don't shift a placeholder's column. That's safe because no escape
-// has an angle bracket in it.
+pub fn read_without_escapes(span: Span) -> Template {
+  Template { pieces: split(span, text => text), unfilled: span.text }
+}
+
+// An escape begins with a backslash, and only cells and text blocks have them.
 pub fn read_with_escapes(span: Span, unescape: fn(Str) -> Text) -> Template {
+  Template { pieces: split(span, unescape), unfilled: unescape(span.text) }
+}
+
+pub fn read_lines_with_escapes(lines: [Span], unescape: fn(Str) -> Text) -> Template {
+  var pieces = List<Piece>()
+  for index, line in lines {
+    if index > 0 { pieces.push(:literal("\n")) }
+    pieces.append(split(line, unescape))
+  }
+
+  Template { pieces, unfilled: unescape(lines.map(line => line.text).join("\n")) }
+}
+
+// Escapes are read after the text is split, so that they don't shift a placeholder's column. That's
+// safe because no escape has an angle bracket in it.
+fn split(span: Span, unescape: fn(Str) -> Text) -> List<Piece> {
   var pieces: List<Piece> = [:literal(unescape(span.text.cut('<').0))]
   for part in span.marked_by('<') {
     (inside, after) = part.text.cut('>')
@@ -37,10 +58,8 @@ pub fn read_with_escapes(span: Span, unescape: fn(Str) -> Text) -> Template {
     }
   }
 
-  Template { unfilled: unescape(span.text), pieces }
+  pieces
 }
-
-pub fn read_without_escapes(span: Span) -> Template { read_with_escapes(span, text => text) }
 
 // Cells are trimmed, so no column could match a name with space at an end. That leaves "a < b > c"
 // and "a <> b" as plain text.
@@ -49,17 +68,6 @@ fn is_name(text: Str) -> Bool { not text.is_empty() and unicode.trim(text).size 
 // Whether "<column>" is read as something other than that column's placeholder.
 pub fn is_misread(column: Str) -> Bool {
   column.has('<') or column.has('>') or column.starts_with("~")
-}
-
-pub fn join_lines(take lines: List<Template>) -> Template {
-  unfilled = lines.map(line => line.unfilled).join("\n")
-  var pieces = List<Piece>()
-  for index, line in take lines {
-    if index > 0 { pieces.push(:literal("\n")) }
-    pieces.append(line.pieces)
-  }
-
-  Template { unfilled, pieces }
 }
 
 // Fills an outline's text from a row, or from what was supplied where the row has no such column.
@@ -92,6 +100,7 @@ pub fn Template.fill(self, values: Values, supplied: Values) -> Text fails Error
 pub fn Template.fill_supplied(self, supplied: Values) -> Text {
   claim @fills_supplied_to(supplied, result)
 
+  // With nothing to fill, the pieces needn't be joined.
   if supplied.is_empty() { return @unfilled }
   var text = ""
   for piece in @pieces {

@@ -1,6 +1,6 @@
-fn template(text: Str) -> Template {
-  read_without_escapes(Span { text, position: Position { line: 7, column: 10 } })
-}
+fn span_of(text: Str) -> Span { Span { text, position: Position { line: 7, column: 10 } } }
+
+fn template(text: Str) -> Template { read_without_escapes(span_of(text)) }
 
 fn filled(text: Str) -> Text {
   values = Map<Text, Text>.of_pairs([
@@ -39,7 +39,7 @@ test "the first placeholder with no value is an error at its own column" {
 }
 
 test "joined lines keep their line breaks" {
-  joined = join_lines([template("<a>"), template(""), template("x")])
+  joined = read_lines_with_escapes([span_of("<a>"), span_of(""), span_of("x")], text => text)
   expect joined.unfilled == "<a>\n\nx"
   expect joined.fill(Map<Text, Text>.of_pairs([("a", "1")]), Values()) == "1\n\nx"
 }
