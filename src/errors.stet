@@ -1,7 +1,7 @@
 // Why a file was refused.
 
+import ./column_names
 import ./source { Position }
-import ./templates
 
 // It prints as "3:5: what is wrong", ready to follow a file's name and a colon.
 pub data Error { position: Position, problem: Problem }
@@ -62,7 +62,7 @@ Problem is Shown {
       :repeated_column(name) => "another column is already named \"{name}\""
       :unknown_placeholder(name) =>
         "<{name}> has no column in the examples (for plain text, write <~{name}>)"
-      :unusable_column(name) if name.has('\n') and not templates.is_misread(name) =>
+      :unusable_column(name) if column_names.flaw_in(name) is some(:line_break) =>
         "<{name}> can't be filled in a text block, because its column's name has a line break"
       :unusable_column(name) =>
         "<{name}> can't be filled, because its column's name has a < or a >, or begins with ~"

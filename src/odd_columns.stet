@@ -1,78 +1,63 @@
-// Columns that no placeholder can name, such as "age > 18" and "~price".
+// Refuses an outline that writes a column's name in brackets where no placeholder can have it.
+// Otherwise the name would stay as text, and every case would silently run without its value.
+//
+// A name such as "age > 18" or "~price" is refused in any text that a row fills, and one with a
+// line break only in a text block. An outline may have such columns if it doesn't use them.
 
 import extra/multi_search
+import ./cases { Row }
+import ./column_names
 import ./errors { Error, error_at }
-import ./lexer { Content, Token }
-import ./rows
+import ./rows { RowLine }
 import ./source { Position }
-import ./templates
+import ./syntax { Scenario }
+import ./templates { Template }
+
+// The odd columns in all of one outline's tables, by where they're refused.
+pub type OddColumns { anywhere: List<Spelling>, in_blocks: List<Spelling> }
 
 // One way to write a column's name in brackets, and the error that it gets.
 data Spelling { bracketed: Text, refusal: Error }
 
-// An outline may have such a column, but not write its name in brackets. That would be read as
-// plain text or as an escape, and every case would silently run without its value.
-//
-// This takes the tokens of the outline's heading and steps, and those of its examples, because
-// tokens still have their escapes.
-pub fn refuse_if_used(outline: [Token], examples: [Token]) {
-  var anywhere = List<Spelling>(), in_blocks = List<Spelling>()
-  for index, token in examples {
-    // A header is a row with no row above it.
-    :row(header) = token.content else continue
-    if examples.get(index - 1) is some(above) and above.content is :row(_) { continue }
-    for cell in header.cells {
-      // Most names are plain, and needn't be copied.
-      if not templates.is_misread(cell.text) and not cell.text.has('\\') { continue }
-      name = rows.unescape(cell.text)
-      if templates.is_misread(name) {
-        anywhere.push(spelling(name, name, header.position))
-        if cell.text != name { anywhere.push(spelling(cell.text, name, header.position)) }
-      } else if name.has('\n') {
-        // A cell can name it with "\n", but no placeholder spans two lines of a block.
-        in_blocks.push(spelling(name, name, header.position))
+pub fn OddColumns.new() -> OddColumns { OddColumns { anywhere: [], in_blocks: [] } }
+
+// `line` is the header with its escapes, since a name may be copied with them.
+pub fn OddColumns.add_from(edit self, header: Row, line: RowLine) {
+  proved require header.cells.size == line.cells.size
+
+  for index, name in header.cells {
+    match column_names.flaw_in(name) {
+      some(:misread) => {
+        @anywhere.push(spelling(name, name, header.position))
+        written = line.cells[index].text
+        if written != name { @anywhere.push(spelling(written, name, header.position)) }
       }
+      some(:line_break) => @in_blocks.push(spelling(name, name, header.position))
+      none => {}
     }
   }
-
-  refuse_if_found(anywhere, outline, _ => true)
-  refuse_if_found(in_blocks, outline, content => content is :block(_))
 }
 
 fn spelling(written: Str, name: Str, header: Position) -> Spelling {
   Spelling { bracketed: "<{written}>", refusal: error_at(header, :unusable_column(name)) }
 }
 
-fn refuse_if_found(spellings: [Spelling], tokens: [Token], is_searched: fn(Content) -> Bool) {
-  if spellings.is_empty() { return }
-  var texts = List<Text>()
-  for token in tokens {
-    if is_searched(token.content) { texts.append(texts_of(token.content)) }
-  }
+pub fn OddColumns.refuse_if_used(self, outline: Scenario) {
+  if not @anywhere.is_empty() { refuse_if_found(@anywhere, outline.templates()) }
+  if not @in_blocks.is_empty() { refuse_if_found(@in_blocks, outline.block_texts()) }
+}
 
-  if texts.is_empty() { return }
+fn refuse_if_found(spellings: [Spelling], searched: [read Template]) {
+  if searched.is_empty() { return }
+  var texts = List<Str>()
+  for template in searched {
+    if template.escaped is some(escaped) { texts.push(escaped) }
+    texts.push(template.unfilled)
+  }
 
   // No name has a CR, so a match can't span two texts.
   needles = spellings.map(each => each.bracketed)
   if find_any(needles, texts.join("\r")) is some(index) { fail spellings[index].refusal }
-}
-
-// The texts that a row would fill. One that has escapes is here both as written and as read.
-fn texts_of(content: Content) -> List<Text> {
-  match content {
-    :heading(heading) => [heading.name.text]
-    :step(step) => [step.text.text]
-    :row(row) => row.cells.flat_map(cell => both_ways(cell.text, rows.unescape))
-    :block(block) => {
-      body = block.lines.map(line => line.text).join("\n")
-      [copy block.media_type.text] + both_ways(body, text => block.fence.unescape(text))
-    }
-    :prose(_) => []
-  }
-}
-
-fn both_ways(written: Str, unescape: fn(Str) -> Text) -> List<Text> {
-  if written.has('\\') { [written, unescape(written)] } else { [written] }
 }
 
 // Returns the index of a needle that the text has. Searching for each in turn would be quadratic,

@@ -7,7 +7,7 @@ import ./cases { Row, Tag }
 import ./errors { Error, Problem, error_at }
 import ./keywords { HeadingRole, StepRole }
 import ./lexer { Content, Heading, Token }
-import ./odd_columns
+import ./odd_columns { OddColumns }
 import ./rows { RowLine }
 import ./source { Position }
 import ./syntax { Attachment, Examples, Feature, Group, Scenario, Step, TemplateRow, TextBlock }
@@ -152,13 +152,11 @@ fn Parser.scenario(edit self, heading: Heading) -> Scenario {
     @has_read_from_heading(old self, scenario_entries(result))
   }
 
-  heading_index = @next - 1
   description = @description()
   steps = @steps()
-  examples_index = @next
 
   spec before_examples = self
-  var examples = List<Examples>()
+  var examples = List<Examples>(), odd = OddColumns()
   while @heading([:examples]) is some(start) {
     invariant @continues(before_examples)
     invariant identical(
@@ -171,7 +169,7 @@ fn Parser.scenario(edit self, heading: Heading) -> Scenario {
       heading_from(@tokens, before_examples.next) is some(:examples)
     }
 
-    examples.push(@examples(start))
+    examples.push(@examples(start, edit odd))
   }
 
   // If the next token is out of place, it's what cut the outline short, and `parse` reports that.
@@ -180,8 +178,7 @@ fn Parser.scenario(edit self, heading: Heading) -> Scenario {
     fail error_at(heading.position, :missing_examples)
   }
 
-  odd_columns.refuse_if_used(@tokens[heading_index..examples_index], @tokens[examples_index..@next])
-  Scenario {
+  scenario = Scenario {
     name: templates.read_without_escapes(heading.name),
     description,
     position: heading.position,
@@ -189,21 +186,26 @@ fn Parser.scenario(edit self, heading: Heading) -> Scenario {
     steps,
     examples,
   }
+
+  odd.refuse_if_used(scenario)
+  scenario
 }
 
-fn Parser.examples(edit self, heading: Heading) -> Examples {
+fn Parser.examples(edit self, heading: Heading, edit odd: OddColumns) -> Examples {
   proved require @has_taken(heading) and heading.role is :examples
   claim @continues(old self)
   claim if succeeds { @has_read_from_heading(old self, examples_entries(result)) }
 
   _ = @description()
   lines = @rows()
-  header = lines.first() else fail error_at(heading.position, :missing_header)
+  header_line = lines.first() else fail error_at(heading.position, :missing_header)
+  header = header_row(header_line)
+  odd.add_from(header, header_line)
   body = lines[1..].map(line => line.row())
 
   proof rows_stay_in_section(lines, @tokens, @next - lines.size)
   proof one_entry_each(@tokens, @next - body.size, example_row_entries(body))
-  Examples(heading.name.text, heading.position, heading.tags, header_row(header), body)
+  Examples(heading.name.text, heading.position, heading.tags, header, body)
 }
 
 // Refuses a repeated name, since a placeholder couldn't say which column it means.
@@ -258,7 +260,7 @@ fn Parser.attachment(edit self) -> Attachment? {
 
   if @peek() is some(token) and token.content is :block(block) {
     @next += 1
-    return :text_block(text_block(block))
+    return :text_block(Box.of(text_block(block)))
   }
 
   lines = @rows()

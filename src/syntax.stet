@@ -35,8 +35,17 @@ pub fn Scenario.has_cases(self) -> Bool {
 }
 
 // All the text that a row of examples fills, from top to bottom.
-pub fn Scenario.templates(self) -> List<Template> {
+pub fn Scenario.templates(self) -> List<read Template> {
   [@name] + @steps.flat_map(step => step.templates())
+}
+
+pub fn Scenario.block_texts(self) -> List<read Template> {
+  var texts = List<read Template>()
+  for step in @steps {
+    if step.attachment is some(:text_block(block)) { texts.push(block.text) }
+  }
+
+  texts
 }
 
 pub type Examples {
@@ -79,15 +88,16 @@ pub data Step {
   attachment: Attachment?,
 }
 
-pub fn Step.templates(self) -> List<Template> {
+pub fn Step.templates(self) -> List<read Template> {
   match @attachment {
-    some(:data_table(rows)) => [@text] + rows.flat_map(row => row.cells)
+    some(:data_table(rows)) => [@text] + rows.flat_map(row => row.cells.map(cell => cell))
     some(:text_block(block)) => [@text, block.media_type, block.text]
     none => [@text]
   }
 }
 
-pub type Attachment = data_table(List<TemplateRow>) | text_block(TextBlock)
+// Few steps have a block, so it's in a box, or every step would need room for one.
+pub type Attachment = data_table(List<TemplateRow>) | text_block(Box<TextBlock>)
 
 pub data TemplateRow { cells: List<Template>, position: Position }
 

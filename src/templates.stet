@@ -18,6 +18,9 @@ pub data Template {
   // The same text in one piece, which is only here for speed. Every case has a copy of its
   // background, and joining the pieces of a block of XML is some 30 times the work of copying this.
   unfilled: Text,
+
+  // How the file spells it, if it has an escape and a bracket. Odd columns are sought there too.
+  escaped: Text? = none,
 }
 
 // A row of examples by the names of its columns, or what the caller supplied.
@@ -29,7 +32,14 @@ pub fn read_without_escapes(span: Span) -> Template {
 
 // An escape begins with a backslash, and only cells and text blocks have them.
 pub fn read_with_escapes(span: Span, unescape: fn(Str) -> Text) -> Template {
-  Template { pieces: split(span, unescape), unfilled: unescape(span.text) }
+  if not span.text.has('\\') { return read_without_escapes(span) }
+
+  // With no bracket, there's no placeholder to shift and no column's name to seek.
+  if not span.text.has('<') {
+    return read_without_escapes(Span { ..span, text: unescape(span.text) })
+  }
+
+  Template { pieces: split(span, unescape), unfilled: unescape(span.text), escaped: span.text }
 }
 
 pub fn read_lines_with_escapes(lines: [Span], unescape: fn(Str) -> Text) -> Template {
@@ -39,7 +49,13 @@ pub fn read_lines_with_escapes(lines: [Span], unescape: fn(Str) -> Text) -> Temp
     pieces.append(split(line, unescape))
   }
 
-  Template { pieces, unfilled: unescape(lines.map(line => line.text).join("\n")) }
+  written = lines.map(line => line.text).join("\n")
+  if not written.has('\\') { return Template { pieces, unfilled: written } }
+  Template {
+    pieces,
+    unfilled: unescape(written),
+    escaped: if written.has('<') { written } else { none },
+  }
 }
 
 // Escapes are read after the text is split, so that they don't shift a placeholder's column. That's
@@ -64,11 +80,6 @@ fn split(span: Span, unescape: fn(Str) -> Text) -> List<Piece> {
 // Cells are trimmed, so no column could match a name with space at an end. That leaves "a < b > c"
 // and "a <> b" as plain text.
 fn is_name(text: Str) -> Bool { not text.is_empty() and unicode.trim(text).size == text.size }
-
-// Whether "<column>" is read as something other than that column's placeholder.
-pub fn is_misread(column: Str) -> Bool {
-  column.has('<') or column.has('>') or column.starts_with("~")
-}
 
 // Fills an outline's text from a row, or from what was supplied where the row has no such column.
 // Fails at the first placeholder that has no value.
