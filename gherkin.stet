@@ -173,25 +173,25 @@ fn choose_from(
   tags: TagExpression,
   lines: [Int],
   max_size: SizeLimit,
-  values: Map<Text, Text>,
+  supplied: Map<Text, Text>,
 ) -> Choice {
   proved require line_owners.are_in_file(lines, line_count)
   proved require expansion.origins_in_feature(feature).size <= tokens.size
   claim if succeeds {
-    choice_rules.is_choice_from(result, feature, tokens, tags, lines, max_size, values)
+    choice_rules.is_choice_from(result, feature, tokens, tags, lines, max_size, supplied)
   }
 
   claim if fails error {
-    choice_rules.is_error_from(error, feature, tokens, tags, lines, max_size, values)
+    choice_rules.is_error_from(error, feature, tokens, tags, lines, max_size, supplied)
   }
 
-  expansion.refuse_mistakes(feature, values)
+  expansion.refuse_mistakes(feature, supplied)
   owners = line_owners.find(lines, tokens, feature.top.position.line, line_count)
   criteria = choosing.Criteria { expression: tags, owners }
   kept = choosing.keep_chosen(feature, criteria)
-  proof choice_rules.kept_are_chosen(kept, feature, tokens, criteria, lines, values)
-  sizes.refuse_if_over(kept, max_size, values)
-  chosen = expansion.expand(kept, values)
+  proof choice_rules.kept_are_chosen(kept, feature, tokens, criteria, lines, supplied)
+  sizes.refuse_if_over(kept, max_size, supplied)
+  chosen = expansion.expand(kept, supplied)
   Choice {
     left_out: expansion.count_cases(feature) - chosen.size,
     cases: chosen,

@@ -52,8 +52,10 @@ pub fn keep_chosen(feature: Feature, criteria: Criteria) -> Feature {
     expansion.origins_in_feature(result),
     expansion.origins_in_feature(feature),
   )
-  claim every error: Error {
-    if expansion.is_feature_blamed(result, error) { expansion.is_feature_blamed(feature, error) }
+  claim every error: Error, supplied: Values {
+    if expansion.is_mistake_in(result, error, supplied) {
+      expansion.is_mistake_in(feature, error, supplied)
+    }
   }
 
   top = feature.top
@@ -72,14 +74,15 @@ pub fn keep_chosen(feature: Feature, criteria: Criteria) -> Feature {
       expansion.origins_in_rules(kept_top, rules),
       expansion.origins_in_rules(top, feature.rules[..index]),
     )
-    invariant every error: Error {
+    invariant every error: Error, supplied: Values {
       every each in rules {
         if expansion.is_group_blamed(
           Scope { feature: kept_top, rule: each },
           each.scenarios,
           error,
+          supplied,
         ) {
-          expansion.is_feature_blamed(feature, error)
+          expansion.is_mistake_in(feature, error, supplied)
         }
       }
     }
@@ -125,9 +128,9 @@ fn Criteria.keep_in_group(
     expansion.origins_in_group(scope, result.scenarios),
     expansion.origins_in_group(scope, group.scenarios),
   )
-  claim every error: Error {
-    if expansion.is_group_blamed(scope, result.scenarios, error) {
-      expansion.is_group_blamed(scope, group.scenarios, error)
+  claim every error: Error, supplied: Values {
+    if expansion.is_group_blamed(scope, result.scenarios, error, supplied) {
+      expansion.is_group_blamed(scope, group.scenarios, error, supplied)
     }
   }
 
@@ -137,9 +140,9 @@ fn Criteria.keep_in_group(
       expansion.origins_in_group(scope, scenarios),
       expansion.origins_in_group(scope, group.scenarios[..index]),
     )
-    invariant every error: Error {
-      if expansion.is_group_blamed(scope, scenarios, error) {
-        expansion.is_group_blamed(scope, group.scenarios, error)
+    invariant every error: Error, supplied: Values {
+      if expansion.is_group_blamed(scope, scenarios, error, supplied) {
+        expansion.is_group_blamed(scope, group.scenarios, error, supplied)
       }
     }
 
@@ -160,9 +163,9 @@ fn Criteria.keep_scenario(
     if result is some(kept) { expansion.origins_in_scenario(scope, kept) } else { [] },
     expansion.origins_in_scenario(scope, scenario),
   )
-  claim every error: Error {
-    if result is some(kept) and expansion.is_scenario_blamed(scope, kept, error) {
-      expansion.is_scenario_blamed(scope, scenario, error)
+  claim every error: Error, supplied: Values {
+    if result is some(kept) and expansion.is_scenario_blamed(scope, kept, error, supplied) {
+      expansion.is_scenario_blamed(scope, scenario, error, supplied)
     }
   }
 

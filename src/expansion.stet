@@ -6,7 +6,7 @@ import ./cases { Attachment, Case, Example, Kind, Row, Step, Tag, TextBlock }
 import ./errors { Error, error_at }
 import ./keywords { StepRole }
 import ./syntax { Examples, Feature, Group, Scenario }
-import ./templates { Template, Values, is_supplied }
+import ./templates { Template, Values }
 
 // What encloses a scenario.
 pub data Scope { feature: read Group, rule: read Group? }
@@ -46,28 +46,20 @@ pub fn refuse_mistakes(feature: Feature, supplied: Values) {
 }
 
 fn check_scenarios(scope: Scope, scenarios: [Scenario], supplied: Values) {
-  claim if fails error {
-    is_group_blamed(scope, scenarios, error) and not is_supplied(supplied, error)
-  }
+  claim if fails error { is_group_blamed(scope, scenarios, error, supplied) }
 
   claim if succeeds {
-    every error: Error {
-      if is_group_blamed(scope, scenarios, error) { is_supplied(supplied, error) }
-    }
+    every error: Error { not is_group_blamed(scope, scenarios, error, supplied) }
   }
 
   for scenario in scenarios { check_scenario(scope, scenario, supplied) }
 }
 
 fn check_scenario(scope: Scope, scenario: Scenario, supplied: Values) {
-  claim if fails error {
-    is_scenario_blamed(scope, scenario, error) and not is_supplied(supplied, error)
-  }
+  claim if fails error { is_scenario_blamed(scope, scenario, error, supplied) }
 
   claim if succeeds {
-    every error: Error {
-      if is_scenario_blamed(scope, scenario, error) { is_supplied(supplied, error) }
-    }
+    every error: Error { not is_scenario_blamed(scope, scenario, error, supplied) }
   }
 
   if scope.opening_steps(scenario).first() is some(step) and step.role is :conjunction {
@@ -75,8 +67,18 @@ fn check_scenario(scope: Scope, scenario: Scenario, supplied: Values) {
   }
 
   if scenario.examples.is_empty() { return }
-  columns = shared_columns(scenario.examples)
-  for template in scenario.templates() { template.check_names(columns, supplied) }
+  check_outline(scenario, shared_columns(scenario.examples), supplied)
+}
+
+fn check_outline(outline: Scenario, columns: Set<Text>, supplied: Values) {
+  claim if fails error { is_outline_blamed(outline, error, columns.keys(), supplied) }
+  claim if succeeds {
+    every error: Error {
+      not is_outline_blamed(outline, error, columns.keys(), supplied)
+    }
+  }
+
+  for template in outline.templates() { template.check_names(columns, supplied) }
 }
 
 fn shared_columns(tables: [Examples]) -> Set<Text> {
@@ -149,9 +151,7 @@ fn expand_scenarios(scope: Scope, scenarios: [Scenario], supplied: Values) -> Li
     are_cases_of(result, origins_in_group(scope, scenarios), supplied)
   }
 
-  claim if fails error {
-    is_group_blamed(scope, scenarios, error) and not is_supplied(supplied, error)
-  }
+  claim if fails error { is_group_blamed(scope, scenarios, error, supplied) }
 
   var all = List<Case>()
   for scenario in scenarios { all.append(expand_scenario(scope, scenario, supplied)) }
@@ -164,9 +164,7 @@ fn expand_scenario(scope: Scope, scenario: Scenario, supplied: Values) -> List<C
     are_cases_of(result, origins_in_scenario(scope, scenario), supplied)
   }
 
-  claim if fails error {
-    is_scenario_blamed(scope, scenario, error) and not is_supplied(supplied, error)
-  }
+  claim if fails error { is_scenario_blamed(scope, scenario, error, supplied) }
 
   if scenario.examples.is_empty() { return [make_case(scope, scenario, :scenario, [], supplied)] }
 
@@ -195,9 +193,7 @@ fn expand_examples(
   }
 
   claim if fails error {
-    if outline.examples.has(examples) {
-      is_scenario_blamed(scope, outline, error) and not is_supplied(supplied, error)
-    }
+    if outline.examples.has(examples) { is_scenario_blamed(scope, outline, error, supplied) }
   }
 
   examples.rows.map(row => case_of_row(scope, outline, examples, row, supplied))
@@ -216,9 +212,7 @@ fn case_of_row(
   }
 
   claim if fails error {
-    if outline.examples.has(examples) {
-      is_scenario_blamed(scope, outline, error) and not is_supplied(supplied, error)
-    }
+    if outline.examples.has(examples) { is_scenario_blamed(scope, outline, error, supplied) }
   }
 
   example = Example {
@@ -234,9 +228,9 @@ fn values_of(examples: Examples, row: Row) -> Values {
   proved require row.cells.size == examples.header.cells.size
   claim are_values_of(result, examples.header, row)
 
-  var values = Values()
-  for index, column in examples.header.cells { values[column] = row.cells[index] }
-  values
+  var row_values = Values()
+  for index, column in examples.header.cells { row_values[column] = row.cells[index] }
+  row_values
 }
 
 fn make_case(
@@ -252,7 +246,8 @@ fn make_case(
 
   claim if fails error {
     is_case_stranded(scope, scenario, error)
-      or (is_outline_blamed(scenario, error) and lacks_value(context, error, supplied))
+      or (context is :outline(example)
+        and is_outline_blamed(scenario, error, example.values.keys(), supplied))
   }
 
   var steps = List<Step>()
@@ -282,7 +277,8 @@ fn add_steps(edit steps: List<Step>, written: [syntax.Step], context: Context, s
   claim if succeeds { has_steps_at(steps, before.size, written, context, supplied) }
   claim if fails error {
     (before.size == 0 and is_stranded(written, error))
-      or (is_step_blamed(written, error) and lacks_value(context, error, supplied))
+      or (context is :outline(example)
+        and is_step_blamed(written, error, example.values.keys(), supplied))
   }
 
   steps.reserve(written.size)
@@ -319,7 +315,8 @@ fn render_attachment(
 ) -> Attachment {
   claim if succeeds { is_attachment_of(result, attachment, context, supplied) }
   claim if fails error {
-    is_attachment_blamed(attachment, error) and lacks_value(context, error, supplied)
+    context is :outline(example)
+      and is_attachment_blamed(attachment, error, example.values.keys(), supplied)
   }
 
   match attachment {
@@ -335,7 +332,7 @@ fn render_attachment(
 fn render_row(row: syntax.TemplateRow, context: Context, supplied: Values) -> Row {
   claim if succeeds { is_row_of(result, row, context, supplied) }
   claim if fails error {
-    is_row_blamed(row, error) and lacks_value(context, error, supplied)
+    context is :outline(example) and is_row_blamed(row, error, example.values.keys(), supplied)
   }
 
   Row { cells: row.cells.map(cell => render(cell, context, supplied)), position: row.position }
@@ -344,7 +341,7 @@ fn render_row(row: syntax.TemplateRow, context: Context, supplied: Values) -> Ro
 fn render(template: Template, context: Context, supplied: Values) -> Text {
   claim if succeeds { is_text_of(result, template, context, supplied) }
   claim if fails error {
-    template.is_blamed(error) and lacks_value(context, error, supplied)
+    context is :outline(example) and template.is_blamed(error, example.values.keys(), supplied)
   }
 
   if context is :outline(example) {

@@ -81,10 +81,10 @@ spec fn is_case_of_row(
 }
 
 // The names are exactly those of the columns, in their order, and each gives the cell below it.
-pub spec fn are_values_of(values: Values, header: Row, row: Row) -> Bool {
+pub spec fn are_values_of(row_values: Values, header: Row, row: Row) -> Bool {
   row.cells.size == header.cells.size
-    and (every index, column in header.cells { values.get(column) == row.cells[index] })
-    and values.keys() == header.cells
+    and (every index, column in header.cells { row_values.get(column) == row.cells[index] })
+    and row_values.keys() == header.cells
 }
 
 pub spec fn is_case_of(
@@ -219,27 +219,37 @@ spec fn is_step_like(one: Step, other: Step) -> Bool {
 // The rest says when an error is justified, so that a good file can't be refused.
 
 pub spec fn is_mistake_in(feature: Feature, error: Error, supplied: Values) -> Bool {
-  is_feature_blamed(feature, error) and not is_supplied(supplied, error)
-}
-
-// It would be a mistake if no values were supplied.
-pub spec fn is_feature_blamed(feature: Feature, error: Error) -> Bool {
-  is_group_blamed(Scope { feature: feature.top, rule: none }, feature.top.scenarios, error)
+  is_group_blamed(
+    Scope { feature: feature.top, rule: none },
+    feature.top.scenarios,
+    error,
+    supplied,
+  )
     or any rule in feature.rules {
-      is_group_blamed(Scope { feature: feature.top, rule }, rule.scenarios, error)
+      is_group_blamed(Scope { feature: feature.top, rule }, rule.scenarios, error, supplied)
     }
 }
 
-pub spec fn is_group_blamed(scope: Scope, scenarios: [Scenario], error: Error) -> Bool {
-  any scenario in scenarios { is_scenario_blamed(scope, scenario, error) }
+pub spec fn is_group_blamed(
+  scope: Scope,
+  scenarios: [Scenario],
+  error: Error,
+  supplied: Values,
+) -> Bool {
+  any scenario in scenarios { is_scenario_blamed(scope, scenario, error, supplied) }
 }
 
-// The error points at an And that would be a case's first step, or at a placeholder that one of the
-// outline's tables has no column for.
-pub spec fn is_scenario_blamed(scope: Scope, scenario: Scenario, error: Error) -> Bool {
-  :unknown_placeholder(name) = error.problem else return is_case_stranded(scope, scenario, error)
-  is_outline_blamed(scenario, error)
-    and any examples in scenario.examples { not examples.header.cells.has(name) }
+// The error points at an And that would be a case's first step, or at a placeholder that has no
+// value in one of the outline's tables.
+pub spec fn is_scenario_blamed(
+  scope: Scope,
+  scenario: Scenario,
+  error: Error,
+  supplied: Values,
+) -> Bool {
+  is_case_stranded(scope, scenario, error) or any examples in scenario.examples {
+    is_outline_blamed(scenario, error, examples.header.cells, supplied)
+  }
 }
 
 spec fn is_case_stranded(scope: Scope, scenario: Scenario, error: Error) -> Bool {
@@ -254,28 +264,47 @@ spec fn is_stranded(written: [syntax.Step], error: Error) -> Bool {
     and error.problem is :no_step_before
 }
 
-spec fn is_outline_blamed(outline: Scenario, error: Error) -> Bool {
-  outline.name.is_blamed(error) or is_step_blamed(outline.steps, error)
+spec fn is_outline_blamed(
+  outline: Scenario,
+  error: Error,
+  columns: [Text],
+  supplied: Values,
+) -> Bool {
+  outline.name.is_blamed(error, columns, supplied)
+    or is_step_blamed(outline.steps, error, columns, supplied)
 }
 
-spec fn is_step_blamed(written: [syntax.Step], error: Error) -> Bool {
+spec fn is_step_blamed(
+  written: [syntax.Step],
+  error: Error,
+  columns: [Text],
+  supplied: Values,
+) -> Bool {
   any step in written {
-    step.text.is_blamed(error)
-      or (step.attachment is some(attachment) and is_attachment_blamed(attachment, error))
+    step.text.is_blamed(error, columns, supplied)
+      or (step.attachment is some(attachment)
+        and is_attachment_blamed(attachment, error, columns, supplied))
   }
 }
 
-spec fn is_attachment_blamed(written: syntax.Attachment, error: Error) -> Bool {
+spec fn is_attachment_blamed(
+  written: syntax.Attachment,
+  error: Error,
+  columns: [Text],
+  supplied: Values,
+) -> Bool {
   match written {
-    :data_table(rows) => any row in rows { is_row_blamed(row, error) }
-    :text_block(block) => block.media_type.is_blamed(error) or block.text.is_blamed(error)
+    :data_table(rows) => any row in rows { is_row_blamed(row, error, columns, supplied) }
+    :text_block(block) => block.media_type.is_blamed(error, columns, supplied)
+      or block.text.is_blamed(error, columns, supplied)
   }
 }
 
-spec fn is_row_blamed(written: syntax.TemplateRow, error: Error) -> Bool {
-  any cell in written.cells { cell.is_blamed(error) }
-}
-
-spec fn lacks_value(context: Context, error: Error, supplied: Values) -> Bool {
-  context is :outline(example) and templates.lacks_value(example.values, error, supplied)
+spec fn is_row_blamed(
+  written: syntax.TemplateRow,
+  error: Error,
+  columns: [Text],
+  supplied: Values,
+) -> Bool {
+  any cell in written.cells { cell.is_blamed(error, columns, supplied) }
 }

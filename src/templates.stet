@@ -23,7 +23,7 @@ pub data Template {
   escaped: Text? = none,
 }
 
-// A row of examples by the names of its columns, or what the caller supplied.
+// Texts by name. `row_values` are a row's cells by their columns, and `supplied` are the caller's.
 pub type Values = Map<Text, Text>
 
 pub fn read_without_escapes(span: Span) -> Template {
@@ -83,16 +83,16 @@ fn is_name(text: Str) -> Bool { not text.is_empty() and unicode.trim(text).size 
 
 // Fills an outline's text from a row, or from what was supplied where the row has no such column.
 // Fails at the first placeholder that has no value.
-pub fn Template.fill(self, values: Values, supplied: Values) -> Text fails Error {
-  claim if succeeds { @fills_to(values, result, supplied) }
-  claim if fails error { @is_blamed(error) and lacks_value(values, error, supplied) }
+pub fn Template.fill(self, row_values: Values, supplied: Values) -> Text fails Error {
+  claim if succeeds { @fills_to(row_values, result, supplied) }
+  claim if fails error { @is_blamed(error, row_values.keys(), supplied) }
 
   var text = ""
   for piece in @pieces {
     match piece {
       :literal(literal) => text.add(literal)
       :placeholder(name, position) => {
-        value = values.get(name)
+        value = row_values.get(name)
           else supplied.get(name)
           else fail error_at(position, :unknown_placeholder(name))
         text.add(value)
@@ -131,14 +131,10 @@ pub fn Template.fill_supplied(self, supplied: Values) -> Text {
 
 // Fails at the first placeholder that isn't one of these columns, and wasn't supplied.
 pub fn Template.check_names(self, columns: Set<Text>, supplied: Values) fails Error {
-  claim if fails error {
-    @is_blamed(error) and is_missing_from(columns, error, supplied)
-  }
+  claim if fails error { @is_blamed(error, columns.keys(), supplied) }
 
   claim if succeeds {
-    every error: Error {
-      not (@is_blamed(error) and is_missing_from(columns, error, supplied))
-    }
+    every error: Error { not @is_blamed(error, columns.keys(), supplied) }
   }
 
   for piece in @pieces {
@@ -148,21 +144,17 @@ pub fn Template.check_names(self, columns: Set<Text>, supplied: Values) fails Er
   }
 }
 
-pub spec fn is_missing_from(columns: Set<Text>, error: Error, supplied: Values) -> Bool {
-  error.problem is :unknown_placeholder(name) and not columns.has(name) and not supplied.has(name)
-}
-
 // Every placeholder has a value, and `text` is the pieces with each value in its place, unchanged.
-pub spec fn Template.fills_to(self, values: Values, text: Str, supplied: Values) -> Bool {
+pub spec fn Template.fills_to(self, row_values: Values, text: Str, supplied: Values) -> Bool {
   (every piece in @pieces {
-    if piece is :placeholder(name, _) { values.has(name) or supplied.has(name) }
-  }) and text.bytes == @pieces.flat_map(piece => meaning(piece, values, supplied))
+    if piece is :placeholder(name, _) { row_values.has(name) or supplied.has(name) }
+  }) and text.bytes == @pieces.flat_map(piece => meaning(piece, row_values, supplied))
 }
 
-pub spec fn meaning(piece: Piece, values: Values, supplied: Values) -> [u8] {
+pub spec fn meaning(piece: Piece, row_values: Values, supplied: Values) -> [u8] {
   match piece {
     :literal(text) => text.bytes
-    :placeholder(name, _) => if (values.get(name) else supplied.get(name)) is some(value) {
+    :placeholder(name, _) => if (row_values.get(name) else supplied.get(name)) is some(value) {
       value.bytes
     } else {
       []
@@ -191,17 +183,11 @@ pub spec fn meaning_outside_outline(piece: Piece, supplied: Values) -> [u8] {
   }
 }
 
-// The error gives the name and the position of one of the placeholders.
-pub spec fn Template.is_blamed(self, error: Error) -> Bool {
-  error.problem is :unknown_placeholder(name) and @pieces.has(:placeholder(name, error.position))
-}
-
-// The error is about a name that really has no value.
-pub spec fn lacks_value(values: Values, error: Error, supplied: Values) -> Bool {
-  error.problem is :unknown_placeholder(name) and not values.has(name) and not supplied.has(name)
-}
-
-// The error is about a name that was supplied, and so needs no column.
-pub spec fn is_supplied(supplied: Values, error: Error) -> Bool {
-  error.problem is :unknown_placeholder(name) and supplied.has(name)
+// The error gives the name and the position of a placeholder that has no value, since it isn't one
+// of the columns and wasn't supplied.
+pub spec fn Template.is_blamed(self, error: Error, columns: [Text], supplied: Values) -> Bool {
+  error.problem is :unknown_placeholder(name)
+    and @pieces.has(:placeholder(name, error.position))
+    and not columns.has(name)
+    and not supplied.has(name)
 }

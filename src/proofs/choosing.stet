@@ -110,9 +110,9 @@ proof fn scope_is_replaced(scope: Scope, other: Scope, scenarios: [Scenario]) {
     expansion.origins_in_group(scope, scenarios),
     expansion.origins_in_group(other, scenarios),
   )
-  claim every error: Error {
-    expansion.is_group_blamed(scope, scenarios, error)
-      == expansion.is_group_blamed(other, scenarios, error)
+  claim every error: Error, supplied: Values {
+    expansion.is_group_blamed(scope, scenarios, error, supplied)
+      == expansion.is_group_blamed(other, scenarios, error, supplied)
   }
 
   if scenarios.last() is some(last) {

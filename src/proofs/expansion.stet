@@ -1,5 +1,6 @@
 // Shows that the rules leave nothing about a case open, so two with the same origin are equal,
-// or differ only in their texts if they were supplied with different values.
+// or differ only in their texts if they were supplied with different values. It also shows that
+// supplying more names makes no new mistake.
 
 part of expansion
 
@@ -170,4 +171,20 @@ proof fn like_steps(
   if written.size > 0 {
     like_steps(one, other, start, written[..written.size - 1], context, supplied, other_supplied)
   }
+}
+
+// Nothing calls this. Its `about` line gives it to `values_make_no_mistake` in proved.stet.
+pub proof fn more_names_make_no_mistake(
+  all: [Case],
+  feature: Feature,
+  error: Error,
+  supplied: Values,
+  more: Values,
+) {
+  about is_expansion_of(all, feature, supplied), is_mistake_in(feature, error, more)
+
+  require every name, _ in supplied { more.has(name) }
+  require is_mistake_in(feature, error, more)
+
+  claim is_mistake_in(feature, error, supplied)
 }

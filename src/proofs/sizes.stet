@@ -7,10 +7,10 @@ spec fn is_measured(size: Int, exact: Int) -> Bool {
   exact >= 0 and size >= 0 and min(size, over_any_limit) == min(exact, over_any_limit)
 }
 
-spec fn value_size(name: Text, values: Values) -> Int { values.get(name)?.size else 0 }
+spec fn value_size(name: Text, source: Values) -> Int { source.get(name)?.size else 0 }
 
-spec fn filled_size(name: Text, values: Values, supplied: Values) -> Int {
-  value_size(name, if values.has(name) { values } else { supplied })
+spec fn filled_size(name: Text, row_values: Values, supplied: Values) -> Int {
+  value_size(name, if row_values.has(name) { row_values } else { supplied })
 }
 
 // The bytes of the supplied values, once for each of the names that isn't a column's.
@@ -56,14 +56,16 @@ proof fn pieces_agree_outside_outline(pieces: [Piece], supplied: Values) {
   }
 }
 
-proof fn pieces_agree(pieces: [Piece], values: Values, supplied: Values) {
+proof fn pieces_agree(pieces: [Piece], row_values: Values, supplied: Values) {
   spec names = pieces.flat_map(piece => size_rules.name_in(piece))
   claim pieces.sum(piece => piece_size(piece, true, supplied))
-    == pieces.flat_map(piece => templates.meaning(piece, values, supplied)).size
-      - names.sum(name => filled_size(name, values, supplied))
+    == pieces.flat_map(piece => templates.meaning(piece, row_values, supplied)).size
+      - names.sum(name => filled_size(name, row_values, supplied))
       + 100 * names.size
 
-  if pieces.size > 0 { pieces_agree(pieces[..pieces.size - 1], values, supplied) }
+  if pieces.size > 0 {
+    pieces_agree(pieces[..pieces.size - 1], row_values, supplied)
+  }
 }
 
 proof fn cells_agree(cells: [Text], written: [Template], context: Context, supplied: Values) {
@@ -193,27 +195,34 @@ spec fn filled_bytes(names: [Text], columns: [Text], cells: [Text], end: Int) ->
 }
 
 // Adding up by columns gives the same as adding up by placeholders.
-proof fn columns_agree(names: [Text], values: Values, header: Row, row: Row, supplied: Values) {
-  require expansion.are_values_of(values, header, row)
+proof fn columns_agree(names: [Text], row_values: Values, header: Row, row: Row, supplied: Values) {
+  require expansion.are_values_of(row_values, header, row)
   require every later, name in header.cells { not header.cells[..later].has(name) }
   claim filled_bytes(names, header.cells, row.cells, row.cells.size)
       + supplied_bytes(names, header.cells, supplied)
-    == names.sum(name => filled_size(name, values, supplied))
+    == names.sum(name => filled_size(name, row_values, supplied))
 
   if names.last() is some(name) {
-    columns_agree(names[..names.size - 1], values, header, row, supplied)
-    one_more_name(names[..names.size - 1], name, values, header, row, row.cells.size)
+    columns_agree(names[..names.size - 1], row_values, header, row, supplied)
+    one_more_name(names[..names.size - 1], name, row_values, header, row, row.cells.size)
   }
 }
 
-proof fn one_more_name(names: [Text], name: Text, values: Values, header: Row, row: Row, end: Int) {
-  require expansion.are_values_of(values, header, row), 0 <= end <= row.cells.size
+proof fn one_more_name(
+  names: [Text],
+  name: Text,
+  row_values: Values,
+  header: Row,
+  row: Row,
+  end: Int,
+) {
+  require expansion.are_values_of(row_values, header, row), 0 <= end <= row.cells.size
   require every later, column in header.cells { not header.cells[..later].has(column) }
   claim filled_bytes(names + [name], header.cells, row.cells, end)
     == filled_bytes(names, header.cells, row.cells, end)
-      + if header.cells[..end].has(name) { value_size(name, values) } else { 0 }
+      + if header.cells[..end].has(name) { value_size(name, row_values) } else { 0 }
 
-  if end > 0 { one_more_name(names, name, values, header, row, end - 1) }
+  if end > 0 { one_more_name(names, name, row_values, header, row, end - 1) }
 }
 
 proof fn one_more_column(names: [Text], columns: [Text], column: Text, supplied: Values) {
@@ -227,12 +236,12 @@ proof fn one_more_column(names: [Text], columns: [Text], column: Text, supplied:
   }
 }
 
-proof fn entries_agree(values: Values, header: Row, row: Row, end: Int) {
-  require expansion.are_values_of(values, header, row), 0 <= end <= row.cells.size
-  claim values.entry_list()[..end].sum(entry => 100 + entry.key.size + entry.value.size)
+proof fn entries_agree(row_values: Values, header: Row, row: Row, end: Int) {
+  require expansion.are_values_of(row_values, header, row), 0 <= end <= row.cells.size
+  claim row_values.entry_list()[..end].sum(entry => 100 + entry.key.size + entry.value.size)
     == header.cells[..end].sum(name => 100 + name.size) + row.cells[..end].sum(cell => cell.size)
 
-  if end > 0 { entries_agree(values, header, row, end - 1) }
+  if end > 0 { entries_agree(row_values, header, row, end - 1) }
 }
 
 spec fn is_measure_of(measure: Measure, origin: Origin, supplied: Values) -> Bool {
