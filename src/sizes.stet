@@ -111,39 +111,84 @@ fn measure_scenario(
   proved require is_measured(inherited, scope_size(scope, supplied))
   claim are_measures_of(result, expansion.origins_in_scenario(scope, scenario), supplied)
 
-  size = capped(inherited + scenario_size(scenario, supplied))
   if scenario.examples.is_empty() {
-    only = Measure { size, position: scenario.position }
-    proof plain_is_measured(only, scope, scenario, supplied)
-    return [only]
+    [measure_plain(scope, inherited, scenario, supplied)]
+  } else {
+    measure_outline(scope, inherited, scenario, supplied)
   }
+}
 
-  names = placeholder_names(scenario)
-  uses_of = count_each(names)
-  if_no_columns = supplied_size(names, supplied)
+fn measure_plain(
+  scope: ProofOnly<Scope>,
+  inherited: Amount,
+  scenario: Scenario,
+  supplied: Values,
+) -> Measure {
+  proved require is_measured(inherited, scope_size(scope, supplied))
+  claim is_measure_of(result, :plain(scope, scenario), supplied)
+
+  size = capped(inherited + scenario_size(scenario, :outside_outline(supplied)))
+  measure = Measure { size, position: scenario.position }
+  proof plain_is_measured(measure, scope, scenario, supplied)
+  measure
+}
+
+fn measure_outline(
+  scope: ProofOnly<Scope>,
+  inherited: Amount,
+  outline: Scenario,
+  supplied: Values,
+) -> List<Measure> {
+  proved require is_measured(inherited, scope_size(scope, supplied))
+  claim are_measures_of(
+    result,
+    expansion.origins_in_outline(scope, outline, outline.examples),
+    supplied,
+  )
+
+  shared = capped(inherited + scenario_size(outline, :outline))
+  placeholders = count_placeholders(outline, supplied)
   var all = List<Measure>()
-  for index, examples in scenario.examples {
+  for index, examples in outline.examples {
     invariant are_measures_of(
       all,
-      expansion.origins_in_outline(scope, scenario, scenario.examples[..index]),
+      expansion.origins_in_outline(scope, outline, outline.examples[..index]),
       supplied,
     )
 
-    // A case holds each cell once as a value, and again for each placeholder that names its column.
-    copies = examples.header.cells.map(name => capped(1 + (uses_of.get(name) else 0)))
-    from_caller = without_columns(if_no_columns, examples, uses_of, proof_only(names), supplied)
-    measures = measure_rows(examples, capped(size + from_caller), copies)
-    prove every at, row in examples.rows {
-      is_measure_of(measures[at], :row(scope, scenario, examples, row), supplied)
-    } by {
-      row_is_measured(measures[at], scope, scenario, examples, row, copies, supplied)
-    }
-
-    prove are_measures_of(measures, expansion.origins_in_table(scope, scenario, examples), supplied)
-    all.append(measures)
+    all.append(measure_table(scope, proof_only(outline), shared, placeholders, examples, supplied))
   }
 
   all
+}
+
+// `inherited` now has the outline's own text too, but none of the values that fill it.
+fn measure_table(
+  scope: ProofOnly<Scope>,
+  outline: ProofOnly<Scenario>,
+  inherited: Amount,
+  placeholders: Placeholders,
+  examples: Examples,
+  supplied: Values,
+) -> List<Measure> {
+  proved require is_measured(
+    inherited,
+    scope_size(scope, supplied) + scenario_size(outline, :outline),
+  )
+  proved require placeholders.are_those_of(outline, supplied)
+  claim are_measures_of(result, expansion.origins_in_table(scope, outline, examples), supplied)
+
+  // A case holds each cell once as a value, and again for each placeholder that names its column.
+  copies = examples.header.cells.map(name => capped(1 + placeholders.count_of(name)))
+  supplied_size = placeholders.supplied_size_in(examples, outline, supplied)
+  measures = measure_rows(examples, capped(inherited + supplied_size), copies)
+  prove every at, row in examples.rows {
+    is_measure_of(measures[at], :row(scope, outline, examples, row), supplied)
+  } by {
+    row_is_measured(measures[at], scope, outline, examples, row, copies, supplied)
+  }
+
+  measures
 }
 
 fn measure_rows(examples: Examples, inherited: Amount, copies: [Amount]) -> List<Measure> {
@@ -158,12 +203,12 @@ fn measure_rows(examples: Examples, inherited: Amount, copies: [Amount]) -> List
 
   shared = capped(inherited + examples_size(examples))
   examples.rows.map(row => Measure {
-    size: capped(shared + values_size(row.cells, copies)),
+    size: capped(shared + row_values_size(row.cells, copies)),
     position: row.position,
   })
 }
 
-fn values_size(cells: [Text], copies: [Amount]) -> Amount {
+fn row_values_size(cells: [Text], copies: [Amount]) -> Amount {
   proved require copies.size == cells.size
   claim is_measured(result, weighted_size(cells, copies, cells.size))
 
@@ -173,36 +218,46 @@ fn values_size(cells: [Text], copies: [Amount]) -> Amount {
   size
 }
 
-// The bytes that supplied values would add, if no column had one of their names. It isn't capped,
-// since each table takes some away again.
-fn supplied_size(names: [Text], supplied: Values) -> i128 {
-  claim result == supplied_bytes(names, [], supplied)
+// An outline's placeholders, which are counted once for all of its tables.
+data Placeholders {
+  counts: Map<Text, Size>,  // By name.
 
-  var size: i128 = 0
-  for name in names { size += supplied.get(name)?.size else 0 }
-  size
+  // The bytes that supplied values would add, if no column had one of their names. It isn't capped,
+  // since each table takes some away again.
+  all_supplied_size: i128,
 }
 
-// Takes away the supplied values that a table's columns replace. Adding up the others instead would
-// visit each of the outline's placeholders for each of its tables.
-fn without_columns(
-  if_no_columns: i128,
+fn count_placeholders(outline: Scenario, supplied: Values) -> Placeholders {
+  claim result.are_those_of(outline, supplied)
+
+  names = placeholder_names(outline)
+  var all_supplied_size: i128 = 0
+  for name in names { all_supplied_size += supplied.get(name)?.size else 0 }
+  Placeholders { counts: count_each(names), all_supplied_size }
+}
+
+fn Placeholders.count_of(self, name: Str) -> Size { @counts.get(name) else 0 }
+
+// The bytes that supplied values add to each case of one table. This takes away those that its
+// columns replace, since adding up the others would visit each placeholder for each table.
+fn Placeholders.supplied_size_in(
+  self,
   examples: Examples,
-  uses_of: Map<Text, Size>,
-  names: ProofOnly<[Text]>,
+  outline: ProofOnly<Scenario>,
   supplied: Values,
 ) -> Amount {
-  proved require if_no_columns == supplied_bytes(names, [], supplied)
-  proved require are_counts_of(uses_of, names)
+  spec names = size_rules.names_in_scenario(outline)
+
+  proved require @are_those_of(outline, supplied)
   claim is_measured(result, supplied_bytes(names, examples.header.cells, supplied))
 
-  var size = if_no_columns
+  var size = @all_supplied_size
   columns = examples.header.cells
   for index, column in columns {
     invariant size == supplied_bytes(names, columns[..index], supplied)
 
     proof one_more_column(names, columns[..index], column, supplied)
-    if supplied.get(column) is some(value) { size -= i128(uses_of.get(column) else 0) * value.size }
+    if supplied.get(column) is some(value) { size -= i128(@count_of(column)) * value.size }
   }
 
   capped(size)
@@ -261,18 +316,25 @@ fn add_names(edit names: List<Text>, template: Template) {
 // The rest say what each part of a file adds to a case, apart from the bytes of the values that
 // fill an outline.
 
+// Where a text is. An outline's values are added for each table and row, and elsewhere a supplied
+// value is measured with the text that it fills.
+type Setting = outline | outside_outline(supplied: read Values)
+
 fn group_size(group: Group, supplied: Values) -> Amount {
-  capped(group.name.size + tags_size(group.tags) + steps_size(group.background, false, supplied))
+  capped(
+    group.name.size
+      + tags_size(group.tags)
+      + steps_size(group.background, :outside_outline(supplied))
+  )
 }
 
-fn scenario_size(scenario: Scenario, supplied: Values) -> Amount {
-  is_outline = not scenario.examples.is_empty()
+fn scenario_size(scenario: Scenario, setting: Setting) -> Amount {
   capped(
     item_size
-      + text_size(scenario.name, is_outline, supplied)
+      + text_size(scenario.name, setting)
       + scenario.description.size
       + tags_size(scenario.tags)
-      + steps_size(scenario.steps, is_outline, supplied)
+      + steps_size(scenario.steps, setting)
   )
 }
 
@@ -283,45 +345,44 @@ fn examples_size(examples: Examples) -> Amount {
 
 fn tags_size(tags: [Tag]) -> Amount { total(tags, tag => item_size + tag.name.size) }
 
-fn steps_size(steps: [Step], is_outline: Bool, supplied: Values) -> Amount {
-  total(steps, step => step_size(step, is_outline, supplied))
+fn steps_size(steps: [Step], setting: Setting) -> Amount {
+  total(steps, step => step_size(step, setting))
 }
 
-fn step_size(step: Step, is_outline: Bool, supplied: Values) -> Amount {
+fn step_size(step: Step, setting: Setting) -> Amount {
   attached = match step.attachment {
-    some(:data_table(rows)) => total(rows, row => row_size(row, is_outline, supplied))
-    some(:text_block(block)) => text_size(block.media_type, is_outline, supplied)
-      + text_size(block.text, is_outline, supplied)
+    some(:data_table(rows)) => total(rows, row => row_size(row, setting))
+    some(:text_block(block)) =>
+      text_size(block.media_type, setting) + text_size(block.text, setting)
     none => 0
   }
 
-  capped(item_size + step.keyword.size + text_size(step.text, is_outline, supplied) + attached)
+  capped(item_size + step.keyword.size + text_size(step.text, setting) + attached)
 }
 
-fn row_size(row: TemplateRow, is_outline: Bool, supplied: Values) -> Amount {
-  capped(item_size + total(row.cells, cell => cell_size(cell, is_outline, supplied)))
+fn row_size(row: TemplateRow, setting: Setting) -> Amount {
+  capped(item_size + total(row.cells, cell => cell_size(cell, setting)))
 }
 
-fn cell_size(cell: Template, is_outline: Bool, supplied: Values) -> Amount {
-  capped(item_size + text_size(cell, is_outline, supplied))
+fn cell_size(cell: Template, setting: Setting) -> Amount {
+  capped(item_size + text_size(cell, setting))
 }
 
-fn text_size(template: Template, is_outline: Bool, supplied: Values) -> Amount {
+fn text_size(template: Template, setting: Setting) -> Amount {
   // This is the text that `fill_supplied` copies when it has nothing to fill.
-  if not is_outline and supplied.is_empty() { return template.unfilled.size }
-  total(template.pieces, piece => piece_size(piece, is_outline, supplied))
+  if setting is :outside_outline(supplied) and supplied.is_empty() { return template.unfilled.size }
+  total(template.pieces, piece => piece_size(piece, setting))
 }
 
-fn piece_size(piece: Piece, is_outline: Bool, supplied: Values) -> Amount {
+fn piece_size(piece: Piece, setting: Setting) -> Amount {
   match piece {
     :literal(text) => text.size
-    :placeholder(_, _) if is_outline => item_size
-    :placeholder(name, _) => if supplied.get(name) is some(value) {
-      item_size + value.size
-    } else {
-      name.size + "<>".size
+    :placeholder(name, _) => match setting {
+      :outline => item_size
+      :outside_outline(supplied) if supplied.get(name) is some(value) => item_size + value.size
+      :outside_outline(_) => name.size + "<>".size
     }
-    :after_tilde(rest) if is_outline => "<".size + rest.size
+    :after_tilde(rest) if setting is :outline => "<".size + rest.size
     :after_tilde(rest) => "<~".size + rest.size
   }
 }

@@ -24,6 +24,15 @@ spec fn are_counts_of(counts: Map<Text, Size>, names: [Text]) -> Bool {
   every name: Text { (counts.get(name) else 0) == names.count_of(name) }
 }
 
+spec fn Placeholders.are_those_of(self, outline: Scenario, supplied: Values) -> Bool {
+  names = size_rules.names_in_scenario(outline)
+  are_counts_of(@counts, names) and @all_supplied_size == supplied_bytes(names, [], supplied)
+}
+
+spec fn setting_of(context: Context, supplied: Values) -> Setting {
+  if context is :outline(_) { :outline } else { :outside_outline(supplied) }
+}
+
 // What a part's measure lacks, compared with the part once it's filled: it has 100 for each
 // placeholder that's filled. In an outline, that's in place of the value.
 spec fn filling(names: [Text], context: Context, supplied: Values) -> Int {
@@ -34,7 +43,7 @@ spec fn filling(names: [Text], context: Context, supplied: Values) -> Int {
 proof fn text_agrees(text: Str, written: Template, context: Context, supplied: Values) {
   require expansion.is_text_of(text, written, context, supplied)
   claim is_measured(
-    text_size(written, context is :outline(_), supplied),
+    text_size(written, setting_of(context, supplied)),
     text.size - filling(size_rules.names_in(written), context, supplied),
   )
 
@@ -47,7 +56,7 @@ proof fn text_agrees(text: Str, written: Template, context: Context, supplied: V
 
 proof fn pieces_agree_outside_outline(pieces: [Piece], supplied: Values) {
   spec names = pieces.flat_map(piece => size_rules.name_in(piece))
-  claim pieces.sum(piece => piece_size(piece, false, supplied))
+  claim pieces.sum(piece => piece_size(piece, :outside_outline(supplied)))
     == pieces.flat_map(piece => templates.meaning_outside_outline(piece, supplied)).size
       + 100 * size_rules.count_supplied(names, supplied)
 
@@ -58,7 +67,7 @@ proof fn pieces_agree_outside_outline(pieces: [Piece], supplied: Values) {
 
 proof fn pieces_agree(pieces: [Piece], row_values: Values, supplied: Values) {
   spec names = pieces.flat_map(piece => size_rules.name_in(piece))
-  claim pieces.sum(piece => piece_size(piece, true, supplied))
+  claim pieces.sum(piece => piece_size(piece, :outline))
     == pieces.flat_map(piece => templates.meaning(piece, row_values, supplied)).size
       - names.sum(name => filled_size(name, row_values, supplied))
       + 100 * names.size
@@ -75,7 +84,7 @@ proof fn cells_agree(cells: [Text], written: [Template], context: Context, suppl
   }
 
   claim is_measured(
-    written.sum(cell => cell_size(cell, context is :outline(_), supplied)),
+    written.sum(cell => cell_size(cell, setting_of(context, supplied))),
     cells.sum(cell => 100 + cell.size)
       - filling(written.flat_map(cell => size_rules.names_in(cell)), context, supplied),
   )
@@ -90,7 +99,7 @@ proof fn cells_agree(cells: [Text], written: [Template], context: Context, suppl
 proof fn row_agrees(row: Row, written: TemplateRow, context: Context, supplied: Values) {
   require expansion.is_row_of(row, written, context, supplied)
   claim is_measured(
-    row_size(written, context is :outline(_), supplied),
+    row_size(written, setting_of(context, supplied)),
     size_rules.held_by_row(row) - filling(size_rules.names_in_row(written), context, supplied),
   )
 
@@ -101,7 +110,7 @@ proof fn rows_agree(rows: [Row], written: [TemplateRow], context: Context, suppl
   require rows.size == written.size
   require every index, row in rows { expansion.is_row_of(row, written[index], context, supplied) }
   claim is_measured(
-    written.sum(row => row_size(row, context is :outline(_), supplied)),
+    written.sum(row => row_size(row, setting_of(context, supplied))),
     rows.sum(row => size_rules.held_by_row(row))
       - filling(written.flat_map(row => size_rules.names_in_row(row)), context, supplied),
   )
@@ -116,7 +125,7 @@ proof fn rows_agree(rows: [Row], written: [TemplateRow], context: Context, suppl
 proof fn step_agrees(step: cases.Step, written: Step, context: Context, supplied: Values) {
   require expansion.is_step_of(step, written, context, supplied)
   claim is_measured(
-    step_size(written, context is :outline(_), supplied),
+    step_size(written, setting_of(context, supplied)),
     size_rules.held_by_step(step) - filling(size_rules.names_in_step(written), context, supplied),
   )
 
@@ -124,6 +133,12 @@ proof fn step_agrees(step: cases.Step, written: Step, context: Context, supplied
   if (step.attachment, written.attachment)
       is (some(:data_table(rows)), some(:data_table(originals))) {
     rows_agree(rows, originals, context, supplied)
+  }
+
+  if (step.attachment, written.attachment)
+      is (some(:text_block(block)), some(:text_block(original))) {
+    text_agrees(block.media_type, original.media_type, context, supplied)
+    text_agrees(block.text, original.text, context, supplied)
   }
 }
 
@@ -136,7 +151,7 @@ proof fn steps_agree(
 ) {
   require expansion.has_steps_at(steps, start, written, context, supplied)
   claim is_measured(
-    written.sum(step => step_size(step, context is :outline(_), supplied)),
+    written.sum(step => step_size(step, setting_of(context, supplied))),
     steps[start..start + written.size].sum(step => size_rules.held_by_step(step))
       - filling(written.flat_map(step => size_rules.names_in_step(step)), context, supplied),
   )
@@ -162,9 +177,10 @@ proof fn case_agrees(
   supplied: Values,
 ) {
   require expansion.is_case_of(case, scope, scenario, context, example_tags, supplied)
-  require (context is :outline(_)) == (scenario.examples.size > 0)
   claim is_measured(
-    scope_size(scope, supplied) + scenario_size(scenario, supplied) + tags_size(example_tags),
+    scope_size(scope, supplied)
+      + scenario_size(scenario, setting_of(context, supplied))
+      + tags_size(example_tags),
     size_rules.held_size(case)
       - (if case.example is some(example) { size_rules.held_by_example(example) } else { 0 })
       - filling(size_rules.names_in_scenario(scenario), context, supplied)
@@ -264,8 +280,11 @@ spec fn are_measures_of(all: [Measure], origins: [Origin], supplied: Values) -> 
 }
 
 proof fn plain_is_measured(measure: Measure, scope: Scope, scenario: Scenario, supplied: Values) {
-  require scenario.examples.size == 0, measure.position == scenario.position
-  require is_measured(measure.size, scope_size(scope, supplied) + scenario_size(scenario, supplied))
+  require measure.position == scenario.position
+  require is_measured(
+    measure.size,
+    scope_size(scope, supplied) + scenario_size(scenario, :outside_outline(supplied)),
+  )
   claim is_measure_of(measure, :plain(scope, scenario), supplied)
 
   prove every case: Case {
@@ -310,13 +329,11 @@ proof fn row_is_measured(
     copies.get(index) == 1 + size_rules.names_in_scenario(outline).count_of(column)
   }
 
-  require outline.examples.size > 0,
-    measure.position == row.position,
-    row.cells.size == examples.header.cells.size
+  require measure.position == row.position, row.cells.size == examples.header.cells.size
   require is_measured(
     measure.size,
     scope_size(scope, supplied)
-      + scenario_size(outline, supplied)
+      + scenario_size(outline, :outline)
       + supplied_bytes(size_rules.names_in_scenario(outline), examples.header.cells, supplied)
       + examples_size(examples)
       + weighted_size(row.cells, copies, row.cells.size),
