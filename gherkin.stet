@@ -61,27 +61,29 @@ pub fn parse(
   max_size: SizeLimit = default_max_size,
   values: Map<Text, Text> = Map(),
 ) -> List<Case> fails Error {
-  spec file_lines = source.split_lines(text)
+  spec spec_lines = source.split_lines(text)
 
   claim if succeeds {
-    choose_language(file_lines, language, others) returns chosen
-      and parse_rules.are_cases_in(result, file_lines, chosen, allow_descriptions, max_size, values)
+    find_keywords(spec_lines, language, others) returns keywords
+      and parse_rules.are_cases_in(
+        result, spec_lines, keywords, allow_descriptions, max_size, values,
+      )
   }
 
-  claim if fails error and choose_language(file_lines, language, others) returns chosen {
-    parse_rules.is_error_in(error, file_lines, chosen, allow_descriptions, max_size, values)
+  claim if fails error and find_keywords(spec_lines, language, others) returns keywords {
+    parse_rules.is_error_in(error, spec_lines, keywords, allow_descriptions, max_size, values)
   }
 
   // No test is lost, run twice or run out of order.
   claim if succeeds {
-    lexer.tokenize(file_lines, choose_language(file_lines, language, others)) returns file_tokens
+    lexer.tokenize(spec_lines, find_keywords(spec_lines, language, others)) returns file_tokens
       and parse_rules.has_every_test(result, file_tokens)
       and parse_rules.are_in_order(result)
   }
 
   // No line of a scenario, a background or examples is taken for a description unasked.
   claim if succeeds and not allow_descriptions {
-    lexer.tokenize(file_lines, choose_language(file_lines, language, others)) returns file_tokens
+    lexer.tokenize(spec_lines, find_keywords(spec_lines, language, others)) returns file_tokens
       and parser.has_no_description(file_tokens, file_tokens.size)
   }
 
@@ -92,14 +94,17 @@ pub fn parse(
   claim never panics except [source.column_overflowed]
   claim terminates
 
-  lines = source.split_lines(text)
-  keywords = choose_language(lines, language, others)
-  tokens = lexer.tokenize(lines, keywords)
+  file_lines = source.split_lines(text)
+  keywords = find_keywords(file_lines, language, others)
+  tokens = lexer.tokenize(file_lines, keywords)
   feature = parser.parse(tokens, allow_descriptions) else return []
+
+  // Neither check builds a case, so their order only decides which error a file with both faults
+  // gets. Here that's its size, and in `choose` it's the mistake. Swapping them changes answers.
   sizes.refuse_if_over(feature, max_size, values)
   expansion.refuse_mistakes(feature, values)
   all = expansion.expand(feature, values)
-  proof parse_rules.no_test_is_lost(all, feature, tokens, lines, keywords, values)
+  proof parse_rules.no_test_is_lost(all, feature, tokens, file_lines, keywords, values)
   all
 }
 
@@ -120,21 +125,20 @@ pub fn choose(
   max_size: SizeLimit = default_max_size,
   values: Map<Text, Text> = Map(),
 ) -> Choice fails Error {
-  spec split = source.split_lines(text)
-  spec last_line = source.count_lines(text, split)
+  spec spec_lines = source.split_lines(text)
 
   claim if succeeds {
-    choose_language(split, language, others) returns used
+    find_keywords(spec_lines, language, others) returns keywords
       and choice_rules.is_choice_in(
-        result, split, used, allow_descriptions, tags, lines, max_size, values,
+        result, spec_lines, keywords, allow_descriptions, tags, lines, max_size, values,
       )
-      and line_owners.are_in_file(lines, last_line)
+      and line_owners.are_in_file(lines, source.count_lines(text, spec_lines))
   }
 
-  claim if fails error and choose_language(split, language, others) returns used {
-    line_owners.is_line_blamed(lines, last_line, error)
+  claim if fails error and find_keywords(spec_lines, language, others) returns keywords {
+    line_owners.is_line_blamed(lines, source.count_lines(text, spec_lines), error)
       or choice_rules.is_error_in(
-        error, split, used, allow_descriptions, tags, lines, max_size, values,
+        error, spec_lines, keywords, allow_descriptions, tags, lines, max_size, values,
       )
   }
 
@@ -153,7 +157,7 @@ pub fn choose(
   claim terminates
 
   file_lines = source.split_lines(text)
-  keywords = choose_language(file_lines, language, others)
+  keywords = find_keywords(file_lines, language, others)
   tokens = lexer.tokenize(file_lines, keywords)
   line_count = source.count_lines(text, file_lines)
   line_owners.refuse_missing(lines, line_count)
@@ -162,7 +166,9 @@ pub fn choose(
 
   proof parse_rules.origins_are_the_tests(feature, tokens, file_lines, keywords)
   choice = choose_from(feature, tokens, line_count, tags, lines, max_size, values)
-  proof choice_rules.no_harm_is_done(choice, feature, tokens, tags, lines, max_size, values)
+  proof choice_rules.cases_keep_order_tags_and_limit(
+    choice, feature, tokens, tags, lines, max_size, values,
+  )
   choice
 }
 
@@ -185,6 +191,8 @@ fn choose_from(
     choice_rules.is_error_from(error, feature, tokens, tags, lines, max_size, supplied)
   }
 
+  // Unlike in `parse`, mistakes come first. They count anywhere in the file, while the size is only
+  // that of the cases that are kept.
   expansion.refuse_mistakes(feature, supplied)
   owners = line_owners.find(lines, tokens, feature.top.position.line, line_count)
   criteria = choosing.Criteria { expression: tags, owners }
@@ -199,8 +207,9 @@ fn choose_from(
   }
 }
 
-fn choose_language(lines: [source.Span], usual: Language, others: [Language]) -> read Language {
-  code = language_header.find_code(lines) else return usual
+// The table for the language that the file names, or else the usual one.
+fn find_keywords(file_lines: [source.Span], usual: Language, others: [Language]) -> read Language {
+  code = language_header.find_code(file_lines) else return usual
   if usual.code.equals_no_case_ascii(code.text) { return usual }
   others.first_where(other => other.code.equals_no_case_ascii(code.text))
     else fail errors.error_at(code.position, :unknown_language(code.text))

@@ -22,7 +22,7 @@ import ./unknown_tags
 pub spec fn is_choice_in(
   choice: Choice,
   file_lines: [Span],
-  language: Language,
+  keywords: Language,
   allow_descriptions: Bool,
   tags: TagExpression,
   lines: [Int],
@@ -31,8 +31,8 @@ pub spec fn is_choice_in(
 ) -> Bool {
   require source.are_numbered(file_lines)
 
-  lexer.tokenize(file_lines, language) returns tokens
-    and lexer.are_tokens_of(tokens, file_lines, language)
+  lexer.tokenize(file_lines, keywords) returns tokens
+    and lexer.are_tokens_of(tokens, file_lines, keywords)
     and parser.parse(tokens, allow_descriptions) returns tree
     and if tree is some(feature) {
       parser.is_tree_of(feature, tokens)
@@ -70,7 +70,7 @@ pub spec fn is_choice_from(
 pub spec fn is_error_in(
   error: Error,
   file_lines: [Span],
-  language: Language,
+  keywords: Language,
   allow_descriptions: Bool,
   tags: TagExpression,
   lines: [Int],
@@ -79,7 +79,7 @@ pub spec fn is_error_in(
 ) -> Bool {
   require source.are_numbered(file_lines)
 
-  tokens = lexer.tokenize(file_lines, language) catch refusal { return error == refusal }
+  tokens = lexer.tokenize(file_lines, keywords) catch refusal { return error == refusal }
   tree = parser.parse(tokens, allow_descriptions) catch refusal { return error == refusal }
   tree is some(feature) and is_error_from(error, feature, tokens, tags, lines, max_size, supplied)
 }

@@ -16,16 +16,16 @@ import ./templates { Values }
 // The tokens account for every line, the tree for every token, and the cases for the whole tree.
 pub spec fn are_cases_in(
   all: [Case],
-  lines: [Span],
-  language: Language,
+  file_lines: [Span],
+  keywords: Language,
   allow_descriptions: Bool,
   max_size: Int,
   supplied: Values,
 ) -> Bool {
-  require source.are_numbered(lines)
+  require source.are_numbered(file_lines)
 
-  lexer.tokenize(lines, language) returns tokens
-    and lexer.are_tokens_of(tokens, lines, language)
+  lexer.tokenize(file_lines, keywords) returns tokens
+    and lexer.are_tokens_of(tokens, file_lines, keywords)
     and parser.parse(tokens, allow_descriptions) returns tree
     and if tree is some(feature) {
       parser.is_tree_of(feature, tokens)
@@ -41,15 +41,15 @@ pub spec fn are_cases_in(
 // fault.
 pub spec fn is_error_in(
   error: Error,
-  lines: [Span],
-  language: Language,
+  file_lines: [Span],
+  keywords: Language,
   allow_descriptions: Bool,
   max_size: Int,
   supplied: Values,
 ) -> Bool {
-  require source.are_numbered(lines)
+  require source.are_numbered(file_lines)
 
-  tree = parser.parse(lexer.tokenize(lines, language), allow_descriptions) catch refusal {
+  tree = parser.parse(lexer.tokenize(file_lines, keywords), allow_descriptions) catch refusal {
     return error == refusal
   }
 

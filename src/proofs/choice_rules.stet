@@ -64,7 +64,9 @@ proof fn alike_are_interchangeable(one: [Origin], other: [Origin], supplied: Val
     == other.sum(origin => size_rules.fill_count(origin, supplied))
 }
 
-pub proof fn no_harm_is_done(
+// The chosen cases are in the file's order, meet the expression by their own tags, and fit the
+// limit.
+pub proof fn cases_keep_order_tags_and_limit(
   choice: Choice,
   feature: Feature,
   tokens: [Token],

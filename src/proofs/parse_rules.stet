@@ -7,35 +7,35 @@ pub proof fn no_test_is_lost(
   all: [Case],
   feature: Feature,
   tokens: [Token],
-  lines: [Span],
-  language: Language,
+  file_lines: [Span],
+  keywords: Language,
   supplied: Values,
 ) {
-  require lexer.are_tokens_of(tokens, lines, language)
+  require lexer.are_tokens_of(tokens, file_lines, keywords)
   require parser.is_tree_of(feature, tokens)
   require expansion.is_expansion_of(all, feature, supplied)
   claim has_every_test(all, tokens) and are_in_order(all)
 
-  origins_are_the_tests(feature, tokens, lines, language)
+  origins_are_the_tests(feature, tokens, file_lines, keywords)
   prove all.map(case => source_of(case)) == tests_from(expansion.origins_in_feature(feature))
 }
 
 pub proof fn origins_are_the_tests(
   feature: Feature,
   tokens: [Token],
-  lines: [Span],
-  language: Language,
+  file_lines: [Span],
+  keywords: Language,
 ) {
   spec tests = tests_from(expansion.origins_in_feature(feature))
 
-  require lexer.are_tokens_of(tokens, lines, language)
+  require lexer.are_tokens_of(tokens, file_lines, keywords)
   require parser.is_tree_of(feature, tokens)
 
   claim tests == tests_before(tokens, tokens.size) and are_top_to_bottom(tests)
   claim expansion.origins_in_feature(feature).size <= tokens.size
 
-  tokens_agree(tokens, tokens.size, lines, language)
-  tests_go_down(tokens, tokens.size, lines, language)
+  tokens_agree(tokens, tokens.size, file_lines, keywords)
+  tests_go_down(tokens, tokens.size, file_lines, keywords)
   group_agrees(:feature, Scope { feature: feature.top, rule: none }, feature.top)
   rules_agree(feature.top, feature.rules)
 }
@@ -59,21 +59,21 @@ pub spec fn test_from(origin: Origin) -> Position {
   }
 }
 
-proof fn tokens_agree(tokens: [Token], end: Int, lines: [Span], language: Language) {
-  require lexer.are_tokens_of(tokens, lines, language), 0 <= end <= tokens.size
+proof fn tokens_agree(tokens: [Token], end: Int, file_lines: [Span], keywords: Language) {
+  require lexer.are_tokens_of(tokens, file_lines, keywords), 0 <= end <= tokens.size
   claim tests_in(parser.entries_before(tokens, end)) == tests_before(tokens, end)
 
-  if end > 0 { tokens_agree(tokens, end - 1, lines, language) }
+  if end > 0 { tokens_agree(tokens, end - 1, file_lines, keywords) }
 }
 
-proof fn tests_go_down(tokens: [Token], end: Int, lines: [Span], language: Language) {
-  require lexer.are_tokens_of(tokens, lines, language), 0 <= end <= tokens.size
+proof fn tests_go_down(tokens: [Token], end: Int, file_lines: [Span], keywords: Language) {
+  require lexer.are_tokens_of(tokens, file_lines, keywords), 0 <= end <= tokens.size
   claim are_top_to_bottom(tests_before(tokens, end))
   claim every position in tests_before(tokens, end) {
     end > 0 and position.line <= tokens[end - 1].position.line
   }
 
-  if end > 0 { tests_go_down(tokens, end - 1, lines, language) }
+  if end > 0 { tests_go_down(tokens, end - 1, file_lines, keywords) }
 }
 
 proof fn steps_have_no_tests(steps: [Step], is_background: Bool) {
