@@ -19,28 +19,20 @@ If I choose cases, the rules that speak of all of a file's cases speak of the ch
 14. No time goes into cases that don't exist or are left out. Refusing a file for its size takes time and memory in proportion to its length plus my limit. The time to choose may also grow with the file's length times the expression's, and with the list's length.
 
 ## Other rules
-- The dialect is Gherkin, the format of Cucumber's .feature files. The package is stricter where Gherkin would silently lose a test or a value.
-- The last background step counts as the step before a scenario's first. A leading And or But with no step before it is an error, while a leading `*` is a step of unspecified kind.
-- A placeholder is any `<name>` on one line, where the name has no angle brackets, no `~` at its start and no space at either end. So `a < b` is plain text, and so is `<count >`, with no error. In an outline, the HTML tag `<b>` needs a column or a supplied value, and `<~b>` stands for a plain `<b>`.
+- The package is stricter than Gherkin, Cucumber's format, where that would silently lose a test or a value.
+- A placeholder is any `<name>` on one line, where the name has no angle brackets, no `~` at its start and no space at either end. So in an outline, the HTML tag `<b>` needs a value or a tilde. `<>` is plain text, even if a column has no name.
 - A column whose name has a line break can only be named in a step's table, as in `<a\nb>`. Its name in brackets across two lines of a text block is an error at its table's header.
+- A column that nothing uses is allowed, whatever its name, and two with one name aren't.
 - A table of examples with only its header yields no cases. An outline with no table at all is an error.
-- A file with only comments and blank lines has no cases, and isn't an error.
 - A scenario with no steps is still a case, and has its background steps.
-- A supplied value fills its placeholder in a case's name, a step's text, a step's table, a text block and its media type. Tags, descriptions, the cells of examples, and the names of features, rules and examples aren't filled, and a case's example lists just its own row's values.
-- In a background and a scenario with no examples, all other angle brackets are plain text, even `<~host>`.
-- A supplied name that the file doesn't use, or that no placeholder can have, fills nothing and isn't an error. A value may be any text, and isn't trimmed.
-- A supplied value counts toward the limit on size as a row's does, each time that it's filled in. So it can decide whether a file is refused, and at which case.
-- Each of an outline's tables needs a column for every placeholder that has no supplied value, even if it has no rows. A column that nothing uses is allowed, whatever its name, and two with one name aren't. `<>` is plain text, even if a column has no name.
-- Keywords, columns' names and supplied names are matched exactly, including case. A language's code may be in either case, and a comment with several words after `language:` is only a comment.
+- A file with only comments and blank lines has no cases, and isn't an error, even if one of its lines is chosen. An empty file has no lines, so choosing its line 1 is an error.
+- Keywords and columns' names are matched exactly, including case. A language's code may be in either case, and a comment with several words after `language:` is only a comment.
 - If two tables have the code that a file names, the caller's `language` wins, and then the first of `others`. A keyword with two roles in one table has the first, except for a step's `*`. A longer keyword that begins with `*`, such as `* Given `, is an ordinary one.
 - A heading's colon may have a space before it, or be the wide colon of Chinese and Japanese.
 - A line ends with LF, CR LF or CR, and a byte order mark is ignored.
 - A comment may follow tags, a table's row or a closing fence. Anywhere else within a line, `#` is plain text. A row ends at its last bar, so a comment after it can't have one.
-- Text that begins with `#` after a row's last bar is a comment, even in `| red | #f00`.
 - Every `@` on a line of tags begins a tag. A tag above anything that can't have one is an error.
-- It's an error if a row isn't as wide as its table's first, or has text after its last bar, or if text follows a closing fence.
+- It's an error if a row isn't as wide as its table's first, or has other text after its last bar, or if other text follows a closing fence.
 - Only a scenario's description is kept. Free text below a step or a row is an error even if descriptions are allowed.
 - If a file has several mistakes, one is reported, and it may not be the earliest. Being over the limit on size is one of them.
 - Whitespace in a tag expression is any that Unicode has, as in a file, and `#` begins no comment there.
-- An empty file has no lines, so choosing its line 1 is an error. Choosing a line of a file that has only comments gives no cases.
-- Choosing line 0 or a negative line is an error at 1:1.
