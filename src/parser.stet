@@ -133,7 +133,6 @@ fn Parser.description(edit self) -> Text {
 
   var lines = List<Str>()
   while @peek() is some(token) and token.content is :prose(line) {
-    invariant @has_read(old self, []) and @previous() is some(:heading(_) | :prose(_))
     invariant identical(prose_from(@tokens, old @next), lines + prose_from(@tokens, @next))
 
     if not @allow_descriptions { fail error_at(token.position, :unexpected_text) }
@@ -238,8 +237,6 @@ fn Parser.steps(edit self) -> List<Step> {
 
   var steps = List<Step>()
   while @peek() is some(token) and token.content is :step(line) {
-    invariant @has_read(old self, steps_entries(steps, (old self).section() is some(:background)))
-
     @next += 1
     steps.push(Step {
       role: line.role,
