@@ -382,8 +382,8 @@ fn piece_size(piece: Piece, setting: Setting) -> Amount {
       :outside_outline(supplied) if supplied.get(name) is some(value) => item_size + value.size
       :outside_outline(_) => name.size + "<>".size
     }
-    :after_tilde(rest) if setting is :outline => "<".size + rest.size
-    :after_tilde(rest) => "<~".size + rest.size
+    :before_tilde(text) if setting is :outline => text.size
+    :before_tilde(text) => text.size + "~".size
   }
 }
 

@@ -10,13 +10,13 @@ import ./source { Position, Span }
 pub type Piece =
   | literal(Text)
   | placeholder(name: Text, position: Position)
-  | after_tilde(Text)  // What follows a "<~", up to the next "<".
+  | before_tilde(Text)  // It ends with a "<" that has a tilde after it, which an outline drops.
 
 pub data Template {
   pieces: List<Piece>,
 
   // The same text in one piece, which is only here for speed. Every case has a copy of its
-  // background, and joining the pieces of a block of XML is some 30 times the work of copying this.
+  // background, and joining the pieces of a block of XML is many times the work of copying this.
   unfilled: Text,
 
   // How the file spells it, if it has an escape and a bracket. Odd columns are sought there too.
@@ -45,7 +45,7 @@ pub fn read_with_escapes(span: Span, unescape: fn(Str) -> Text) -> Template {
 pub fn read_lines_with_escapes(lines: [Span], unescape: fn(Str) -> Text) -> Template {
   var pieces = List<Piece>()
   for index, line in lines {
-    if index > 0 { pieces.push(:literal("\n")) }
+    if index > 0 { add_line_break(edit pieces) }
     pieces.append(split(line, unescape))
   }
 
@@ -58,22 +58,39 @@ pub fn read_lines_with_escapes(lines: [Span], unescape: fn(Str) -> Text) -> Temp
   }
 }
 
+// It joins the text before it if it can, since each piece takes time in every case.
+fn add_line_break(edit pieces: List<Piece>) {
+  if edit pieces.last() is some(:literal(text)) {
+    text.push('\n')
+  } else {
+    pieces.push(:literal("\n"))
+  }
+}
+
 // Escapes are read after the text is split, so that they don't shift a placeholder's column. That's
 // safe because no escape has an angle bracket in it.
 fn split(span: Span, unescape: fn(Str) -> Text) -> List<Piece> {
-  var pieces: List<Piece> = [:literal(unescape(span.text.cut('<').0))]
+  if span.text.is_empty() { return [] }
+  (start, marked) = span.text.cut('<')
+
+  // Most texts have no bracket, and their list needs no room to grow.
+  if marked is none { return [:literal(unescape(start))] }
+
+  var pieces = List<Piece>(), literal = unescape(start)
   for part in span.marked_by('<') {
-    (inside, after) = part.text.cut('>')
     if part.text.strip_prefix("~") is some(rest) {
-      pieces.push(:after_tilde(unescape(rest)))
-    } else if after is some(rest) and is_name(inside) {
+      pieces.push(:before_tilde("{literal}<"))
+      literal = unescape(rest)
+    } else if part.text.cut('>') is (inside, some(rest)) and is_name(inside) {
+      if not literal.is_empty() { pieces.push(:literal(literal)) }
       pieces.push(:placeholder(unescape(inside), part.position))
-      pieces.push(:literal(unescape(rest)))
+      literal = unescape(rest)
     } else {
-      pieces.push(:literal("<{unescape(part.text)}"))
+      literal.add("<{unescape(part.text)}")
     }
   }
 
+  if not literal.is_empty() { pieces.push(:literal(literal)) }
   pieces
 }
 
@@ -91,15 +108,12 @@ pub fn Template.fill(self, row_values: Values, supplied: Values) -> Text fails E
   for piece in @pieces {
     match piece {
       :literal(literal) => text.add(literal)
+      :before_tilde(literal) => text.add(literal)
       :placeholder(name, position) => {
         value = row_values.get(name)
           else supplied.get(name)
           else fail error_at(position, :unknown_placeholder(name))
         text.add(value)
-      }
-      :after_tilde(rest) => {
-        text.push('<')
-        text.add(rest)
       }
     }
   }
@@ -122,7 +136,7 @@ pub fn Template.fill_supplied(self, supplied: Values) -> Text {
       } else {
         text.add("<{name}>")
       }
-      :after_tilde(rest) => text.add("<~{rest}")
+      :before_tilde(literal) => text.add("{literal}~")
     }
   }
 
@@ -159,7 +173,7 @@ pub spec fn meaning(piece: Piece, row_values: Values, supplied: Values) -> [u8] 
     } else {
       []
     }
-    :after_tilde(rest) => "<".bytes + rest.bytes
+    :before_tilde(text) => text.bytes
   }
 }
 
@@ -179,7 +193,7 @@ pub spec fn meaning_outside_outline(piece: Piece, supplied: Values) -> [u8] {
     } else {
       "<".bytes + name.bytes + ">".bytes
     }
-    :after_tilde(rest) => "<~".bytes + rest.bytes
+    :before_tilde(text) => text.bytes + "~".bytes
   }
 }
 
